@@ -1,0 +1,26 @@
+// The commands that write. Each one edits a draft of the State, which is discarded if the command
+// is rejected, so a command doesn't have to undo its earlier edits.
+import ./caller { Caller }
+import ./protocol { Command, RosterChange }
+import ./rejection { Rejection }
+import ./state { State }
+
+// Returns the reply.
+pub fn run(edit state: State, caller: Caller, command: Command) -> Text {
+  match command {
+    :organize(change) => organize(edit state, caller, change)
+  }
+
+  "OK"
+}
+
+fn organize(edit state: State, caller: Caller, change: RosterChange) {
+  if not caller.is_organizer() { fail Rejection.organizer }
+
+  match change {
+    :household(name, parents) => {
+      for parent in parents { caller.school.check_person(parent) }
+      state.roster.set_household(name, parents)
+    }
+  }
+}

@@ -1,0 +1,10 @@
+// The words that requests are made of. Each one's form is part of its type, so it's checked once,
+// where it's read.
+
+// A person, a household, a child or a pool. Each kind has names of its own.
+pub type Name = Text where is_name(it)
+
+// "-" can't be a name, since replies use it for an empty list.
+fn is_name(text: Str) -> Bool {
+  1 <= text.size <= 32 and text[0] != '-' and text.bytes.all(c => c is 'a'..='z' | '0'..='9' | '-')
+}
