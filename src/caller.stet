@@ -1,14 +1,21 @@
 // Who is making a request, and what the broker's settings say about them and everyone else.
+import time { Date }
+import ./calendar { Calendar }
 import ./names { Name }
 import ./rejection { Rejection }
 
 // The settings that the rules depend on. `people` is everyone who has a token.
-pub data School { organizer: Name, people: Set<Name> }
+pub data School { organizer: Name, people: Set<Name>, calendar: Calendar }
 
-pub data Caller { name: Name, school: read School }
+// `first_open` is the earliest date whose rides aren't over at the time of the request.
+pub data Caller { name: Name, school: read School, first_open: Date }
 
 pub fn Caller.is_organizer(self) -> Bool { @name == @school.organizer }
 
-pub fn School.check_person(self, name: Name) {
-  if not @people.has(name) { fail Rejection.person }
+pub fn School.caller(self, name: Name, now: Moment) -> Caller {
+  Caller { name, school: self, first_open: @calendar.first_open_date(now) }
+}
+
+pub fn School.check_people(self, names: [Name]) {
+  if not names.all(name => @people.has(name)) { fail Rejection.person }
 }

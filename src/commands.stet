@@ -19,8 +19,13 @@ fn organize(edit state: State, caller: Caller, change: RosterChange) {
 
   match change {
     :household(name, parents) => {
-      for parent in parents { caller.school.check_person(parent) }
+      caller.school.check_people(parents)
       state.roster.set_household(name, parents)
     }
+    :turn(pool, first, drivers) => {
+      if drivers is some(people) { caller.school.check_people(people) }
+      state.roster.set_turn(pool, first, drivers)
+    }
+    :child(name, child) => state.roster.set_child(name, child)
   }
 }

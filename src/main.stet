@@ -1,4 +1,4 @@
-// carpool --listen HOST:PORT --organizer NAME [--data DIR]
+// carpool --listen HOST:PORT --organizer NAME --zone ZONE [--over-at HH:MM] [--data DIR]
 //
 // A carpool broker, whose messages are addressed to a child's ride. TOKENS holds a name:token pair
 // for each person, separated by commas. README.md lists the commands.
@@ -6,18 +6,23 @@ import cli
 import net
 import system
 import tasks
+import time
+import tzdata
 import server/config
 import server/listener
 import server/saved_state
+import ./calendar { Calendar }
 import ./caller { School }
 import ./names { Name }
 import ./state { database }
 import ./talk
 
 data Options is cli.Cli {
-  listen: net.Address,  // where clients connect
-  organizer: Text,      // the person who keeps the roster
-  data: cli.File?,      // the folder that holds the broker's data (data by default)
+  listen: net.Address,       // where clients connect
+  organizer: Text,           // the person who keeps the roster
+  zone: Text,                // the school's time zone, such as America/New_York
+  over_at: time.TimeOfDay?,  // when each day's rides are over (midnight by default)
+  data: cli.File?,           // the folder that holds the broker's data (data by default)
 }
 
 fn read_school(options: Options, tokens: config.Tokens) -> School {
@@ -28,7 +33,8 @@ fn read_school(options: Options, tokens: config.Tokens) -> School {
 
   organizer = people.keys().first_where(name => name == options.organizer)
     else fail config.exit_error(2, "the organizer has no token in TOKENS")
-  School { organizer, people }
+  zone = tzdata.load(options.zone) else fail config.exit_error(2, "there's no such time zone")
+  School { organizer, people, calendar: Calendar { zone, over_at: options.over_at } }
 }
 
 fn serve(address: net.Address, school: School, tokens: config.Tokens) {

@@ -11,7 +11,15 @@ fn with_server(scenario: fn()) {
   tokens = people.map(person => "{person}:{token_of(person)}").join(",")
   scenarios.run(
     main,
-    settings: ["--listen", "127.0.0.1:8090", "--organizer", "olga", "TOKENS={tokens}"],
+    settings: [
+      "--listen",
+      "127.0.0.1:8090",
+      "--organizer",
+      "olga",
+      "--zone",
+      "UTC",
+      "TOKENS={tokens}",
+    ],
     scenario,
   )
 }

@@ -1,14 +1,22 @@
 // Parses a line into a request. README.md lists the commands.
+import time { Date }
 import ./names { Name }
+import ./plan { RideId }
 import ./rejection { Rejection }
-import ./roster { Parents }
+import ./roster { Child, Parents }
+import ./rota { Rota, RotaNames }
 
-pub type Request = command(Command)
+pub type Request = query(Query) | command(Command)
+
+pub type Query = ride(child: Name, date: Date) | car(RideId)
 
 // A request that changes something.
 pub type Command = organize(RosterChange)
 
-pub type RosterChange = household(name: Name, parents: Parents)
+pub type RosterChange =
+  | household(name: Name, parents: Parents)
+  | turn(pool: Name, first: Date, drivers: RotaNames?)
+  | child(name: Name, child: Child)
 
 // Returns the token, if the line is a LOGIN.
 pub fn parse_login(line: [u8]) -> Str? {
@@ -20,17 +28,44 @@ pub fn parse(line: [u8]) -> Request {
   text = line.utf8() else fail Rejection.unknown
   words = text.words().list()
   match words[..] {
-    ["HOUSEHOLD", name, parents] => {
-      members = Parents.of(parse_names(parents)) else fail Rejection.many
-      :command(:organize(:household(parse_name(name), members)))
-    }
+    ["RIDE", child, date] => :query(:ride(parse_name(child), parse_date(date)))
+    ["CAR", pool, date] => :query(:car(parse_ride(pool, date)))
+    ["HOUSEHOLD", name, parents] => organize(:household(parse_name(name), parse_parents(parents)))
+    ["TURN", pool, first, "-"] => organize(:turn(parse_name(pool), parse_date(first), none))
+    ["TURN", pool, first, drivers] =>
+      organize(:turn(parse_name(pool), parse_date(first), parse_rota_names(drivers)))
+    ["CHILD", name, pool, households] => parse_child(name, pool, households, none)
+    ["CHILD", name, pool, households, week] => parse_child(name, pool, households, parse_date(week))
     [word, ..] if is_command(word) => fail Rejection.args
     else => fail Rejection.unknown
   }
 }
 
-fn is_command(word: Str) -> Bool { word is "HOUSEHOLD" }
+fn is_command(word: Str) -> Bool { word is "RIDE" | "CAR" | "HOUSEHOLD" | "TURN" | "CHILD" }
+
+fn organize(take change: RosterChange) -> Request { :command(:organize(change)) }
+
+fn parse_child(name: Str, pool: Str, households: Str, week: Date?) -> Request {
+  names = parse_rota_names(households)
+  if week is none and names.size > 1 { fail Rejection.week }
+
+  // A single household has every week, so any date can anchor it.
+  rota = Rota { names, anchor: week else time.date(Moment.epoch()) }
+  organize(:child(parse_name(name), Child { pool: parse_name(pool), households: rota }))
+}
 
 fn parse_name(word: Str) -> Name { Name.of(word) else fail Rejection.name }
 
 fn parse_names(word: Str) -> List<Name> { word.split(',').list().map(part => parse_name(part)) }
+
+fn parse_parents(word: Str) -> Parents { Parents.of(parse_names(word)) else fail Rejection.many }
+
+fn parse_rota_names(word: Str) -> RotaNames {
+  RotaNames.of(parse_names(word)) else fail Rejection.many
+}
+
+fn parse_date(word: Str) -> Date { Date.parse(word) else fail Rejection.date }
+
+fn parse_ride(pool: Str, date: Str) -> RideId {
+  RideId { pool: parse_name(pool), date: parse_date(date) }
+}

@@ -7,6 +7,14 @@ pub table Rejection | message: Str {
   organizer         | "only the organizer may do that"
   person            | "nobody with that name can sign in"
   full              | "the roster is full"
+  date              | "a date is written as 2027-03-04"
+  over              | "that day's rides are over"
+  far               | "that's more than a year away"
+  child             | "there's no such child in your pools"
+  pool              | "you have no such pool"
+  household         | "there's no such household"
+  week              | "add a date in the first household's week"
+  seats             | "that pool has no seat left"
 }
 
 pub fn Rejection.reply(self) -> Text { "ERR {@name} {@message}" }

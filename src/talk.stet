@@ -6,10 +6,11 @@ import server/auth_throttle
 import server/config
 import server/listener
 import server/rules
-import ./caller { Caller, School }
+import ./caller { School }
 import ./commands
 import ./names { Name }
 import ./protocol
+import ./queries
 import ./rejection { Rejection }
 import ./state { database }
 
@@ -70,9 +71,10 @@ fn sign_in(edit connection: listener.Connection, tokens: config.Tokens) -> Name?
 
 fn respond(school: School, name: Name, line: [u8]) -> Text {
   match protocol.parse(line) {
+    :query(query) => queries.run(database.state(), school.caller(name, Clock.now()), query)
     :command(command) => database.change(
       rules.no_caller(),
-      (state, _) => commands.run(edit state, Caller { name, school }, command),
+      (state, tx) => commands.run(edit state, school.caller(name, tx.now), command),
     )
   }
 }

@@ -1,0 +1,29 @@
+// The school's dates: which rides are over, and which week a date is in.
+import time { Date, TimeOfDay }
+import zone { Zone }
+import ./rejection { Rejection }
+
+const max_days_ahead = 366
+
+// Each day's rides are over at `over_at` on the school's clocks, or without it at midnight.
+pub data Calendar { zone: Zone, over_at: TimeOfDay? }
+
+// Returns the earliest date whose rides aren't over.
+pub fn Calendar.first_open_date(self, now: Moment) -> Date {
+  local = @zone.to_local(now)
+  if @over_at is some(end) and local.time.ms_since_midnight() >= end.ms_since_midnight() {
+    return local.date.plus_days(1) else panic("the clock is before the end of the year 9999")
+  }
+
+  local.date
+}
+
+// A request may only be about a date whose rides aren't over, and that's within a year.
+pub fn check_open(date: Date, first_open: Date) {
+  if date < first_open { fail Rejection.over }
+  if time.days_between(first_open, date) > max_days_ahead { fail Rejection.far }
+}
+
+// Weeks begin on Monday. Unlike ISO weeks they don't start again each year, so a year of 53 weeks
+// doesn't give anyone two in a row.
+pub fn week_number(date: Date) -> Int { (date.day_number() + 3).floor_div(7) }

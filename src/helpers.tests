@@ -1,0 +1,65 @@
+// A broker with no network or disk, for tests of what requests do.
+import time { Date }
+import zone
+import server/saved_state
+import ./calendar { Calendar }
+import ./caller { Caller, School }
+import ./commands
+import ./names { Name }
+import ./protocol
+import ./queries
+import ./state { State }
+
+pub fn date(text: Str) -> Date { Date.parse(text) else panic("not a date") }
+
+// It begins on Monday 2027-03-01, with an empty roster that olga keeps.
+pub data Broker {
+  state: State = State(),
+  first_open: Date = date("2027-03-01"),
+  school: School = School {
+    organizer: "olga",
+    people: Set.of<Name>(["olga", "ann", "bob", "cat", "dan", "gran", "pat", "sam"]),
+    calendar: Calendar { zone: zone.Zone.new_utc(), over_at: none },
+  },
+}
+
+// Handles a request as talk.stet does. Returns the reply, without the message if it's an ERR.
+pub fn Broker.send(edit self, name: Name, line: Str) -> Text {
+  caller = Caller { name, school: @school, first_open: @first_open }
+  var draft = copy @state
+  reply = match protocol.parse(line) {
+    :query(query) => queries.run(draft, caller, query)
+    :command(command) => commands.run(edit draft, caller, command)
+  } catch reason {
+    return "ERR {reason.name}"
+  }
+
+  @commit(draft)
+  reply
+}
+
+fn Broker.commit(edit self, take draft: State) {
+  var tx = saved_state.fake_tx("", Moment.epoch())
+  saved_state.run_rules(@state, draft, edit tx)
+  expect tx.broken_rule is none
+  @state = draft
+}
+
+pub fn Broker.organize(edit self, lines: [Str]) {
+  for line in lines { expect @send("olga", line) == "OK" }
+}
+
+// Ann's Mia and Bob's Leo ride on Thursdays. Gran and Ann take turns, and Gran has 2027-03-04.
+pub const oak: [Str] = [
+  "HOUSEHOLD lee ann",
+  "HOUSEHOLD kim bob",
+  "TURN oak 2027-03-04 gran,ann",
+  "CHILD mia oak lee",
+  "CHILD leo oak kim",
+]
+
+pub fn oak_broker() -> Broker {
+  var broker = Broker {}
+  broker.organize(oak)
+  broker
+}

@@ -1,0 +1,29 @@
+// What the roster says about one ride.
+import time { Date }
+import ./names { Name }
+
+// A ride is one pool's car on one date. The date comes first, so that old rides sort first.
+pub data RideId { date: Date, pool: Name }
+
+pub RideId is Ordered
+
+pub RideId is Shown {
+  fn text(self) -> Text { "{@pool} {@date}" }
+}
+
+// Who is driving, or why nobody is.
+pub type Duty = driving(Name) | no_turn
+
+pub fn Duty.driver(self) -> Name? {
+  if self is :driving(name) { name } else { none }
+}
+
+// `parents` are those whose households have the `riders` that week.
+pub data Plan { duty: Duty, riders: List<Name> = [], parents: Set<Name> = Set() }
+
+// The people that the ride's notes go to.
+pub fn Plan.audience(self) -> Set<Name> {
+  var people = copy @parents
+  if @duty.driver() is some(driver) { people.add(driver) }
+  people
+}
