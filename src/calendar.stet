@@ -24,6 +24,16 @@ pub fn check_open(date: Date, first_open: Date) {
   if time.days_between(first_open, date) > max_days_ahead { fail Rejection.far }
 }
 
+// Both ends are included.
+pub data Span { first: Date, last: Date }
+
+pub fn Span.open_dates(self, first_open: Date) -> List<Date> {
+  if @last < @first { fail Rejection.order }
+  check_open(@first, first_open)
+  check_open(@last, first_open)
+  @first.through(@last)
+}
+
 // Weeks begin on Monday. Unlike ISO weeks they don't start again each year, so a year of 53 weeks
 // doesn't give anyone two in a row.
 pub fn week_number(date: Date) -> Int { (date.day_number() + 3).floor_div(7) }

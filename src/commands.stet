@@ -9,6 +9,9 @@ import ./state { State }
 pub fn run(edit state: State, caller: Caller, command: Command) -> Text {
   match command {
     :organize(change) => organize(edit state, caller, change)
+    :set_away(span, is_away) => for date in span.open_dates(caller.first_open) {
+      state.roster.set_away(caller.name, date, is_away)
+    }
   }
 
   "OK"
@@ -27,5 +30,8 @@ fn organize(edit state: State, caller: Caller, change: RosterChange) {
       state.roster.set_turn(pool, first, drivers)
     }
     :child(name, child) => state.roster.set_child(name, child)
+    :set_holiday(span, is_holiday) => for date in span.open_dates(caller.first_open) {
+      state.roster.set_holiday(date, is_holiday)
+    }
   }
 }

@@ -12,7 +12,11 @@ pub RideId is Shown {
 }
 
 // Who is driving, or why nobody is.
-pub type Duty = driving(Name) | no_turn
+pub type Duty =
+  | driving(Name)
+  | away(Name)  // It's this person's ride, but they can't drive that day.
+  | holiday
+  | no_turn
 
 pub fn Duty.driver(self) -> Name? {
   if self is :driving(name) { name } else { none }

@@ -1,5 +1,6 @@
 // Parses a line into a request. README.md lists the commands.
 import time { Date }
+import ./calendar { Span }
 import ./names { Name }
 import ./plan { RideId }
 import ./rejection { Rejection }
@@ -11,12 +12,13 @@ pub type Request = query(Query) | command(Command)
 pub type Query = ride(child: Name, date: Date) | car(RideId)
 
 // A request that changes something.
-pub type Command = organize(RosterChange)
+pub type Command = organize(RosterChange) | set_away(Span, is_away: Bool)
 
 pub type RosterChange =
   | household(name: Name, parents: Parents)
   | turn(pool: Name, first: Date, drivers: RotaNames?)
   | child(name: Name, child: Child)
+  | set_holiday(Span, is_holiday: Bool)
 
 // Returns the token, if the line is a LOGIN.
 pub fn parse_login(line: [u8]) -> Str? {
@@ -36,6 +38,10 @@ pub fn parse(line: [u8]) -> Request {
       organize(:turn(parse_name(pool), parse_date(first), parse_rota_names(drivers)))
     ["CHILD", name, pool, households] => parse_child(name, pool, households, none)
     ["CHILD", name, pool, households, week] => parse_child(name, pool, households, parse_date(week))
+    ["HOLIDAY", ..] => organize(:set_holiday(parse_span(words[1..]), true))
+    ["SCHOOLDAY", ..] => organize(:set_holiday(parse_span(words[1..]), false))
+    ["AWAY", ..] => :command(:set_away(parse_span(words[1..]), true))
+    ["BACK", ..] => :command(:set_away(parse_span(words[1..]), false))
     [word, ..] if is_command(word) => fail Rejection.args
     else => fail Rejection.unknown
   }
@@ -65,6 +71,14 @@ fn parse_rota_names(word: Str) -> RotaNames {
 }
 
 fn parse_date(word: Str) -> Date { Date.parse(word) else fail Rejection.date }
+
+fn parse_span(words: [Str]) -> Span {
+  match words {
+    [only] => Span { first: parse_date(only), last: parse_date(only) }
+    [first, last] => Span { first: parse_date(first), last: parse_date(last) }
+    else => fail Rejection.args
+  }
+}
 
 fn parse_ride(pool: Str, date: Str) -> RideId {
   RideId { pool: parse_name(pool), date: parse_date(date) }

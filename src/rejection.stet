@@ -15,6 +15,7 @@ pub table Rejection | message: Str {
   household         | "there's no such household"
   week              | "add a date in the first household's week"
   seats             | "that pool has no seat left"
+  order             | "the last date is before the first"
 }
 
 pub fn Rejection.reply(self) -> Text { "ERR {@name} {@message}" }

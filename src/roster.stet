@@ -14,7 +14,7 @@ const max_children_per_pool = 8
 pub type Parents = List<Name> where 1 <= it.size <= 6
 
 data Household { parents: Parents }
-data Pool {}
+data Mark {}  // The row of a table whose keys say all that there is to say.
 
 // A pool's drivers on one weekday, from a date until the next Turn. With none, it has no rides.
 data Turn { drivers: Rota? }
@@ -31,9 +31,11 @@ ChildIndexes is store.Indexes<Name, Child> {
 
 pub type Roster {
   households: store.Table<Name, Household> = store.Table(),
-  pools: store.Table<Name, Pool> = store.Table(),
+  pools: store.Table<Name, Mark> = store.Table(),
   turns: store.Table<TurnKey, Turn> = store.Table(),
   children: store.Table<Name, Child, store.InMemory, ChildIndexes> = store.Table(),
+  holidays: store.Table<Date, Mark> = store.Table(),
+  away: store.Table<(Date, Name), Mark> = store.Table(),
 }
 
 pub Roster is store.Tables
@@ -52,7 +54,7 @@ pub fn Roster.set_turn(edit self, pool: Name, first: Date, drivers: RotaNames?) 
   if not @pools.has(pool) {
     if drivers is none { fail Rejection.pool }
     if @pools.size() >= max_pools { fail Rejection.full }
-    @pools.insert(pool, Pool {})
+    @pools.insert(pool, Mark {})
   }
 
   key: TurnKey = (pool, first.weekday(), first)
@@ -75,15 +77,29 @@ pub fn Roster.set_child(edit self, name: Name, child: Child) {
   @children.put(name, child)
 }
 
+pub fn Roster.set_holiday(edit self, date: Date, is_holiday: Bool) {
+  if is_holiday { @holidays.put(date, Mark {}) } else { @holidays.remove(date) }
+}
+
+pub fn Roster.set_away(edit self, person: Name, date: Date, is_away: Bool) {
+  if is_away { @away.put((date, person), Mark {}) } else { @away.remove((date, person)) }
+}
+
 // ## Working out a ride
 
 pub fn Roster.pool_of(self, child: Name) -> Name? { @children.get(child)?.pool }
 
 pub fn Roster.has_pool(self, pool: Name) -> Bool { @pools.has(pool) }
 
+pub fn Roster.is_away(self, person: Name, date: Date) -> Bool { @away.has((date, person)) }
+
 pub fn Roster.plan(self, ride: RideId) -> Plan {
-  drivers = @drivers(ride) else return Plan { duty: :no_turn }
-  var plan = Plan { duty: :driving(drivers.name_on(ride.date)) }
+  if @holidays.has(ride.date) { return Plan { duty: :holiday } }
+  holder = @drivers(ride)?.name_on(ride.date) else return Plan { duty: :no_turn }
+  var plan = Plan {
+    duty: if @is_away(holder, ride.date) { :away(holder) } else { :driving(holder) },
+  }
+
   for (name, child) in @children_in(ride.pool) {
     plan.riders.push(name)
     plan.parents.extend(@parents_in(child.households.name_on(ride.date)))

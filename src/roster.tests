@@ -41,6 +41,37 @@ test "a child's households alternate by week, before and after the week that was
   expect broker.send("cat", "RIDE leo 2027-03-18").ends_with(" audience=ann,cat,dan,gran")
 }
 
+test "nobody rides on a holiday, and the weeks go on alternating through it" {
+  var broker = oak_broker()
+  broker.organize(["HOLIDAY 2027-03-04 2027-03-18", "SCHOOLDAY 2027-03-11"])
+  expect broker.send("bob", "RIDE leo 2027-03-04")
+    == "OK oak 2027-03-04 no-driver=holiday riders=- audience=-"
+  expect ["03-11", "03-18", "03-25"].map(day => broker.duty("2027-{day}"))
+    == ["driver=ann", "no-driver=holiday", "driver=ann"]
+}
+
+test "a ride has no driver while the person whose turn it is is away" {
+  var broker = oak_broker()
+  expect broker.send("gran", "AWAY 2027-03-01 2027-03-18") == "OK"
+  expect broker.send("bob", "RIDE leo 2027-03-04")
+    == "OK oak 2027-03-04 no-driver=away:gran riders=leo,mia audience=ann,bob"
+  expect broker.send("gran", "BACK 2027-03-04") == "OK"
+  expect ["03-04", "03-11", "03-18"].map(day => broker.duty("2027-{day}"))
+    == ["driver=gran", "driver=ann", "no-driver=away:gran"]
+}
+
+test "only the organizer changes the roster" {
+  var broker = oak_broker()
+  line = each(
+    "HOUSEHOLD kim ann",
+    "TURN oak 2027-03-04 ann",
+    "CHILD leo oak lee",
+    "HOLIDAY 2027-03-04",
+    "SCHOOLDAY 2027-03-04",
+  )
+  expect broker.send("ann", line) == "ERR organizer"
+}
+
 test "a stranger can't tell a pool or a child from one that doesn't exist" {
   var broker = oak_broker()
   expect broker.send("pat", "RIDE {each("mia", "zoe")} 2027-03-04") == "ERR child"
@@ -64,6 +95,10 @@ test "a rejected request is told why" {
     ("CHILD zoe elm lee", "pool"),
     ("CHILD zoe oak ray", "household"),
     ("CHILD zoe oak lee,kim", "week"),
+    ("HOLIDAY", "args"),
+    ("HOLIDAY 2027-03-05 2027-03-04", "order"),
+    ("AWAY 2027-02-28 2027-03-04", "over"),
+    ("AWAY 2027-03-04 9999-12-31", "far"),
   ] {
     expect broker.send("olga", line) == "ERR {rejection}"
   }

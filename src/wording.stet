@@ -9,6 +9,8 @@ pub fn plan(shown: Plan) -> Text {
 pub fn duty(shown: Duty) -> Text {
   match shown {
     :driving(name) => "driver={name}"
+    :away(name) => "no-driver=away:{name}"
+    :holiday => "no-driver=holiday"
     :no_turn => "no-driver=no-turn"
   }
 }
