@@ -21,6 +21,7 @@ pub data Broker {
     people: Set.of<Name>(["olga", "ann", "bob", "cat", "dan", "gran", "pat", "sam"]),
     calendar: Calendar { zone: zone.Zone.new_utc(), over_at: none },
   },
+  positions: Map<Name, Int> = Map(),  // How far each person has read.
 }
 
 // Handles a request as talk.stet does. Returns the reply, without the message if it's an ERR.
@@ -43,6 +44,18 @@ fn Broker.commit(edit self, take draft: State) {
   saved_state.run_rules(@state, draft, edit tx)
   expect tx.broken_rule is none
   @state = draft
+}
+
+// Returns the person's mail since the last call, without "MAIL" and the numbers.
+pub fn Broker.news(edit self, name: Name) -> List<Text> {
+  caller = Caller { name, school: @school, first_open: @first_open }
+  var position = @positions.get(name) else 0, text = ""
+  while position < @state.inboxes.last_number(name) {
+    text.add(queries.next_mail(@state, caller, edit position))
+  }
+
+  @positions[name] = position
+  text.lines().map(line => "{line.trim_prefix("MAIL ").cut(' ').1 else panic("no number")}")
 }
 
 pub fn Broker.organize(edit self, lines: [Str]) {

@@ -8,3 +8,10 @@ pub type Name = Text where is_name(it)
 fn is_name(text: Str) -> Bool {
   1 <= text.size <= 32 and text[0] != '-' and text.bytes.all(c => c is 'a'..='z' | '0'..='9' | '-')
 }
+
+pub type NoteText = Text where is_note_text(it)
+
+// With a control character, such as CR, a note could pass for a line from someone else.
+fn is_note_text(text: Str) -> Bool {
+  1 <= text.size <= 1_000 and not text.char_list().any(c => c.is_unsafe_to_print())
+}

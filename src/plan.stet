@@ -7,10 +7,6 @@ pub data RideId { date: Date, pool: Name }
 
 pub RideId is Ordered
 
-pub RideId is Shown {
-  fn text(self) -> Text { "{@pool} {@date}" }
-}
-
 // Who is driving, or why nobody is.
 pub type Duty =
   | driving(Name)

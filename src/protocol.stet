@@ -1,7 +1,7 @@
 // Parses a line into a request. README.md lists the commands.
 import time { Date }
 import ./calendar { Span }
-import ./names { Name }
+import ./names { Name, NoteText }
 import ./plan { RideId }
 import ./rejection { Rejection }
 import ./roster { Child, Parents }
@@ -12,7 +12,10 @@ pub type Request = query(Query) | command(Command)
 pub type Query = ride(child: Name, date: Date) | car(RideId)
 
 // A request that changes something.
-pub type Command = organize(RosterChange) | set_away(Span, is_away: Bool)
+pub type Command =
+  | post(child: Name, date: Date, text: NoteText)
+  | organize(RosterChange)
+  | set_away(Span, is_away: Bool)
 
 pub type RosterChange =
   | household(name: Name, parents: Parents)
@@ -32,6 +35,10 @@ pub fn parse(line: [u8]) -> Request {
   match words[..] {
     ["RIDE", child, date] => :query(:ride(parse_name(child), parse_date(date)))
     ["CAR", pool, date] => :query(:car(parse_ride(pool, date)))
+    ["POST", child, date, _, ..] => {
+      note = NoteText.of(after_words(text, 3)) else fail Rejection.text
+      :command(:post(parse_name(child), parse_date(date), note))
+    }
     ["HOUSEHOLD", name, parents] => organize(:household(parse_name(name), parse_parents(parents)))
     ["TURN", pool, first, "-"] => organize(:turn(parse_name(pool), parse_date(first), none))
     ["TURN", pool, first, drivers] =>
@@ -47,7 +54,16 @@ pub fn parse(line: [u8]) -> Request {
   }
 }
 
-fn is_command(word: Str) -> Bool { word is "RIDE" | "CAR" | "HOUSEHOLD" | "TURN" | "CHILD" }
+fn is_command(word: Str) -> Bool {
+  word is "RIDE" | "CAR" | "POST" | "HOUSEHOLD" | "TURN" | "CHILD"
+}
+
+// Returns the rest of a line, with the spacing inside it as it was written.
+fn after_words(line: Str, count: Int) -> Str {
+  var rest = line.trim()
+  for word in line.words().list().first_items(count) { rest = rest.trim_prefix(word).trim_start() }
+  rest
+}
 
 fn organize(take change: RosterChange) -> Request { :command(:organize(change)) }
 

@@ -16,6 +16,8 @@ pub table Rejection | message: Str {
   week              | "add a date in the first household's week"
   seats             | "that pool has no seat left"
   order             | "the last date is before the first"
+  text              | "a note is 1 to 1000 bytes, with no control characters"
+  quota             | "you have too many on rides that aren't over"
 }
 
 pub fn Rejection.reply(self) -> Text { "ERR {@name} {@message}" }

@@ -1,0 +1,57 @@
+// Each person's mail, numbered in the order that it was sent. A number is never used again, so a
+// client that remembers its last one misses nothing and gets nothing twice.
+import server/store
+import ./names { Name }
+import ./plan { RideId }
+import ./ride { Event, Notice }
+
+pub data Mail { ride: RideId, event: Event }
+
+// The person, and the mail's number.
+type MailKey = (Name, Int)
+
+// What a piece of mail is about: its person, its ride, its kind and the number of its note.
+type Topic = (Name, RideId, Text, Int)
+
+data MailIndexes { topic: store.Index<Topic> }
+
+MailIndexes is store.Indexes<MailKey, Mail> {
+  // The store refuses any change that would give someone a second copy of a note.
+  fn add_keys(edit self, key: MailKey, mail: Mail) { @topic.add_unique(topic_of(key.0, mail)) }
+}
+
+fn topic_of(person: Name, mail: Mail) -> Topic {
+  match mail.event {
+    :note(number) => (person, mail.ride, "note", number)
+    :returned(number, _) => (person, mail.ride, "returned", number)
+  }
+}
+
+data Counter { last_number: Int }
+
+pub type Inboxes {
+  mail: store.Table<MailKey, Mail, store.InMemory, MailIndexes> = store.Table(),
+  counters: store.Table<Name, Counter> = store.Table(),
+}
+
+pub Inboxes is store.Tables
+
+pub fn Inboxes.new() -> Inboxes { Inboxes {} }
+
+pub fn Inboxes.last_number(self, person: Name) -> Int { @counters.get(person)?.last_number else 0 }
+
+pub fn Inboxes.deliver(edit self, ride: RideId, notices: [Notice]) {
+  for notice in notices {
+    number = @last_number(notice.to) + 1
+    @counters.put(notice.to, Counter { last_number: number })
+    @mail.insert((notice.to, number), Mail { ride, event: notice.event })
+  }
+}
+
+pub fn Inboxes.mail_after(self, person: Name, after: Int, limit: Int) -> List<(Int, Mail)> {
+  @mail.all()
+    .under(person)
+    .after((person, after))
+    .limit(limit)
+    .map(row => (row.key().1, row.value()))
+}

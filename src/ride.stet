@@ -1,0 +1,49 @@
+// One ride that someone has written about: who has had which of its notes, and so who has to be
+// told what. Other modules can't write its fields.
+import server/store
+import ./names { Name }
+import ./plan { Duty, Plan }
+
+// A ride's notes are numbered from 1.
+pub type Event =
+  | note(number: Int)
+  | returned(number: Int, Duty)  // Your note's ride has no driver.
+
+pub data Notice { to: Name, event: Event }
+
+pub type Ride {
+  pub readonly duty: Duty,
+  pub readonly audience: Set<Name>,
+  pub readonly senders: List<Name> = [],  // The sender of each note, in order.
+  // How many of the notes each person has had. Someone who leaves the audience stays in here, so
+  // that if they come back they get only the notes that they missed.
+  copied: Map<Name, Size> = Map(),
+}
+
+pub Ride is store.Row
+
+pub fn Ride.new(plan: Plan) -> Ride { Ride { duty: plan.duty, audience: plan.audience() } }
+
+pub fn Ride.post(edit self, sender: Name) -> List<Notice> {
+  @senders.push(sender)
+  var notices = catch_up(edit @copied, @audience, @senders.size)
+  if @duty.driver() is none {
+    notices.push(Notice { to: sender, event: :returned(@senders.size, @duty) })
+  }
+
+  notices
+}
+
+// Returns a copy of each note for each person in the audience who hasn't had it.
+fn catch_up(edit copied: Map<Name, Size>, audience: Set<Name>, note_count: Size) -> List<Notice> {
+  var copies = List<Notice>()
+  for person in audience {
+    for index in (copied.get(person) else 0)..note_count {
+      copies.push(Notice { to: person, event: :note(index + 1) })
+    }
+
+    copied[person] = note_count
+  }
+
+  copies
+}
