@@ -31,6 +31,7 @@ pub fn Broker.send(edit self, name: Name, line: Str) -> Text {
   reply = match protocol.parse(line) {
     :query(query) => queries.run(draft, caller, query)
     :command(command) => commands.run(edit draft, caller, command)
+    :listen(_) => panic("LISTEN needs a connection")
   } catch reason {
     return "ERR {reason.name}"
   }

@@ -1,5 +1,9 @@
 // These tests run the real main on a simulated network, disk and clock.
-import server/scenarios { checkpoint, send_sigterm, set_disk_fault, write_bytes }
+import tasks
+import server/scenarios {
+  checkpoint, close, power_loss, send_sigterm, set_disk_fault, start, wait, write_bytes,
+}
+import ./helpers
 
 with scenarios
 
@@ -32,6 +36,24 @@ fn send(connection: Str, line: Str) -> Text {
 // Opens a connection that's named after the person.
 fn sign_in(person: Str) {
   expect send(person, "LOGIN {token_of(person)}") == "OK {person}"
+}
+
+fn receive(connection: Str) -> Text {
+  write_bytes(connection, "", 1s).bytes().utf8_lossy().trim_end()
+}
+
+fn reconnect(person: Str) {
+  close(person)
+  sign_in(person)
+}
+
+// Starts the server on Monday 2027-03-01, with the pool oak, and with everyone signed in.
+fn with_oak(scenario: fn()) {
+  with_server(() => {
+    for person in people { sign_in(person) }
+    for line in helpers.oak { expect send("olga", line) == "OK" }
+    scenario()
+  })
 }
 
 test "nothing runs until a client has signed in" {
@@ -82,5 +104,64 @@ test "a shutdown doesn't wait for an idle client" {
     send_sigterm()
     expect since.exit_codes() == [0]
     expect checkpoint().at - since.at < 1000
+  })
+}
+
+test "a listener gets the mail that was waiting, and then new mail however long it takes" {
+  with_oak(() => {
+    expect send("ann", "POST mia 2027-03-04 Cello") == "OK 1 driver=gran"
+    expect send("gran", "LISTEN 0") == "OK\nMAIL 1 oak 2027-03-04 NOTE 1 mia ann Cello"
+    expect send("pat", "LISTEN 0") == "OK"
+
+    wait(10m)
+    expect receive("bob") == "BYE idle"
+    reconnect("bob")
+    expect send("bob", "POST leo 2027-03-04 Side gate") == "OK 2 driver=gran"
+    expect receive("gran") == "MAIL 2 oak 2027-03-04 NOTE 2 leo bob Side gate"
+    expect receive("pat") == ""
+    expect send("gran", "POST leo 2027-03-04 Fine")
+      == "OK 3 driver=gran\nMAIL 3 oak 2027-03-04 NOTE 3 leo gran Fine"
+  })
+}
+
+test "after a power failure, a listener carries on from its last number" {
+  with_oak(() => {
+    for n in 1..=2 {
+      expect send("ann", "POST mia 2027-03-04 {n}") == "OK {n} driver=gran"
+    }
+
+    power_loss()
+    start([])
+    reconnect("gran")
+    expect send("gran", "LISTEN 3").starts_with("ERR ahead ")
+    expect send("gran", "LISTEN -1").starts_with("ERR number ")
+    expect send("gran", "LISTEN 1") == "OK\nMAIL 2 oak 2027-03-04 NOTE 2 mia ann 2"
+  })
+}
+
+test "notes that are posted at once each reach the driver once, in the order of their numbers" {
+  with_oak(() => {
+    expect send("gran", "LISTEN 0") == "OK"
+    senders = ["ann", "bob", "olga"]
+    replies =
+      simulate(only: [], () => tasks.map(senders, name => send(name, "POST mia 2027-03-04 hi")))
+    lines = List.filled_by(3, i => {
+      sender = replies.find("OK {i + 1} driver=gran") else panic("a number was skipped")
+      "MAIL {i + 1} oak 2027-03-04 NOTE {i + 1} mia {senders[sender]} hi"
+    })
+
+    expect receive("gran") == lines.join("\n")
+  })
+}
+
+test "whatever fails, a confirmed note is kept, and a retry doesn't post it twice" {
+  with_oak(() => {
+    reply = simulate(() => send("ann", "POST mia 2027-03-04 Cello"))
+    for person in ["ann", "gran"] { reconnect(person) }
+    if reply != "OK 1 driver=gran" {
+      expect send("ann", "POST mia 2027-03-04 Cello") == "OK 1 driver=gran"
+    }
+
+    expect send("gran", "LISTEN 0") == "OK\nMAIL 1 oak 2027-03-04 NOTE 1 mia ann Cello"
   })
 }

@@ -7,7 +7,7 @@ import ./rejection { Rejection }
 import ./roster { Child, Parents }
 import ./rota { Rota, RotaNames }
 
-pub type Request = query(Query) | command(Command)
+pub type Request = query(Query) | command(Command) | listen(after: Int)
 
 pub type Query = ride(child: Name, date: Date) | car(RideId)
 
@@ -33,6 +33,7 @@ pub fn parse(line: [u8]) -> Request {
   text = line.utf8() else fail Rejection.unknown
   words = text.words().list()
   match words[..] {
+    ["LISTEN", after] => :listen(parse_number(after))
     ["RIDE", child, date] => :query(:ride(parse_name(child), parse_date(date)))
     ["CAR", pool, date] => :query(:car(parse_ride(pool, date)))
     ["POST", child, date, _, ..] => {
@@ -55,7 +56,7 @@ pub fn parse(line: [u8]) -> Request {
 }
 
 fn is_command(word: Str) -> Bool {
-  word is "RIDE" | "CAR" | "POST" | "HOUSEHOLD" | "TURN" | "CHILD"
+  word is "LISTEN" | "RIDE" | "CAR" | "POST" | "HOUSEHOLD" | "TURN" | "CHILD"
 }
 
 // Returns the rest of a line, with the spacing inside it as it was written.
@@ -85,6 +86,8 @@ fn parse_parents(word: Str) -> Parents { Parents.of(parse_names(word)) else fail
 fn parse_rota_names(word: Str) -> RotaNames {
   RotaNames.of(parse_names(word)) else fail Rejection.many
 }
+
+fn parse_number(word: Str) -> Int { word.parse_digits(10) else fail Rejection.number }
 
 fn parse_date(word: Str) -> Date { Date.parse(word) else fail Rejection.date }
 

@@ -18,6 +18,8 @@ pub table Rejection | message: Str {
   order             | "the last date is before the first"
   text              | "a note is 1 to 1000 bytes, with no control characters"
   quota             | "you have too many on rides that aren't over"
+  number            | "that isn't a whole number"
+  ahead             | "you haven't been sent that much mail"
 }
 
 pub fn Rejection.reply(self) -> Text { "ERR {@name} {@message}" }

@@ -24,18 +24,22 @@ pub const options: listener.Options = listener.Options {
   files_per_connection: 0,
 }
 
+// A signed-in client. Once it has sent LISTEN, `position` is the number of the last mail that it
+// has been sent.
+type Session { person: Name, school: read School, position: Int? = none }
+
 pub fn handle_connection(
   edit connection: listener.Connection,
   school: School,
   tokens: config.Tokens,
 ) {
   person = sign_in(edit connection, tokens) else return
+  var session = Session { person, school }
   loop {
-    connection.mark_idle()  // A shutdown doesn't wait for a connection that is between requests.
-    line = connection.read_line(max_line_size)
+    line = session.next_line(edit connection) else continue
     if line.trim().is_empty() { continue }
 
-    reply = respond(school, person, line) catch e {
+    reply = session.respond(line) catch e {
       match e {
         // The client may be speaking another protocol, so its later lines mustn't run as commands.
         Rejection(:unknown) => return connection.send("{Rejection.unknown.reply()}\n")
@@ -69,12 +73,42 @@ fn sign_in(edit connection: listener.Connection, tokens: config.Tokens) -> Name?
   none
 }
 
-fn respond(school: School, name: Name, line: [u8]) -> Text {
+// Sends the mail that's waiting, and reads a request. Returns none if more mail comes first.
+fn Session.next_line(edit self, edit connection: listener.Connection) -> List<u8>? {
+  var position = @position else {
+    connection.mark_idle()  // A shutdown doesn't wait for a connection that is between requests.
+    return connection.read_line(max_line_size)
+  }
+
+  // Mail that arrives meanwhile waits for the next call, so that it can't hold up requests.
+  last_waiting = database.state().inboxes.last_number(@person)
+  while position < last_waiting {
+    caller = @school.caller(@person, Clock.now())
+    lines = queries.next_mail(database.state(), caller, edit position)
+    connection.send(lines)
+  }
+
+  @position = position
+  news = database.watch(state => state.inboxes.last_number(@person) > position) catch _ {
+    fail listener.EndReason.aborted
+  }
+
+  connection.idle_timeout = forever  // A client may only listen. TCP keepalive drops a dead one.
+  connection.mark_idle()
+  connection.read_line_or(max_line_size, news.key, () => news.is_due())
+}
+
+fn Session.respond(edit self, line: [u8]) -> Text {
   match protocol.parse(line) {
-    :query(query) => queries.run(database.state(), school.caller(name, Clock.now()), query)
+    :listen(after) => {
+      if after > database.state().inboxes.last_number(@person) { fail Rejection.ahead }
+      @position = after
+      "OK"
+    }
+    :query(query) => queries.run(database.state(), @school.caller(@person, Clock.now()), query)
     :command(command) => database.change(
       rules.no_caller(),
-      (state, tx) => commands.run(edit state, school.caller(name, tx.now), command),
+      (state, tx) => commands.run(edit state, @school.caller(@person, tx.now), command),
     )
   }
 }
