@@ -5,6 +5,7 @@ import ./caller { Caller }
 import ./notes { Note }
 import ./protocol { Command, RosterChange }
 import ./rejection { Rejection }
+import ./roster { Roster }
 import ./state { State }
 import ./wording
 
@@ -16,30 +17,31 @@ pub fn run(edit state: State, caller: Caller, command: Command) -> Text {
       number = state.post(ride, Note { sender: caller.name, child, text })
       return "OK {number} {wording.duty(state.ride(ride).duty)}"
     }
-    :organize(change) => organize(edit state, caller, change)
+    :organize(change) => {
+      if not caller.is_organizer() { fail Rejection.organizer }
+      state.edit_roster(roster => organize(edit roster, caller, change))
+    }
     :set_away(span, is_away) => for date in span.open_dates(caller.first_open) {
-      state.roster.set_away(caller.name, date, is_away)
+      state.set_away(caller.name, date, is_away)
     }
   }
 
   "OK"
 }
 
-fn organize(edit state: State, caller: Caller, change: RosterChange) {
-  if not caller.is_organizer() { fail Rejection.organizer }
-
+fn organize(edit roster: Roster, caller: Caller, change: RosterChange) {
   match change {
     :household(name, parents) => {
       caller.school.check_people(parents)
-      state.roster.set_household(name, parents)
+      roster.set_household(name, parents)
     }
     :turn(pool, first, drivers) => {
       if drivers is some(people) { caller.school.check_people(people) }
-      state.roster.set_turn(pool, first, drivers)
+      roster.set_turn(pool, first, drivers)
     }
-    :child(name, child) => state.roster.set_child(name, child)
+    :child(name, child) => roster.set_child(name, child)
     :set_holiday(span, is_holiday) => for date in span.open_dates(caller.first_open) {
-      state.roster.set_holiday(date, is_holiday)
+      roster.set_holiday(date, is_holiday)
     }
   }
 }

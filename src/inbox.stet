@@ -24,6 +24,8 @@ fn topic_of(person: Name, mail: Mail) -> Topic {
   match mail.event {
     :note(number) => (person, mail.ride, "note", number)
     :returned(number, _) => (person, mail.ride, "returned", number)
+    :changed(_) => (person, mail.ride, "changed", 0)
+    :released => (person, mail.ride, "released", 0)
   }
 }
 
@@ -40,12 +42,24 @@ pub fn Inboxes.new() -> Inboxes { Inboxes {} }
 
 pub fn Inboxes.last_number(self, person: Name) -> Int { @counters.get(person)?.last_number else 0 }
 
+// News replaces older news on the same topic, so a driver who keeps changing their mind can't fill
+// anyone's inbox.
 pub fn Inboxes.deliver(edit self, ride: RideId, notices: [Notice]) {
   for notice in notices {
+    mail = Mail { ride, event: notice.event }
+    if mail.event is not :note(_)
+        and @mail.find(it => it.topic, topic_of(notice.to, mail)) is some((outdated, _)) {
+      @mail.remove(outdated)
+    }
+
     number = @last_number(notice.to) + 1
     @counters.put(notice.to, Counter { last_number: number })
-    @mail.insert((notice.to, number), Mail { ride, event: notice.event })
+    @mail.insert((notice.to, number), mail)
   }
+}
+
+pub fn Inboxes.count_copies(self, person: Name, ride: RideId) -> Int {
+  @mail.all_by(it => it.topic).under((person, ride, "note")).count()
 }
 
 pub fn Inboxes.mail_after(self, person: Name, after: Int, limit: Int) -> List<(Int, Mail)> {

@@ -18,6 +18,14 @@ pub fn Duty.driver(self) -> Name? {
   if self is :driving(name) { name } else { none }
 }
 
+// Whose ride it is, whether or not they can drive it.
+pub fn Duty.holder(self) -> Name? {
+  match self {
+    :driving(name) | :away(name) => name
+    :holiday | :no_turn => none
+  }
+}
+
 // `parents` are those whose households have the `riders` that week.
 pub data Plan { duty: Duty, riders: List<Name> = [], parents: Set<Name> = Set() }
 

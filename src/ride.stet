@@ -8,6 +8,8 @@ import ./plan { Duty, Plan }
 pub type Event =
   | note(number: Int)
   | returned(number: Int, Duty)  // Your note's ride has no driver.
+  | changed(Duty)                // The ride has another driver now, or none.
+  | released                     // You're no longer its driver.
 
 pub data Notice { to: Name, event: Event }
 
@@ -20,7 +22,7 @@ pub type Ride {
   copied: Map<Name, Size> = Map(),
 }
 
-pub Ride is store.Row
+pub Ride is store.Row, Equal
 
 pub fn Ride.new(plan: Plan) -> Ride { Ride { duty: plan.duty, audience: plan.audience() } }
 
@@ -32,6 +34,30 @@ pub fn Ride.post(edit self, sender: Name) -> List<Notice> {
   }
 
   notices
+}
+
+// Brings the ride into line with a plan, which may be the one that it has already.
+pub fn Ride.follow(edit self, plan: Plan) -> List<Notice> {
+  audience = plan.audience()
+  var notices = List<Notice>()
+  if plan.duty != @duty {
+    for person in (copy @audience).union(audience) {
+      notices.push(Notice { to: person, event: :changed(plan.duty) })
+    }
+  }
+
+  if @duty.driver() is some(former) and plan.duty.driver() != former {
+    notices.push(Notice { to: former, event: :released })
+    if plan.duty.driver() is none { notices.append(return_notes(@senders, plan.duty)) }
+  }
+
+  @duty = plan.duty
+  @audience = audience
+  notices + catch_up(edit @copied, @audience, @senders.size)
+}
+
+fn return_notes(senders: [Name], reason: Duty) -> List<Notice> {
+  List.filled_by(senders.size, i => Notice { to: senders[i], event: :returned(i + 1, reason) })
 }
 
 // Returns a copy of each note for each person in the audience who hasn't had it.

@@ -89,6 +89,8 @@ pub fn Roster.set_away(edit self, person: Name, date: Date, is_away: Bool) {
 
 pub fn Roster.pool_of(self, child: Name) -> Name? { @children.get(child)?.pool }
 
+pub fn Roster.pool_names(self) -> List<Name> { @pools.all().keys() }
+
 pub fn Roster.has_pool(self, pool: Name) -> Bool { @pools.has(pool) }
 
 pub fn Roster.is_away(self, person: Name, date: Date) -> Bool { @away.has((date, person)) }

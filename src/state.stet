@@ -1,14 +1,16 @@
 // The stored data, and the rules that every change to it has to follow.
+import time { Date }
 import server/saved_state
 import server/store
 import ./inbox { Inboxes }
+import ./names { Name }
 import ./notes { Note, Notes }
 import ./plan { RideId }
 import ./ride { Ride }
 import ./roster { Roster }
 
 pub type State {
-  pub roster: Roster = Roster(),
+  pub readonly roster: Roster = Roster(),
   rides: store.Table<RideId, Ride> = store.Table(),  // Most rides have no row, and need none.
   pub readonly notes: Notes = Notes(),
   pub readonly inboxes: Inboxes = Inboxes(),
@@ -21,7 +23,15 @@ pub const database = saved_state.Database<State>.new()
 pub fn State.new() -> State { State {} }
 
 pub State is saved_state.Stored {
-  fn rules(_before: State, _after: State, edit _tx: saved_state.Tx) {}
+  // This runs after every change, and nothing is saved if a rule is broken.
+  fn rules(before: State, after: State, edit tx: saved_state.Tx) {
+    all_copied = after.rides.all_changes(before.rides, (id, _, changed) => {
+      ride = changed else return true
+      ride.audience.all(person => after.inboxes.count_copies(person, id) == after.notes.count(id))
+    })
+
+    tx.guard_rule("everyone in a ride's audience has all of its notes", all_copied)
+  }
 }
 
 pub fn State.ride(self, id: RideId) -> Ride { @rides.get(id) else Ride(@roster.plan(id)) }
@@ -36,4 +46,26 @@ pub fn State.post(edit self, id: RideId, note: Note) -> Int {
   }
 
   ride.senders.size
+}
+
+// Every ride is worked out again afterward, so no edit can leave one with the wrong audience.
+pub fn State.edit_roster<E>(edit self, make_edit: fn(edit Roster) fails E) {
+  make_edit(edit @roster)
+  for id in @rides.all().keys() { @settle(id, @ride(id)) }
+}
+
+// The households are told even if nobody has written about the ride yet.
+pub fn State.set_away(edit self, person: Name, date: Date, is_away: Bool) {
+  held = @roster.pool_names()
+    .map(pool => RideId { date, pool })
+    .map(id => (id, @ride(id)))
+    .filter(((_, ride)) => ride.duty.holder() == person)
+  @roster.set_away(person, date, is_away)
+  for (id, ride) in take held { @settle(id, ride) }
+}
+
+// Saves a ride as the roster now has it, and tells the people whom that affects.
+fn State.settle(edit self, id: RideId, take ride: Ride) {
+  @inboxes.deliver(id, ride.follow(@roster.plan(id)))
+  if @rides.get(id) != ride { @rides.put(id, ride) }
 }

@@ -15,6 +15,8 @@ fn event(shown: Mail, notes: Notes) -> Text {
       "NOTE {number} {note.child} {note.sender} {note.text}"
     }
     :returned(number, reason) => "RETURNED {number} {duty(reason)}"
+    :changed(now) => "CHANGED {duty(now)}"
+    :released => "RELEASED"
   }
 }
 

@@ -1,0 +1,74 @@
+import ./helpers { Broker, oak_broker }
+
+// Ann has left a note on Gran's ride, and everyone has read their mail.
+fn broker_with_note() -> Broker {
+  var broker = oak_broker()
+  expect broker.send("ann", "POST mia 2027-03-04 Cello") == "OK 1 driver=gran"
+  for person in ["ann", "bob", "gran"] { _ = broker.news(person) }
+  broker
+}
+
+// The person's new mail, all of which has to be about that ride.
+fn Broker.events(edit self, person: Name) -> List<Text> {
+  @news(person).map(line => "{line.strip_prefix("oak 2027-03-04 ") else panic("another ride")}")
+}
+
+test "when the turns change, the new driver gets the notes and the former one is released" {
+  var broker = broker_with_note()
+  broker.organize(["TURN oak 2027-03-04 pat"])
+  expect broker.events("pat") == ["CHANGED driver=pat", "NOTE 1 mia ann Cello"]
+  expect broker.events("gran") == ["CHANGED driver=pat", "RELEASED"]
+  expect broker.events("bob") == ["CHANGED driver=pat"]
+}
+
+test "a parent who joins a household gets the standing notes, and one who leaves gets no more" {
+  var broker = broker_with_note()
+  broker.organize(["HOUSEHOLD kim cat"])
+  expect broker.send("cat", "POST leo 2027-03-04 Gate") == "OK 2 driver=gran"
+  expect broker.events("cat") == ["NOTE 1 mia ann Cello", "NOTE 2 leo cat Gate"]
+  expect broker.events("bob").is_empty()
+}
+
+test "a note is reported back when its ride loses its driver, and isn't copied again later" {
+  var broker = broker_with_note()
+  expect broker.send("gran", "AWAY 2027-03-04") == "OK"
+  expect broker.events("ann") == ["CHANGED no-driver=away:gran", "RETURNED 1 no-driver=away:gran"]
+  expect broker.events("gran") == ["CHANGED no-driver=away:gran", "RELEASED"]
+
+  expect broker.send("bob", "POST leo 2027-03-04 Gate") == "OK 2 no-driver=away:gran"
+  expect broker.send("gran", "BACK 2027-03-04") == "OK"
+  expect broker.events("gran") == ["CHANGED driver=gran", "NOTE 2 leo bob Gate"]
+}
+
+test "a holiday, or the end of the turns, takes a ride's driver too" {
+  var broker = broker_with_note()
+  (line, reason) = each(("HOLIDAY 2027-03-04", "holiday"), ("TURN oak 2027-03-04 -", "no-turn"))
+  broker.organize([line])
+  expect broker.events("ann") == ["CHANGED no-driver={reason}", "RETURNED 1 no-driver={reason}"]
+}
+
+test "the households hear that their driver is away, even if the ride has no notes" {
+  var broker = oak_broker()
+  expect broker.send("gran", "AWAY 2027-03-01 2027-03-14") == "OK"
+  expect broker.events("bob") == ["CHANGED no-driver=away:gran"]
+}
+
+test "only the latest news of a driver is kept" {
+  var broker = broker_with_note()
+  for _ in 0..5 {
+    for word in ["AWAY", "BACK"] { expect broker.send("gran", "{word} 2027-03-04") == "OK" }
+  }
+
+  expect broker.events("bob") == ["CHANGED driver=gran"]
+  expect broker.events("gran") == ["RELEASED", "CHANGED driver=gran"]
+}
+
+test "a change that leaves someone in the audience without a note is refused" {
+  before = broker_with_note().state
+  id = RideId { date: helpers.date("2027-03-04"), pool: "oak" }
+  var after = copy before, ride = before.ride(id), tx = saved_state.fake_tx("", Moment.epoch())
+  _ = ride.follow(plan.Plan { duty: :driving("pat") })
+  after.rides.put(id, ride)
+  saved_state.run_rules(before, after, edit tx)
+  expect tx.broken_rule is not none
+}
