@@ -15,6 +15,15 @@ pub fn ride_of_child(state: State, caller: Caller, child: Name, date: Date) -> R
   ride
 }
 
+pub fn ride_of_own_child(state: State, caller: Caller, child: Name, date: Date) -> RideId {
+  ride = ride_of_child(state, caller, child, date)
+  if not (caller.is_organizer() or state.roster.is_parent(caller.name, child)) {
+    fail Rejection.parent
+  }
+
+  ride
+}
+
 pub fn ride_of_pool(state: State, caller: Caller, ride: RideId) -> RideId {
   calendar.check_open(ride.date, caller.first_open)
   if not (state.roster.has_pool(ride.pool) and is_involved(state, caller, ride)) {

@@ -17,6 +17,11 @@ pub fn run(edit state: State, caller: Caller, command: Command) -> Text {
       number = state.post(ride, Note { sender: caller.name, child, text })
       return "OK {number} {wording.duty(state.ride(ride).duty)}"
     }
+    :set_absent(child, date, is_absent) => {
+      ride = access.ride_of_own_child(state, caller, child, date)
+      state.set_absent(ride, caller.name, child, is_absent)
+      return "OK {wording.duty(state.ride(ride).duty)}"
+    }
     :organize(change) => {
       if not caller.is_organizer() { fail Rejection.organizer }
       state.edit_roster(roster => organize(edit roster, caller, change))

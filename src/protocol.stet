@@ -14,6 +14,7 @@ pub type Query = ride(child: Name, date: Date) | car(RideId)
 // A request that changes something.
 pub type Command =
   | post(child: Name, date: Date, text: NoteText)
+  | set_absent(child: Name, date: Date, is_absent: Bool)
   | organize(RosterChange)
   | set_away(Span, is_away: Bool)
 
@@ -40,6 +41,8 @@ pub fn parse(line: [u8]) -> Request {
       note = NoteText.of(after_words(text, 3)) else fail Rejection.text
       :command(:post(parse_name(child), parse_date(date), note))
     }
+    ["ABSENT", child, date] => :command(:set_absent(parse_name(child), parse_date(date), true))
+    ["PRESENT", child, date] => :command(:set_absent(parse_name(child), parse_date(date), false))
     ["HOUSEHOLD", name, parents] => organize(:household(parse_name(name), parse_parents(parents)))
     ["TURN", pool, first, "-"] => organize(:turn(parse_name(pool), parse_date(first), none))
     ["TURN", pool, first, drivers] =>
@@ -56,7 +59,7 @@ pub fn parse(line: [u8]) -> Request {
 }
 
 fn is_command(word: Str) -> Bool {
-  word is "LISTEN" | "RIDE" | "CAR" | "POST" | "HOUSEHOLD" | "TURN" | "CHILD"
+  word is "LISTEN" | "RIDE" | "CAR" | "POST" | "ABSENT" | "PRESENT" | "HOUSEHOLD" | "TURN" | "CHILD"
 }
 
 // Returns the rest of a line, with the spacing inside it as it was written.

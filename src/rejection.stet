@@ -20,6 +20,7 @@ pub table Rejection | message: Str {
   quota             | "you have too many on rides that aren't over"
   number            | "that isn't a whole number"
   ahead             | "you haven't been sent that much mail"
+  parent            | "only that child's households may do that"
 }
 
 pub fn Rejection.reply(self) -> Text { "ERR {@name} {@message}" }

@@ -36,6 +36,7 @@ pub type Roster {
   children: store.Table<Name, Child, store.InMemory, ChildIndexes> = store.Table(),
   holidays: store.Table<Date, Mark> = store.Table(),
   away: store.Table<(Date, Name), Mark> = store.Table(),
+  absences: store.Table<(Date, Name), Mark> = store.Table(),
 }
 
 pub Roster is store.Tables
@@ -85,6 +86,10 @@ pub fn Roster.set_away(edit self, person: Name, date: Date, is_away: Bool) {
   if is_away { @away.put((date, person), Mark {}) } else { @away.remove((date, person)) }
 }
 
+pub fn Roster.set_absent(edit self, child: Name, date: Date, is_absent: Bool) {
+  if is_absent { @absences.put((date, child), Mark {}) } else { @absences.remove((date, child)) }
+}
+
 // ## Working out a ride
 
 pub fn Roster.pool_of(self, child: Name) -> Name? { @children.get(child)?.pool }
@@ -95,6 +100,8 @@ pub fn Roster.has_pool(self, pool: Name) -> Bool { @pools.has(pool) }
 
 pub fn Roster.is_away(self, person: Name, date: Date) -> Bool { @away.has((date, person)) }
 
+pub fn Roster.is_absent(self, child: Name, date: Date) -> Bool { @absences.has((date, child)) }
+
 pub fn Roster.plan(self, ride: RideId) -> Plan {
   if @holidays.has(ride.date) { return Plan { duty: :holiday } }
   holder = @drivers(ride)?.name_on(ride.date) else return Plan { duty: :no_turn }
@@ -103,6 +110,7 @@ pub fn Roster.plan(self, ride: RideId) -> Plan {
   }
 
   for (name, child) in @children_in(ride.pool) {
+    if @is_absent(name, ride.date) { continue }
     plan.riders.push(name)
     plan.parents.extend(@parents_in(child.households.name_on(ride.date)))
   }
@@ -114,10 +122,11 @@ pub fn Roster.plan(self, ride: RideId) -> Plan {
 // is doesn't matter.
 pub fn Roster.is_member(self, person: Name, ride: RideId) -> Bool {
   if @drivers(ride) is some(drivers) and drivers.names.has(person) { return true }
-  @children_in(ride.pool).any(((_, child)) => @is_parent(person, child))
+  @children_in(ride.pool).any(((name, _)) => @is_parent(person, name))
 }
 
-fn Roster.is_parent(self, person: Name, child: Child) -> Bool {
+pub fn Roster.is_parent(self, person: Name, child_name: Name) -> Bool {
+  child = @children.get(child_name) else return false
   child.households.names.any(household => @parents_in(household).has(person))
 }
 

@@ -64,6 +64,21 @@ pub fn State.set_away(edit self, person: Name, date: Date, is_away: Bool) {
   for (id, ride) in take held { @settle(id, ride) }
 }
 
+// Leaves a note too, so that whoever ends up driving knows whether to wait. It's posted while the
+// child counts as riding, so that their own household gets it.
+pub fn State.set_absent(edit self, id: RideId, sender: Name, child: Name, is_absent: Bool) {
+  if @roster.is_absent(child, id.date) == is_absent { return }
+  if is_absent {
+    _ = @post(id, Note { sender, child, text: "(won't be riding)" })
+  }
+
+  @roster.set_absent(child, id.date, is_absent)
+  @settle(id, @ride(id))
+  if not is_absent {
+    _ = @post(id, Note { sender, child, text: "(is riding after all)" })
+  }
+}
+
 // Saves a ride as the roster now has it, and tells the people whom that affects.
 fn State.settle(edit self, id: RideId, take ride: Ride) {
   @inboxes.deliver(id, ride.follow(@roster.plan(id)))

@@ -53,6 +53,28 @@ test "the households hear that their driver is away, even if the ride has no not
   expect broker.events("bob") == ["CHANGED no-driver=away:gran"]
 }
 
+test "an absent child's household drops out, and catches up if the child rides after all" {
+  var broker = broker_with_note()
+  for _ in 0..2 {
+    expect broker.send("bob", "ABSENT leo 2027-03-04") == "OK driver=gran"
+  }
+
+  expect broker.send("bob", "RIDE leo 2027-03-04").ends_with(" riders=mia audience=ann,gran")
+  expect broker.send("ann", "POST mia 2027-03-04 Gate") == "OK 3 driver=gran"
+  expect broker.events("gran") == ["NOTE 2 leo bob (won't be riding)", "NOTE 3 mia ann Gate"]
+  expect broker.events("bob") == ["NOTE 2 leo bob (won't be riding)"]
+
+  expect broker.send("bob", "PRESENT leo 2027-03-04") == "OK driver=gran"
+  expect broker.events("bob") == ["NOTE 3 mia ann Gate", "NOTE 4 leo bob (is riding after all)"]
+}
+
+test "only a child's households and the organizer can say that the child is absent" {
+  var broker = oak_broker()
+  expect broker.send(each("ann", "gran"), "ABSENT leo 2027-03-04") == "ERR parent"
+  expect broker.send("pat", "ABSENT leo 2027-03-04") == "ERR child"
+  expect broker.send("olga", "ABSENT leo 2027-03-04") == "OK driver=gran"
+}
+
 test "only the latest news of a driver is kept" {
   var broker = broker_with_note()
   for _ in 0..5 {
