@@ -45,6 +45,7 @@ fn organize(edit roster: Roster, caller: Caller, change: RosterChange) {
       roster.set_turn(pool, first, drivers)
     }
     :child(name, child) => roster.set_child(name, child)
+    :leave(child) => roster.remove_child(child)
     :set_holiday(span, is_holiday) => for date in span.open_dates(caller.first_open) {
       roster.set_holiday(date, is_holiday)
     }

@@ -24,6 +24,7 @@ fn topic_of(person: Name, mail: Mail) -> Topic {
   match mail.event {
     :note(number) => (person, mail.ride, "note", number)
     :returned(number, _) => (person, mail.ride, "returned", number)
+    :stranded(number) => (person, mail.ride, "stranded", number)
     :changed(_) => (person, mail.ride, "changed", 0)
     :released => (person, mail.ride, "released", 0)
   }

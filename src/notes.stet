@@ -28,6 +28,10 @@ pub fn Notes.count(self, ride: RideId) -> Int { @rows.count_under(ride) }
 
 pub fn Notes.get(self, ride: RideId, number: Int) -> Note? { @rows.get((ride, number)) }
 
+pub fn Notes.on_ride(self, ride: RideId) -> List<(Int, Note)> {
+  @rows.all().under(ride).map(row => (row.key().1, row.value()))
+}
+
 pub fn Notes.add(edit self, ride: RideId, note: Note) {
   on_this_ride = @rows.all_with_key(it => it.sender, note.sender).under(ride).count()
   if on_this_ride >= max_per_ride or @rows.count_by(it => it.sender, note.sender) >= max_standing {

@@ -22,6 +22,7 @@ pub type RosterChange =
   | household(name: Name, parents: Parents)
   | turn(pool: Name, first: Date, drivers: RotaNames?)
   | child(name: Name, child: Child)
+  | leave(child: Name)
   | set_holiday(Span, is_holiday: Bool)
 
 // Returns the token, if the line is a LOGIN.
@@ -49,6 +50,7 @@ pub fn parse(line: [u8]) -> Request {
       organize(:turn(parse_name(pool), parse_date(first), parse_rota_names(drivers)))
     ["CHILD", name, pool, households] => parse_child(name, pool, households, none)
     ["CHILD", name, pool, households, week] => parse_child(name, pool, households, parse_date(week))
+    ["LEAVE", child] => organize(:leave(parse_name(child)))
     ["HOLIDAY", ..] => organize(:set_holiday(parse_span(words[1..]), true))
     ["SCHOOLDAY", ..] => organize(:set_holiday(parse_span(words[1..]), false))
     ["AWAY", ..] => :command(:set_away(parse_span(words[1..]), true))
@@ -60,6 +62,7 @@ pub fn parse(line: [u8]) -> Request {
 
 fn is_command(word: Str) -> Bool {
   word is "LISTEN" | "RIDE" | "CAR" | "POST" | "ABSENT" | "PRESENT" | "HOUSEHOLD" | "TURN" | "CHILD"
+    | "LEAVE"
 }
 
 // Returns the rest of a line, with the spacing inside it as it was written.

@@ -8,6 +8,7 @@ import ./plan { Duty, Plan }
 pub type Event =
   | note(number: Int)
   | returned(number: Int, Duty)  // Your note's ride has no driver.
+  | stranded(number: Int)        // The child that your note is about has left the pool.
   | changed(Duty)                // The ride has another driver now, or none.
   | released                     // You're no longer its driver.
 

@@ -78,6 +78,11 @@ pub fn Roster.set_child(edit self, name: Name, child: Child) {
   @children.put(name, child)
 }
 
+pub fn Roster.remove_child(edit self, name: Name) {
+  if not @children.has(name) { fail Rejection.child }
+  @children.remove(name)
+}
+
 pub fn Roster.set_holiday(edit self, date: Date, is_holiday: Bool) {
   if is_holiday { @holidays.put(date, Mark {}) } else { @holidays.remove(date) }
 }
@@ -93,6 +98,11 @@ pub fn Roster.set_absent(edit self, child: Name, date: Date, is_absent: Bool) {
 // ## Working out a ride
 
 pub fn Roster.pool_of(self, child: Name) -> Name? { @children.get(child)?.pool }
+
+// Returns the children who are no longer in the pool that they were in.
+pub fn Roster.leavers_since(self, before: Roster) -> List<Name> {
+  before.children.all().keys().filter(child => @pool_of(child) != before.pool_of(child))
+}
 
 pub fn Roster.pool_names(self) -> List<Name> { @pools.all().keys() }
 

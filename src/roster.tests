@@ -66,6 +66,7 @@ test "only the organizer changes the roster" {
     "HOUSEHOLD kim ann",
     "TURN oak 2027-03-04 ann",
     "CHILD leo oak lee",
+    "LEAVE leo",
     "HOLIDAY 2027-03-04",
     "SCHOOLDAY 2027-03-04",
   )
@@ -95,6 +96,7 @@ test "a rejected request is told why" {
     ("CHILD zoe elm lee", "pool"),
     ("CHILD zoe oak ray", "household"),
     ("CHILD zoe oak lee,kim", "week"),
+    ("LEAVE zoe", "child"),
     ("HOLIDAY", "args"),
     ("HOLIDAY 2027-03-05 2027-03-04", "order"),
     ("AWAY 2027-02-28 2027-03-04", "over"),

@@ -6,7 +6,7 @@ import ./inbox { Inboxes }
 import ./names { Name }
 import ./notes { Note, Notes }
 import ./plan { RideId }
-import ./ride { Ride }
+import ./ride { Notice, Ride }
 import ./roster { Roster }
 
 pub type State {
@@ -50,8 +50,23 @@ pub fn State.post(edit self, id: RideId, note: Note) -> Int {
 
 // Every ride is worked out again afterward, so no edit can leave one with the wrong audience.
 pub fn State.edit_roster<E>(edit self, make_edit: fn(edit Roster) fails E) {
+  before = copy @roster
   make_edit(edit @roster)
-  for id in @rides.all().keys() { @settle(id, @ride(id)) }
+  leavers = @roster.leavers_since(before)
+  for id in @rides.all().keys() {
+    @settle(id, @ride(id))
+    for child in leavers {
+      if before.pool_of(child) == id.pool { @return_notes_about(child, id) }
+    }
+  }
+}
+
+// These notes stay with the old pool, so the child's new driver won't see them.
+fn State.return_notes_about(edit self, child: Name, id: RideId) {
+  notices = @notes.on_ride(id)
+    .filter(((_, note)) => note.child == child)
+    .map(((number, note)) => Notice { to: note.sender, event: :stranded(number) })
+  @inboxes.deliver(id, notices)
 }
 
 // The households are told even if nobody has written about the ride yet.

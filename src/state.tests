@@ -75,6 +75,21 @@ test "only a child's households and the organizer can say that the child is abse
   expect broker.send("olga", "ABSENT leo 2027-03-04") == "OK driver=gran"
 }
 
+test "the notes about a child who leaves the pool are reported back to their senders" {
+  var broker = broker_with_note()
+  broker.organize([
+    "TURN elm 2027-03-04 pat",
+    "CHILD mia oak lee",
+    "CHILD zoe oak kim",
+    "LEAVE zoe",
+  ])
+  expect broker.events("ann").is_empty()
+
+  broker.organize([each("LEAVE mia", "CHILD mia elm lee")])
+  expect broker.send("bob", "POST leo 2027-03-04 Gate") == "OK 2 driver=gran"
+  expect broker.events("ann") == ["RETURNED 1 no-driver=left-pool"]
+}
+
 test "only the latest news of a driver is kept" {
   var broker = broker_with_note()
   for _ in 0..5 {

@@ -15,6 +15,7 @@ fn event(shown: Mail, notes: Notes) -> Text {
       "NOTE {number} {note.child} {note.sender} {note.text}"
     }
     :returned(number, reason) => "RETURNED {number} {duty(reason)}"
+    :stranded(number) => "RETURNED {number} no-driver=left-pool"
     :changed(now) => "CHANGED {duty(now)}"
     :released => "RELEASED"
   }
