@@ -34,5 +34,7 @@ pub fn ride_of_pool(state: State, caller: Caller, ride: RideId) -> RideId {
 }
 
 fn is_involved(state: State, caller: Caller, ride: RideId) -> Bool {
-  caller.is_organizer() or state.roster.is_member(caller.name, ride)
+  caller.is_organizer()
+    or state.roster.is_member(caller.name, ride)
+    or state.ride(ride).substitute == caller.name
 }

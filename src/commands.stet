@@ -7,6 +7,7 @@ import ./protocol { Command, RosterChange }
 import ./rejection { Rejection }
 import ./roster { Roster }
 import ./state { State }
+import ./swapping
 import ./wording
 
 // Returns the reply.
@@ -22,6 +23,10 @@ pub fn run(edit state: State, caller: Caller, command: Command) -> Text {
       state.set_absent(ride, caller.name, child, is_absent)
       return "OK {wording.duty(state.ride(ride).duty)}"
     }
+    :offer(ride, to, in_return) =>
+      return "OK {swapping.offer(edit state, caller, ride, to, in_return)}"
+    :accept(number) => swapping.accept(edit state, caller, number)
+    :decline(number) => swapping.decline(edit state, caller, number)
     :organize(change) => {
       if not caller.is_organizer() { fail Rejection.organizer }
       state.edit_roster(roster => organize(edit roster, caller, change))

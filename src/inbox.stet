@@ -10,7 +10,7 @@ pub data Mail { ride: RideId, event: Event }
 // The person, and the mail's number.
 type MailKey = (Name, Int)
 
-// What a piece of mail is about: its person, its ride, its kind and the number of its note.
+// What a piece of mail is about: its person, its ride, its kind and the number of its note or swap.
 type Topic = (Name, RideId, Text, Int)
 
 data MailIndexes { topic: store.Index<Topic> }
@@ -25,6 +25,7 @@ fn topic_of(person: Name, mail: Mail) -> Topic {
     :note(number) => (person, mail.ride, "note", number)
     :returned(number, _) => (person, mail.ride, "returned", number)
     :stranded(number) => (person, mail.ride, "stranded", number)
+    :swap(number) => (person, mail.ride, "swap", number)
     :changed(_) => (person, mail.ride, "changed", 0)
     :released => (person, mail.ride, "released", 0)
   }

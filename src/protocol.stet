@@ -15,6 +15,9 @@ pub type Query = ride(child: Name, date: Date) | car(RideId)
 pub type Command =
   | post(child: Name, date: Date, text: NoteText)
   | set_absent(child: Name, date: Date, is_absent: Bool)
+  | offer(ride: RideId, to: Name, in_return: Date?)
+  | accept(number: Int)
+  | decline(number: Int)
   | organize(RosterChange)
   | set_away(Span, is_away: Bool)
 
@@ -44,6 +47,11 @@ pub fn parse(line: [u8]) -> Request {
     }
     ["ABSENT", child, date] => :command(:set_absent(parse_name(child), parse_date(date), true))
     ["PRESENT", child, date] => :command(:set_absent(parse_name(child), parse_date(date), false))
+    ["SWAP", pool, date, to] => :command(:offer(parse_ride(pool, date), parse_name(to), none))
+    ["SWAP", pool, date, to, in_return] =>
+      :command(:offer(parse_ride(pool, date), parse_name(to), parse_date(in_return)))
+    ["ACCEPT", number] => :command(:accept(parse_number(number)))
+    ["DECLINE", number] => :command(:decline(parse_number(number)))
     ["HOUSEHOLD", name, parents] => organize(:household(parse_name(name), parse_parents(parents)))
     ["TURN", pool, first, "-"] => organize(:turn(parse_name(pool), parse_date(first), none))
     ["TURN", pool, first, drivers] =>
@@ -61,8 +69,8 @@ pub fn parse(line: [u8]) -> Request {
 }
 
 fn is_command(word: Str) -> Bool {
-  word is "LISTEN" | "RIDE" | "CAR" | "POST" | "ABSENT" | "PRESENT" | "HOUSEHOLD" | "TURN" | "CHILD"
-    | "LEAVE"
+  word is "LISTEN" | "RIDE" | "CAR" | "POST" | "ABSENT" | "PRESENT" | "SWAP" | "ACCEPT" | "DECLINE"
+    | "HOUSEHOLD" | "TURN" | "CHILD" | "LEAVE"
 }
 
 // Returns the rest of a line, with the spacing inside it as it was written.

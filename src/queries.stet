@@ -14,7 +14,7 @@ pub fn run(state: State, caller: Caller, query: Query) -> Text {
     :car(ride) => access.ride_of_pool(state, caller, ride)
   }
 
-  "OK {wording.ride(ride)} {wording.plan(state.roster.plan(ride))}"
+  "OK {wording.ride(ride)} {wording.plan(state.roster.plan(ride, state.ride(ride).substitute))}"
 }
 
 // Returns the next few lines of the caller's mail after the number `position`, and moves that past
@@ -25,9 +25,7 @@ pub fn next_mail(state: State, caller: Caller, edit position: Int) -> Text {
 
   var lines = ""
   for (number, mail) in batch {
-    if mail.ride.date >= caller.first_open {
-      lines.add("{wording.mail(number, mail, state.notes)}\n")
-    }
+    if mail.ride.date >= caller.first_open { lines.add("{wording.mail(number, mail, state)}\n") }
   }
 
   lines

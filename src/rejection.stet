@@ -21,6 +21,12 @@ pub table Rejection | message: Str {
   number            | "that isn't a whole number"
   ahead             | "you haven't been sent that much mail"
   parent            | "only that child's households may do that"
+  same              | "a swap takes two drivers"
+  turn              | "that ride isn't that driver's to give"
+  away              | "the driver who would take that ride is away"
+  swap              | "you have no such swap"
+  theirs            | "it's for the other driver to accept"
+  closed            | "that swap is no longer on offer"
 }
 
 pub fn Rejection.reply(self) -> Text { "ERR {@name} {@message}" }

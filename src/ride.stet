@@ -2,7 +2,8 @@
 // told what. Other modules can't write its fields.
 import server/store
 import ./names { Name }
-import ./plan { Duty, Plan }
+import ./plan { Duty, Plan, RideId }
+import ./swap { Agreed }
 
 // A ride's notes are numbered from 1.
 pub type Event =
@@ -11,12 +12,14 @@ pub type Event =
   | stranded(number: Int)        // The child that your note is about has left the pool.
   | changed(Duty)                // The ride has another driver now, or none.
   | released                     // You're no longer its driver.
+  | swap(number: Int)            // A swap of yours has been offered or closed.
 
 pub data Notice { to: Name, event: Event }
 
 pub type Ride {
   pub readonly duty: Duty,
   pub readonly audience: Set<Name>,
+  pub readonly substitute: Name? = none,  // Who took the ride in its latest swap.
   pub readonly senders: List<Name> = [],  // The sender of each note, in order.
   // How many of the notes each person has had. Someone who leaves the audience stays in here, so
   // that if they come back they get only the notes that they missed.
@@ -35,6 +38,13 @@ pub fn Ride.post(edit self, sender: Name) -> List<Notice> {
   }
 
   notices
+}
+
+// `id` is this ride's. Nobody is told until the ride follows its new plan.
+pub fn Ride.hand_over(edit self, id: RideId, agreed: Agreed) {
+  require id == agreed.terms.ride or id == agreed.terms.in_return
+
+  @substitute = if id == agreed.terms.ride { agreed.terms.to } else { agreed.terms.from }
 }
 
 // Brings the ride into line with a plan, which may be the one that it has already.

@@ -112,9 +112,11 @@ pub fn Roster.is_away(self, person: Name, date: Date) -> Bool { @away.has((date,
 
 pub fn Roster.is_absent(self, child: Name, date: Date) -> Bool { @absences.has((date, child)) }
 
-pub fn Roster.plan(self, ride: RideId) -> Plan {
+// `substitute` is whoever took the ride in its latest swap.
+pub fn Roster.plan(self, ride: RideId, substitute: Name?) -> Plan {
   if @holidays.has(ride.date) { return Plan { duty: :holiday } }
-  holder = @drivers(ride)?.name_on(ride.date) else return Plan { duty: :no_turn }
+  drivers = @drivers(ride) else return Plan { duty: :no_turn }
+  holder = substitute else drivers.name_on(ride.date)
   var plan = Plan {
     duty: if @is_away(holder, ride.date) { :away(holder) } else { :driving(holder) },
   }

@@ -8,11 +8,14 @@ import ./notes { Note, Notes }
 import ./plan { RideId }
 import ./ride { Notice, Ride }
 import ./roster { Roster }
+import ./swap { Agreed, Swap }
+import ./swaps { Swaps }
 
 pub type State {
   pub readonly roster: Roster = Roster(),
   rides: store.Table<RideId, Ride> = store.Table(),  // Most rides have no row, and need none.
   pub readonly notes: Notes = Notes(),
+  pub readonly swaps: Swaps = Swaps(),
   pub readonly inboxes: Inboxes = Inboxes(),
 }
 
@@ -34,7 +37,7 @@ pub State is saved_state.Stored {
   }
 }
 
-pub fn State.ride(self, id: RideId) -> Ride { @rides.get(id) else Ride(@roster.plan(id)) }
+pub fn State.ride(self, id: RideId) -> Ride { @rides.get(id) else Ride(@roster.plan(id, none)) }
 
 // Returns the note's number. A repeat of the ride's latest note is taken for a client's retry.
 pub fn State.post(edit self, id: RideId, note: Note) -> Int {
@@ -94,8 +97,44 @@ pub fn State.set_absent(edit self, id: RideId, sender: Name, child: Name, is_abs
   }
 }
 
+// Returns the swap's number.
+pub fn State.add_offer(edit self, swap: Swap) -> Int {
+  // Its rides need rows, so that it lapses if the roster changes them.
+  for handover in swap.terms.handovers() { @rides.put(handover.ride, @ride(handover.ride)) }
+  number = @swaps.new_number(swap.terms.from)
+  @save_swap(number, swap)
+  number
+}
+
+// Tells both drivers too.
+pub fn State.save_swap(edit self, number: Int, swap: Swap) {
+  @swaps.put(number, swap)
+  notices = [swap.terms.from, swap.terms.to].map(to => Notice { to, event: :swap(number) })
+  @inboxes.deliver(swap.terms.first_ride(), notices)
+}
+
+pub fn State.hand_over(edit self, agreed: Agreed) {
+  for handover in agreed.terms.handovers() {
+    var ride = @ride(handover.ride)
+    ride.hand_over(handover.ride, agreed)
+    @settle(handover.ride, ride)
+  }
+}
+
 // Saves a ride as the roster now has it, and tells the people whom that affects.
 fn State.settle(edit self, id: RideId, take ride: Ride) {
-  @inboxes.deliver(id, ride.follow(@roster.plan(id)))
+  former_holder = ride.duty.holder()
+  @inboxes.deliver(id, ride.follow(@roster.plan(id, ride.substitute)))
+  if ride.duty.holder() != former_holder { @lapse_offers(id) }
   if @rides.get(id) != ride { @rides.put(id, ride) }
+}
+
+fn State.lapse_offers(edit self, id: RideId) {
+  var swaps = @swaps.on_ride(id)
+  for edit (number, swap) in swaps {
+    if swap.status is :offered {
+      swap.lapse()
+      @save_swap(number, swap)
+    }
+  }
 }

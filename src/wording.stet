@@ -1,24 +1,34 @@
 // How values are written in the lines that a client gets.
 import ./inbox { Mail }
 import ./names { Name }
-import ./notes { Notes }
 import ./plan { Duty, Plan, RideId }
+import ./state { State }
+import ./swap { Terms }
 
-pub fn mail(number: Int, shown: Mail, notes: Notes) -> Text {
-  "MAIL {number} {ride(shown.ride)} {event(shown, notes)}"
+pub fn mail(number: Int, shown: Mail, state: State) -> Text {
+  "MAIL {number} {ride(shown.ride)} {event(shown, state)}"
 }
 
-fn event(shown: Mail, notes: Notes) -> Text {
+fn event(shown: Mail, state: State) -> Text {
   match shown.event {
     :note(number) => {
-      note = notes.get(shown.ride, number) else panic("a note is kept as long as its copies")
+      note = state.notes.get(shown.ride, number) else panic("a note is kept as long as its copies")
       "NOTE {number} {note.child} {note.sender} {note.text}"
     }
     :returned(number, reason) => "RETURNED {number} {duty(reason)}"
     :stranded(number) => "RETURNED {number} no-driver=left-pool"
     :changed(now) => "CHANGED {duty(now)}"
     :released => "RELEASED"
+    :swap(number) => {
+      offer = state.swaps.get(number) else panic("a swap is kept as long as the mail about it")
+      "SWAP {number} {offer.status.name} {terms(offer.terms)}"
+    }
   }
+}
+
+fn terms(shown: Terms) -> Text {
+  given = "from={shown.from} to={shown.to} date={shown.ride.date}"
+  if shown.in_return is some(taken) { "{given} return={taken.date}" } else { given }
 }
 
 pub fn ride(id: RideId) -> Text { "{id.pool} {id.date}" }

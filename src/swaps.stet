@@ -1,0 +1,42 @@
+// The swaps whose rides aren't over, by their numbers.
+import server/store
+import ./names { Name }
+import ./plan { RideId }
+import ./rejection { Rejection }
+import ./swap { Swap }
+
+// Closed offers count too, or someone could fill an inbox by making them and calling them off.
+const max_offers_per_person = 500
+
+data SwapIndexes { ride: store.Index<RideId>, from: store.Index<Name> }
+
+SwapIndexes is store.Indexes<Int, Swap> {
+  fn add_keys(edit self, _number: Int, swap: Swap) {
+    for handover in swap.terms.handovers() { @ride.add(handover.ride) }
+    @from.add(swap.terms.from)
+  }
+}
+
+pub type Swaps {
+  rows: store.Table<Int, Swap, store.InMemory, SwapIndexes> = store.Table(),
+  last_number: Int = 0,
+}
+
+pub Swaps is store.Tables
+
+pub fn Swaps.new() -> Swaps { Swaps {} }
+
+pub fn Swaps.get(self, number: Int) -> Swap? { @rows.get(number) }
+
+pub fn Swaps.on_ride(self, ride: RideId) -> List<(Int, Swap)> {
+  @rows.all_with_key(it => it.ride, ride).to_list()
+}
+
+// Returns the number for another of this person's offers.
+pub fn Swaps.new_number(edit self, from: Name) -> Int {
+  if @rows.count_by(it => it.from, from) >= max_offers_per_person { fail Rejection.quota }
+  @last_number += 1
+  @last_number
+}
+
+pub fn Swaps.put(edit self, number: Int, swap: Swap) { @rows.put(number, swap) }
