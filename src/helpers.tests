@@ -59,6 +59,15 @@ pub fn Broker.news(edit self, name: Name) -> List<Text> {
   text.lines().map(line => "{line.trim_prefix("MAIL ").cut(' ').1 else panic("no number")}")
 }
 
+// Does all that the sweeper would.
+pub fn Broker.sweep(edit self) {
+  while @state.has_any_before(@first_open) {
+    var draft = copy @state
+    draft.remove_some_before(@first_open)
+    @commit(draft)
+  }
+}
+
 pub fn Broker.organize(edit self, lines: [Str]) {
   for line in lines { expect @send("olga", line) == "OK" }
 }

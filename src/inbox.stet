@@ -13,11 +13,14 @@ type MailKey = (Name, Int)
 // What a piece of mail is about: its person, its ride, its kind and the number of its note or swap.
 type Topic = (Name, RideId, Text, Int)
 
-data MailIndexes { topic: store.Index<Topic> }
+data MailIndexes { topic: store.Index<Topic>, ride: store.Index<RideId> }
 
 MailIndexes is store.Indexes<MailKey, Mail> {
-  // The store refuses any change that would give someone a second copy of a note.
-  fn add_keys(edit self, key: MailKey, mail: Mail) { @topic.add_unique(topic_of(key.0, mail)) }
+  fn add_keys(edit self, key: MailKey, mail: Mail) {
+    // The store refuses any change that would give someone a second copy of a note.
+    @topic.add_unique(topic_of(key.0, mail))
+    @ride.add(mail.ride)
+  }
 }
 
 fn topic_of(person: Name, mail: Mail) -> Topic {
@@ -70,4 +73,8 @@ pub fn Inboxes.mail_after(self, person: Name, after: Int, limit: Int) -> List<(I
     .after((person, after))
     .limit(limit)
     .map(row => (row.key().1, row.value()))
+}
+
+pub fn Inboxes.remove_ride(edit self, ride: RideId) {
+  for key in @mail.all_with_key(it => it.ride, ride).keys() { @mail.remove(key) }
 }

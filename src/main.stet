@@ -15,6 +15,7 @@ import ./calendar { Calendar }
 import ./caller { School }
 import ./names { Name }
 import ./state { database }
+import ./sweeper
 import ./talk
 
 data Options is cli.Cli {
@@ -45,6 +46,7 @@ fn serve(address: net.Address, school: School, tokens: config.Tokens) {
     port => Console.line("listening on {address.line_with_port(port)}"),
     connection => talk.handle_connection(edit connection, school, tokens),
     talk.send_goodbye,
+    background: () => sweeper.run(school.calendar),
   )
   if not has_listened { tasks.quit(1) }
 }

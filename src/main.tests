@@ -1,7 +1,8 @@
 // These tests run the real main on a simulated network, disk and clock.
 import tasks
 import server/scenarios {
-  checkpoint, close, power_loss, send_sigterm, set_disk_fault, start, wait, write_bytes,
+  checkpoint, close, count_files_containing, day, move_clock, power_loss, send_sigterm,
+  set_disk_fault, start, wait, write_bytes,
 }
 import ./helpers
 
@@ -194,5 +195,21 @@ test "whatever fails, a trade happens whole or not at all, and a confirmed one i
     expect was_saved or reply != "OK"
     expect send("gran", "ACCEPT 1") == "OK"
     expect send("gran", "LISTEN 0").count("NOTE 1 leo bob Gate") == 1
+  })
+}
+
+test "a note stands until its day ends, and is then erased from the disk" {
+  with_oak(() => {
+    expect send("ann", "POST mia 2027-03-04 Cello") == "OK 1 driver=gran"
+    move_clock(day * 3 + 14h + 55m)
+    wait(2m)
+    expect send("gran", "LISTEN 0") == "OK\nMAIL 1 oak 2027-03-04 NOTE 1 mia ann Cello"
+    expect count_files_containing("Cello") > 0
+
+    wait(5m)
+    expect send("gran", "LISTEN 0") == "OK"
+    expect send("gran", "POST mia 2027-03-04 Late").starts_with("ERR over ")
+    wait(day * 2, jumps: 10)
+    expect count_files_containing("Cello") == 0
   })
 }

@@ -40,3 +40,5 @@ pub fn Notes.add(edit self, ride: RideId, note: Note) {
 
   @rows.insert((ride, @count(ride) + 1), note)
 }
+
+pub fn Notes.remove_ride(edit self, ride: RideId) { _ = @rows.remove_range(:under(ride)) }

@@ -156,3 +156,18 @@ fn Roster.children_in(self, pool: Name) -> List<(Name, Child)> {
 fn Roster.parents_in(self, household: Name) -> Parents {
   @households.get(household)?.parents else panic("a child's households are never removed")
 }
+
+// ## Days that are over
+
+pub fn Roster.has_marks_before(self, date: Date) -> Bool {
+  @holidays.all().before(date).count() > 0
+    or @away.all().before(date).count() > 0
+    or @absences.all().before(date).count() > 0
+}
+
+pub fn Roster.remove_some_marks_before(edit self, date: Date) {
+  batch = 3_000
+  for key in @holidays.all().before(date).limit(batch).keys() { @holidays.remove(key) }
+  for key in @away.all().before(date).limit(batch).keys() { @away.remove(key) }
+  for key in @absences.all().before(date).limit(batch).keys() { @absences.remove(key) }
+}

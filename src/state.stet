@@ -37,6 +37,8 @@ pub State is saved_state.Stored {
   }
 }
 
+// ## Rides and their notes
+
 pub fn State.ride(self, id: RideId) -> Ride { @rides.get(id) else Ride(@roster.plan(id, none)) }
 
 // Returns the note's number. A repeat of the ride's latest note is taken for a client's retry.
@@ -50,6 +52,8 @@ pub fn State.post(edit self, id: RideId, note: Note) -> Int {
 
   ride.senders.size
 }
+
+// ## The roster
 
 // Every ride is worked out again afterward, so no edit can leave one with the wrong audience.
 pub fn State.edit_roster<E>(edit self, make_edit: fn(edit Roster) fails E) {
@@ -97,6 +101,8 @@ pub fn State.set_absent(edit self, id: RideId, sender: Name, child: Name, is_abs
   }
 }
 
+// ## Swaps
+
 // Returns the swap's number.
 pub fn State.add_offer(edit self, swap: Swap) -> Int {
   // Its rides need rows, so that it lapses if the roster changes them.
@@ -121,6 +127,8 @@ pub fn State.hand_over(edit self, agreed: Agreed) {
   }
 }
 
+// ## Telling people
+
 // Saves a ride as the roster now has it, and tells the people whom that affects.
 fn State.settle(edit self, id: RideId, take ride: Ride) {
   former_holder = ride.duty.holder()
@@ -137,4 +145,24 @@ fn State.lapse_offers(edit self, id: RideId) {
       @save_swap(number, swap)
     }
   }
+}
+
+// ## Rides that are over
+
+pub fn State.has_any_before(self, date: Date) -> Bool {
+  @earliest_ride_before(date) is not none or @roster.has_marks_before(date)
+}
+
+// A ride goes together with all that refers to it. The earliest goes first, since a trade is
+// removed with either of its rides, and the mail about it is kept under the earlier one.
+pub fn State.remove_some_before(edit self, date: Date) {
+  id = @earliest_ride_before(date) else return @roster.remove_some_marks_before(date)
+  @inboxes.remove_ride(id)
+  @notes.remove_ride(id)
+  @swaps.remove_ride(id)
+  @rides.remove(id)
+}
+
+fn State.earliest_ride_before(self, date: Date) -> RideId? {
+  @rides.all().limit(1).keys().first_where(id => id.date < date)
 }

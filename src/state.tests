@@ -109,3 +109,37 @@ test "a change that leaves someone in the audience without a note is refused" {
   saved_state.run_rules(before, after, edit tx)
   expect tx.broken_rule is not none
 }
+
+test "nothing about a ride that's over is delivered, whether or not it has been removed yet" {
+  var broker = oak_broker()
+  expect broker.send("bob", "POST leo 2027-03-04 Coat") == "OK 1 driver=gran"
+  expect broker.send("bob", "POST leo 2027-03-11 Gate") == "OK 1 driver=ann"
+  expect broker.send("gran", "SWAP oak 2027-03-04 ann 2027-03-11") == "OK 1"
+
+  broker.first_open = helpers.date("2027-03-05")
+  if each(true, false) { broker.sweep() }
+  expect broker.news("ann") == ["oak 2027-03-11 NOTE 1 leo bob Gate"]
+  expect broker.news("gran").is_empty()
+  expect broker.send("ann", "ACCEPT 1") == "ERR swap"
+}
+
+test "the second half of a trade outlasts the first" {
+  var broker = oak_broker()
+  expect broker.send("gran", "SWAP oak 2027-03-04 ann 2027-03-11") == "OK 1"
+  expect broker.send("ann", "ACCEPT 1") == "OK"
+  broker.first_open = helpers.date("2027-03-11")
+  broker.sweep()
+  expect broker.news("gran") == ["oak 2027-03-11 CHANGED driver=gran"]
+  expect broker.send("bob", "POST leo 2027-03-11 Gate") == "OK 1 driver=gran"
+}
+
+test "holidays and absences are removed once their day is over, and no sooner" {
+  var broker = oak_broker()
+  (person, line) = each<(Name, Str)>(("olga", "HOLIDAY"), ("pat", "AWAY"), ("bob", "ABSENT leo"))
+  expect broker.send(person, "{line} 2027-03-04").starts_with("OK")
+  for (today, is_kept) in [("2027-03-04", true), ("2027-03-05", false)] {
+    broker.first_open = helpers.date(today)
+    broker.sweep()
+    expect broker.state.roster.has_marks_before(helpers.date("2028-01-01")) == is_kept
+  }
+}

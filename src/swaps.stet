@@ -40,3 +40,7 @@ pub fn Swaps.new_number(edit self, from: Name) -> Int {
 }
 
 pub fn Swaps.put(edit self, number: Int, swap: Swap) { @rows.put(number, swap) }
+
+pub fn Swaps.remove_ride(edit self, ride: RideId) {
+  for number in @rows.all_with_key(it => it.ride, ride).keys() { @rows.remove(number) }
+}
