@@ -21,3 +21,7 @@
    delivered after that.
 7. Only the organizer changes the roster, and a stranger to a pool can't see its rides or post to
    them.
+
+## Other rules
+- A change to the roster sends mail only about rides that have had a note, a swap offered or their
+  driver away. Otherwise one TURN would send everyone a line for each week of the year.
