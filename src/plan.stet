@@ -31,6 +31,10 @@ pub data Plan { duty: Duty, riders: List<Name> = [], parents: Set<Name> = Set() 
 
 // The people that the ride's notes go to.
 pub fn Plan.audience(self) -> Set<Name> {
+  claim every person: Name {
+    result.has(person) == (@parents.has(person) or @duty == :driving(person))
+  }
+
   var people = copy @parents
   if @duty.driver() is some(driver) { people.add(driver) }
   people

@@ -25,12 +25,50 @@ pub type Ride {
   // that if they come back they get only the notes that they missed.
   copied: Map<Name, Size> = Map(),
 }
+  // The driver is in the audience, and all of the audience have had every note.
+  claim if @duty is :driving(driver) { @audience.has(driver) }
+  claim every person in @audience { (@copied.get(person) else 0) == @senders.size }
+  claim every _, count in @copied { count <= @senders.size }
 
 pub Ride is store.Row, Equal
 
-pub fn Ride.new(plan: Plan) -> Ride { Ride { duty: plan.duty, audience: plan.audience() } }
+spec fn had(copied: Map<Name, Size>, person: Name) -> Int { copied.get(person) else 0 }
+
+spec fn copies_in(notices: [Notice], person: Name, number: Int) -> Int {
+  notices.count(notice => notice.to == person and notice.event == :note(number))
+}
+
+// **Exactly once.** A step sends one copy of each note that it counts as newly had, and no other.
+// Only the audience's counts move, and none goes back, so no later step sends that note again.
+spec fn copies_exactly_once(before: Ride, after: Ride, notices: [Notice]) -> Bool {
+  every person: Name, number: Int {
+    had(after.copied, person)
+        == (if after.audience.has(person) {
+          after.senders.size
+        } else {
+          had(before.copied, person)
+        })
+      and had(after.copied, person) >= had(before.copied, person)
+      and copies_in(notices, person, number)
+        == Int(had(before.copied, person) < number <= had(after.copied, person))
+  }
+}
+
+pub fn Ride.new(plan: Plan) -> Ride {
+  claim every person: Name { had(result.copied, person) == 0 }
+
+  Ride { duty: plan.duty, audience: plan.audience() }
+}
 
 pub fn Ride.post(edit self, sender: Name) -> List<Notice> {
+  claim @senders == old @senders + [sender]
+  claim identical(self, Ride { ..old self, senders: @senders, copied: @copied })
+  claim copies_exactly_once(old self, self, result)
+
+  // The note comes back to its sender exactly when nobody is driving.
+  claim result.has(Notice { to: sender, event: :returned(@senders.size, @duty) })
+    == (@duty is not :driving(_))
+
   @senders.push(sender)
   var notices = catch_up(edit @copied, @audience, @senders.size)
   if @duty.driver() is none {
@@ -43,12 +81,33 @@ pub fn Ride.post(edit self, sender: Name) -> List<Notice> {
 // `id` is this ride's. Nobody is told until the ride follows its new plan.
 pub fn Ride.hand_over(edit self, id: RideId, agreed: Agreed) {
   require id == agreed.terms.ride or id == agreed.terms.in_return
+  claim identical(self, Ride { ..old self, substitute: @substitute })
 
   @substitute = if id == agreed.terms.ride { agreed.terms.to } else { agreed.terms.from }
 }
 
 // Brings the ride into line with a plan, which may be the one that it has already.
 pub fn Ride.follow(edit self, plan: Plan) -> List<Notice> {
+  claim @duty == plan.duty and @senders == old @senders and @substitute == old @substitute
+  claim every person: Name {
+    @audience.has(person) == (plan.parents.has(person) or plan.duty == :driving(person))
+  }
+
+  claim copies_exactly_once(old self, self, result)
+
+  // Whoever stops being the driver is released, and nobody else is.
+  claim every person: Name {
+    result.has(Notice { to: person, event: :released })
+      == (old @duty == :driving(person) and @duty != :driving(person))
+  }
+
+  // No sender is left thinking that a driver has their note.
+  claim if old @duty is :driving(_) and @duty is not :driving(_) {
+    every index, sender in @senders {
+      result.has(Notice { to: sender, event: :returned(index + 1, @duty) })
+    }
+  }
+
   audience = plan.audience()
   var notices = List<Notice>()
   if plan.duty != @duty {
@@ -73,13 +132,58 @@ fn return_notes(senders: [Name], reason: Duty) -> List<Notice> {
 
 // Returns a copy of each note for each person in the audience who hasn't had it.
 fn catch_up(edit copied: Map<Name, Size>, audience: Set<Name>, note_count: Size) -> List<Notice> {
+  claim every person: Name {
+    had(copied, person) == if audience.has(person) { note_count } else { had(old copied, person) }
+  }
+
+  claim every person: Name, number: Int {
+    copies_in(result, person, number)
+      == Int(audience.has(person) and had(old copied, person) < number <= note_count)
+  }
+
+  claim every notice in result { notice.event is :note(_) }
+
   var copies = List<Notice>()
-  for person in audience {
-    for index in (copied.get(person) else 0)..note_count {
-      copies.push(Notice { to: person, event: :note(index + 1) })
+  for listener in audience {
+    invariant every person: Name {
+      had(copied, person)
+        == if audience.has(person) and not _rest.has(person) {
+          note_count
+        } else {
+          had(old copied, person)
+        }
     }
 
-    copied[person] = note_count
+    invariant every person: Name, number: Int {
+      copies_in(copies, person, number) == Int(
+        audience.has(person)
+          and not _rest.has(person)
+          and had(old copied, person) < number <= note_count
+      )
+    }
+
+    copies.append(copies_for(listener, copied.get(listener) else 0, note_count))
+    copied[listener] = note_count
+  }
+
+  copies
+}
+
+fn copies_for(to: Name, after: Size, through: Size) -> List<Notice> {
+  require after <= through
+  claim every person: Name, number: Int {
+    copies_in(result, person, number) == Int(person == to and after < number <= through)
+  }
+
+  claim every notice in result { notice.event is :note(_) }
+
+  var copies = List<Notice>()
+  for index in after..through {
+    invariant every person: Name, number: Int {
+      copies_in(copies, person, number) == Int(person == to and after < number <= index)
+    }
+
+    copies.push(Notice { to, event: :note(index + 1) })
   }
 
   copies

@@ -12,6 +12,12 @@ pub data Terms { from: Name, to: Name, ride: RideId, in_return: RideId? }
 pub type Status = offered | agreed | declined | lapsed
 
 pub type Swap { pub readonly terms: Terms, pub readonly status: Status = :offered }
+  claim @terms.from != @terms.to
+
+  // What was accepted is what was offered, and a swap that has closed stays as it is.
+  claim every method {
+    @terms == old @terms and (old @status is :offered or @status == old @status)
+  }
 
 pub Swap is store.Row, Equal
 
@@ -34,6 +40,11 @@ pub fn Terms.first_ride(self) -> RideId {
 
 // To offer a swap is to accept it.
 pub fn Swap.offer(by: Name, to: Name, ride: RideId, in_return: RideId?) -> Swap {
+  claim fails == (by == to)
+  claim if succeeds {
+    result.status is :offered and result.terms == Terms { from: by, to, ride, in_return }
+  }
+
   if by == to { fail Rejection.same }
   Swap { terms: Terms { from: by, to, ride, in_return } }
 }
@@ -41,6 +52,13 @@ pub fn Swap.offer(by: Name, to: Name, ride: RideId, in_return: RideId?) -> Swap 
 pub fn Swap.is_between(self, person: Name) -> Bool { person == @terms.from or person == @terms.to }
 
 pub fn Swap.accept(edit self, by: Name) -> Agreed {
+  // Only the driver who was asked can complete a swap, and only while it's on offer.
+  claim succeeds == (by == @terms.to and old @status is :offered)
+  claim if succeeds { @status is :agreed and result.terms == @terms }
+
+  // Nobody can hand a ride to someone else by themselves.
+  claim if succeeds { by != @terms.from }
+
   if by != @terms.to { fail Rejection.theirs }
   if @status is not :offered { fail Rejection.closed }
   @status = :agreed
