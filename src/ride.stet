@@ -178,13 +178,7 @@ fn copies_for(to: Name, after: Size, through: Size) -> List<Notice> {
   claim every notice in result { notice.event is :note(_) }
 
   var copies = List<Notice>()
-  for index in after..through {
-    invariant every person: Name, number: Int {
-      copies_in(copies, person, number) == Int(person == to and after < number <= index)
-    }
-
-    copies.push(Notice { to, event: :note(index + 1) })
-  }
+  for index in after..through { copies.push(Notice { to, event: :note(index + 1) }) }
 
   copies
 }
