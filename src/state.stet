@@ -34,7 +34,26 @@ pub State is saved_state.Stored {
     })
 
     tx.guard_rule("everyone in a ride's audience has all of its notes", all_copied)
+
+    all_accepted = after.rides.all_changes(before.rides, (id, was, changed) => {
+      taker = changed?.substitute else return true
+      was?.substitute == taker or was_just_accepted(before, after, id, taker)
+    })
+
+    tx.guard_rule("a ride changes hands only as a swap for it is accepted", all_accepted)
   }
+}
+
+fn was_just_accepted(before: State, after: State, id: RideId, taker: Name) -> Bool {
+  after.swaps.on_ride(id).any(((number, swap)) => {
+    swap.status is :agreed
+      and before.swaps.get(number)?.status is some(:offered)
+      and swap.terms.handovers().any(handover => {
+        handover.ride == id
+          and handover.taker == taker
+          and before.ride(id).duty.holder() == handover.giver
+      })
+  })
 }
 
 // ## Rides and their notes

@@ -100,16 +100,6 @@ test "only the latest news of a driver is kept" {
   expect broker.events("gran") == ["RELEASED", "CHANGED driver=gran"]
 }
 
-test "a change that leaves someone in the audience without a note is refused" {
-  before = broker_with_note().state
-  id = RideId { date: helpers.date("2027-03-04"), pool: "oak" }
-  var after = copy before, ride = before.ride(id), tx = saved_state.fake_tx("", Moment.epoch())
-  _ = ride.follow(plan.Plan { duty: :driving("pat") })
-  after.rides.put(id, ride)
-  saved_state.run_rules(before, after, edit tx)
-  expect tx.broken_rule is not none
-}
-
 test "nothing about a ride that's over is delivered, whether or not it has been removed yet" {
   var broker = oak_broker()
   expect broker.send("bob", "POST leo 2027-03-04 Coat") == "OK 1 driver=gran"
@@ -142,4 +132,36 @@ test "holidays and absences are removed once their day is over, and no sooner" {
     broker.sweep()
     expect broker.state.roster.has_marks_before(helpers.date("2028-01-01")) == is_kept
   }
+}
+
+// These two tests break each rule in `State.rules` on purpose, which the commands never do.
+
+const thursday: RideId = RideId { date: helpers.date("2027-03-04"), pool: "oak" }
+
+fn is_allowed(before: State, after: State) -> Bool {
+  var tx = saved_state.fake_tx("", Moment.epoch())
+  saved_state.run_rules(before, after, edit tx)
+  tx.broken_rule is none
+}
+
+test "a change that leaves someone in the audience without a note is refused" {
+  before = broker_with_note().state
+  var after = copy before, ride = before.ride(thursday)
+  _ = ride.follow(plan.Plan { duty: :driving("pat") })
+  after.rides.put(thursday, ride)
+  expect not is_allowed(before, after)
+}
+
+test "a handover is refused unless its swap was on offer before the change" {
+  var broker = broker_with_note()
+  was_offered = each(true, false)
+  if was_offered {
+    expect broker.send("gran", "SWAP oak 2027-03-04 pat") == "OK 1"
+  }
+
+  var after = copy broker.state, swap = Swap.offer("gran", "pat", thursday, none)
+  agreed = swap.accept("pat")
+  after.save_swap(1, swap)
+  after.hand_over(agreed)
+  expect is_allowed(broker.state, after) == was_offered
 }
