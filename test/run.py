@@ -1,0 +1,152 @@
+#!/usr/bin/env python3
+"""Runs the built broker over real sockets, with the fullest car, the longest notes and a kill.
+
+The test runner sets PROGRAM and PORT. With an argument, each of the 48 parents fills that many
+rides with notes, and 10 is the most that their quotas allow.
+"""
+import datetime
+import os
+import socket
+import subprocess
+import sys
+import time
+from concurrent.futures import ThreadPoolExecutor
+
+PORT = int(os.environ["PORT"])
+RIDES = int(sys.argv[1]) if len(sys.argv) > 1 else 1
+NOTES_EACH = 50
+PARENTS = [f"parent-{n}" for n in range(48)]
+NEWCOMERS = [f"newcomer-{n}" for n in range(6)]
+NOTES_PER_RIDE = len(PARENTS) * NOTES_EACH
+ENVIRONMENT = os.environ | {
+    "TOKENS": ",".join(
+        f"{name}:{name}-0123456789abcdef" for name in ["olga", "gran", "pat"] + PARENTS + NEWCOMERS
+    )
+}
+
+
+# Today's ride has at least twelve hours to go in the first of these, and is over in the second.
+EARLY = ["--zone", "Etc/GMT+12"]
+LATE = ["--zone", "UTC", "--over-at", "00:00"]
+TODAY = datetime.datetime.now(datetime.timezone.utc).date()
+DATES = [TODAY + datetime.timedelta(weeks=week) for week in range(RIDES)]
+YEAR = f"{TODAY} {TODAY + datetime.timedelta(days=365)}"
+
+
+def command(calendar, organizer="olga"):
+    options = ["--listen", f"127.0.0.1:{PORT}", "--organizer", organizer]
+    return [os.environ["PROGRAM"], *options, *calendar]
+
+
+def start(calendar=EARLY):
+    global server
+    server = subprocess.Popen(command(calendar), env=ENVIRONMENT, stdout=subprocess.PIPE)
+    assert server.stdout.readline().startswith(b"listening on ")
+
+
+class Client:
+    def __init__(self, name):
+        self.socket = socket.create_connection(("127.0.0.1", PORT), timeout=120)
+        self.lines = self.socket.makefile(encoding="utf-8")
+        self.ok(f"LOGIN {name}-0123456789abcdef")
+
+    def ok(self, request):
+        self.socket.sendall(f"{request}\n".encode())
+        reply = self.lines.readline().split()
+        assert reply[:1] == ["OK"], (request[:60], reply)
+        return reply[1:]
+
+    def expect_every_note(self, dates):
+        """Reads mail until it has each note of those rides, once and in order."""
+        counts = {str(date): 0 for date in dates}
+        while any(count < NOTES_PER_RIDE for count in counts.values()):
+            _, _, _, date, kind, *rest = self.lines.readline().split()
+            if kind == "NOTE":
+                counts[date] += 1
+                assert int(rest[0]) == counts[date] and len(rest[3]) == 1000, rest[:3]
+
+
+def timed(label, work):
+    began = time.monotonic()
+    work()
+    print(f"{label}: {time.monotonic() - began:.2f} s")
+
+
+def listener(name):
+    client = Client(name)
+    client.ok("LISTEN 0")
+    return client
+
+
+def post_notes(parent):
+    client = Client(parent)
+    for date in DATES:
+        for n in range(NOTES_EACH):
+            client.ok(f"POST child-0 {date} {n:x>1000}")
+
+
+def post_while_driver_listens():
+    gran = listener("gran")
+    with ThreadPoolExecutor(len(PARENTS)) as pool:
+        posting = pool.map(post_notes, PARENTS)
+        gran.expect_every_note(DATES)
+        list(posting)
+
+
+def stop():
+    waiting = listener("olga")
+    server.terminate()
+    assert waiting.lines.readline() == "BYE stopping\n"
+    assert server.wait(timeout=60) == 0
+
+
+def is_swept_within(seconds):
+    """Lets today's ride be over for that long, and then looks for its swap."""
+    start(LATE)
+    time.sleep(seconds)
+    stop()
+    start()
+    duty = Client("olga").ok(f"CAR oak {TODAY}")[2]
+    stop()
+    return duty != "driver=pat"
+
+
+def check():
+    olga = Client("olga")
+    olga.ok(f"TURN oak {DATES[0]} gran")
+    for n in range(8):
+        olga.ok(f"HOUSEHOLD home-{n} {','.join(PARENTS[6 * n:6 * n + 6])}")
+        olga.ok(f"CHILD child-{n} oak home-{n}")
+
+    # This client never reads, which mustn't hold anyone else up.
+    stalled = listener(PARENTS[0])
+    timed("posting", post_while_driver_listens)
+    stalled.socket.close()
+
+    gran = Client("gran")
+    timed("a year away", lambda: gran.ok(f"AWAY {YEAR}"))
+    [swap] = gran.ok(f"SWAP oak {DATES[0]} pat")
+    timed("a swap", lambda: Client("pat").ok(f"ACCEPT {swap}"))
+    timed("six newcomers", lambda: olga.ok(f"HOUSEHOLD home-0 {','.join(NEWCOMERS)}"))
+    timed("a year's holiday", lambda: olga.ok(f"HOLIDAY {YEAR}"))
+    timed("calling it off", lambda: olga.ok(f"SCHOOLDAY {YEAR}"))
+
+    server.kill()
+    server.wait()
+    timed("a restart", start)
+    assert Client("pat").ok(f"CAR oak {DATES[0]}")[2] == "driver=pat"
+    listener("pat").expect_every_note(DATES[:1])
+    timed("catching up", lambda: listener(NEWCOMERS[0]).expect_every_note(DATES))
+
+    stop()
+    assert any(is_swept_within(seconds) for seconds in [1, 5, 25])
+
+
+for bad in [command(EARLY, organizer="nobody"), command(["--zone", "Mars/Olympus"])]:
+    assert subprocess.run(bad, env=ENVIRONMENT, timeout=20).returncode == 2
+
+start()
+try:
+    check()
+finally:
+    server.kill()
