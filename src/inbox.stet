@@ -5,6 +5,8 @@ import ./names { Name }
 import ./plan { RideId }
 import ./ride { Event, Notice }
 
+const removals_per_change = 2_000
+
 pub data Mail { ride: RideId, event: Event }
 
 // The person, and the mail's number.
@@ -75,6 +77,11 @@ pub fn Inboxes.mail_after(self, person: Name, after: Int, limit: Int) -> List<(I
     .map(row => (row.key().1, row.value()))
 }
 
-pub fn Inboxes.remove_ride(edit self, ride: RideId) {
-  for key in @mail.all_with_key(it => it.ride, ride).keys() { @mail.remove(key) }
+// Removes a batch of the mail about a ride, and returns whether that was the last of it.
+pub fn Inboxes.remove_some(edit self, ride: RideId) -> Bool {
+  for key in @mail.all_with_key(it => it.ride, ride).limit(removals_per_change).keys() {
+    @mail.remove(key)
+  }
+
+  @mail.count_by(it => it.ride, ride) == 0
 }

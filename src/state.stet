@@ -17,6 +17,7 @@ pub type State {
   pub readonly notes: Notes = Notes(),
   pub readonly swaps: Swaps = Swaps(),
   pub readonly inboxes: Inboxes = Inboxes(),
+  ended: RideId? = none,  // A ride whose row has been removed, but not yet all of its mail.
 }
 
 pub State is store.Tables
@@ -169,17 +170,20 @@ fn State.lapse_offers(edit self, id: RideId) {
 // ## Rides that are over
 
 pub fn State.has_any_before(self, date: Date) -> Bool {
-  @earliest_ride_before(date) is not none or @roster.has_marks_before(date)
+  @ended is not none or @earliest_ride_before(date) is not none or @roster.has_marks_before(date)
 }
 
-// A ride goes together with all that refers to it. The earliest goes first, since a trade is
-// removed with either of its rides, and the mail about it is kept under the earlier one.
+// A ride's notes and swaps go after the mail that refers to them. The earliest ride goes first,
+// since a trade is removed with either of its rides, and its mail is kept under the earlier one.
 pub fn State.remove_some_before(edit self, date: Date) {
-  id = @earliest_ride_before(date) else return @roster.remove_some_marks_before(date)
-  @inboxes.remove_ride(id)
-  @notes.remove_ride(id)
-  @swaps.remove_ride(id)
+  id = @ended else @earliest_ride_before(date) else return @roster.remove_some_marks_before(date)
   @rides.remove(id)
+  @ended = id
+  if @inboxes.remove_some(id) {
+    @notes.remove_ride(id)
+    @swaps.remove_ride(id)
+    @ended = none
+  }
 }
 
 fn State.earliest_ride_before(self, date: Date) -> RideId? {

@@ -123,6 +123,27 @@ test "the second half of a trade outlasts the first" {
   expect broker.send("bob", "POST leo 2027-03-11 Gate") == "OK 1 driver=gran"
 }
 
+test "a ride with much mail is removed in steps, and the roster can change between them" {
+  var broker = oak_broker()
+  parents: List<Name> = ["ann", "bob", "cat", "dan", "pat", "sam"]
+  broker.organize(["HOUSEHOLD kim {parents.join(",")}"])
+  for parent in parents {
+    for n in 0..50 {
+      expect broker.send(parent, "POST leo 2027-03-04 {n}").starts_with("OK ")
+    }
+  }
+
+  broker.first_open = helpers.date("2027-03-05")
+  broker.state.remove_some_before(broker.first_open)
+  expect broker.state.has_any_before(broker.first_open)
+  broker.organize(["TURN oak 2027-03-04 olga"])
+  broker.sweep()
+  expect broker.state.notes.count(thursday) == 0
+  for parent in parents {
+    expect broker.state.inboxes.mail_after(parent, 0, 1).is_empty()
+  }
+}
+
 test "holidays and absences are removed once their day is over, and no sooner" {
   var broker = oak_broker()
   (person, line) = each<(Name, Str)>(("olga", "HOLIDAY"), ("pat", "AWAY"), ("bob", "ABSENT leo"))
