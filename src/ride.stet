@@ -56,6 +56,7 @@ spec fn copies_exactly_once(before: Ride, after: Ride, notices: [Notice]) -> Boo
 
 pub fn Ride.new(plan: Plan) -> Ride {
   claim every person: Name { had(result.copied, person) == 0 }
+  claim result.duty == plan.duty and result.audience == plan.audience()
 
   Ride { duty: plan.duty, audience: plan.audience() }
 }
@@ -64,6 +65,7 @@ pub fn Ride.post(edit self, sender: Name) -> List<Notice> {
   claim @senders == old @senders + [sender]
   claim identical(self, Ride { ..old self, senders: @senders, copied: @copied })
   claim copies_exactly_once(old self, self, result)
+  claim every notice in result { notice.event is not :released }
 
   // The note comes back to its sender exactly when nobody is driving.
   claim result.has(Notice { to: sender, event: :returned(@senders.size, @duty) })
