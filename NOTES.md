@@ -25,3 +25,30 @@
 ## Other rules
 - A change to the roster sends mail only about rides that have had a note, a swap offered or their
   driver away. Otherwise one TURN would send everyone a line for each week of the year.
+- A pool's members are the parents of its children, whoever's week it is, the drivers who take turns
+  on that weekday, and whoever took that ride in a swap. They and the organizer may see a ride and
+  post to it. A sender gets a copy of their own note only if they're in the audience.
+- Nobody rides on a holiday or a day with no turn, so such a ride has no audience. If its driver is
+  away, the households still hear.
+- A note about an absent child still goes to the car's driver. That child's household stops hearing
+  about the ride, unless they have another child in the car.
+- Weeks run from Monday to Sunday, and go on alternating through holidays.
+- A TURN replaces any later ones for its pool and weekday. The first TURN creates its pool.
+- A child is in one pool, on all of its days. If they move, their notes stay with the old pool's
+  rides, and are reported back to their senders.
+- A ride may be offered to anyone who has a token, and to several people at once. An offer lapses
+  when one of its rides goes to someone else or is called off, and silently when one is over.
+- Nobody can take a ride on a day when they're away. A driver who is away can still offer theirs.
+- An agreed swap outlasts a change of turns, and only another swap undoes it. It doesn't make a ride
+  on a holiday or a day with no turn.
+- A POST that repeats its ride's latest note, from the same sender and about the same child, is taken
+  for a retry, and gets that note's number.
+- Notes that were copied to someone stay in their inbox after they're released, until the ride is over.
+- Mail other than a note replaces older mail of its kind about the same ride, note or swap, so there
+  can be gaps in the numbers.
+- A connection that isn't listening is closed after five idle minutes.
+- A request may be about a date up to 366 days ahead, and its line may have 2,048 bytes. A note may
+  have 1,000. Each person may have 50 notes on a ride, and 500 notes and 500 offers on rides that
+  aren't over. The notes that ABSENT and PRESENT leave count too.
+- There may be 200 pools of 8 children and 1,000 TURNs each, and 5,000 households of 6 parents. Up to
+  12 drivers or households may take turns.
