@@ -1,0 +1,325 @@
+// A plain model of SPEC.md, NOTES.md and README.md, which shares no code with the broker. It knows
+// a date by the days since Monday 2027-03-01, and leaves out the quotas.
+import ./names { Name }
+
+pub const people: List<Name> = ["olga", "ann", "bob", "cat", "gran", "pat", "sam"]
+
+// Three Thursdays, and the Mondays between them.
+pub const days: [Int] = [3, 7, 10, 14, 17]
+
+pub fn date(day: Int) -> Text { "2027-03-{(day + 1).zero_pad(2)}" }
+
+pub data Car { pool: Name, day: Int }
+
+pub fn Car.words(self) -> Text { "{@pool} {date(@day)}" }
+
+// The first of the households has the week that `day` is in.
+pub data Seat { pool: Name, households: List<Name>, day: Int }
+
+pub type Request =
+  | post(child: Name, day: Int, text: Text)
+  | absent(child: Name, day: Int, is_absent: Bool)
+  | ride(child: Name, day: Int)
+  | car(Car)
+  | offer(Car, to: Name, return_day: Int?)
+  | answer(number: Int, accepts: Bool)
+  | away(first: Int, last: Int, is_away: Bool)
+  | organize(RosterChange)
+
+pub type RosterChange =
+  | holiday(first: Int, last: Int, is_holiday: Bool)
+  | turn(Car, drivers: List<Name>)
+  | household(Name, parents: List<Name>)
+  | child(Name, Seat)
+  | leave(Name)
+
+pub data Offer { from: Name, to: Name, car: Car, return_day: Int?, status: Text = "offered" }
+
+data Posted { car: Car, number: Int, sender: Name, child: Name, text: Text }
+
+type Refused { word: Text }
+
+pub type Model {
+  pub today: Int = 0,
+  pub readonly offers: List<Offer> = [],
+  pools: Set<Name> = Set(),
+  households: Map<Name, List<Name>> = Map(),
+  turns: Map<Car, List<Name>> = Map(),  // Each ride's drivers, beginning with that week's.
+  seats: Map<Name, Seat> = Map(),
+  holidays: Set<Int> = Set(),
+  away: Set<(Int, Name)> = Set(),
+  absent: Set<(Int, Name)> = Set(),
+  swapped: Map<Car, Name> = Map(),
+  in_use: Set<Car> = Set(),  // A change to the roster sends mail only about these rides.
+  notes: List<Posted> = [],
+  copies: Set<(Name, Car, Int)> = Set(),
+  news: List<Text> = [],  // What this step should send, each after its receiver's name.
+}
+
+pub fn Model.new() -> Model { Model {} }
+
+fn list(names: [Name]) -> Text {
+  if names.is_empty() { "-" } else { names.sorted().join(",") }
+}
+
+// ## Working out a ride
+
+pub fn Model.pool_of(self, child: Name) -> Name? { @seats.get(child)?.pool }
+
+pub fn Model.holder(self, car: Car) -> Name? {
+  drivers = try @turns.get(car)
+  if @holidays.has(car.day) { none } else { @swapped.get(car) else drivers[0] }
+}
+
+fn Model.driver(self, car: Car) -> Name? {
+  holder = try @holder(car)
+  if @away.has((car.day, holder)) { none } else { holder }
+}
+
+fn Model.duty(self, car: Car) -> Text {
+  if @driver(car) is some(name) { return "driver={name}" }
+  if @holder(car) is some(name) { return "no-driver=away:{name}" }
+  if @holidays.has(car.day) { "no-driver=holiday" } else { "no-driver=no-turn" }
+}
+
+fn Model.riders(self, car: Car) -> List<Name> {
+  @seats.keys().filter(child => {
+    @pool_of(child) == car.pool and @holder(car) is not none and not @absent.has((car.day, child))
+  })
+}
+
+fn Model.audience(self, car: Car) -> List<Name> {
+  parents = @riders(car).flat_map(child => {
+    seat = @seats[child]
+    @households[seat.households[(car.day / 7 - seat.day / 7).floor_mod(seat.households.size)]]
+  })
+
+  people.filter(person => parents.has(person) or @driver(car) == person)
+}
+
+pub fn Model.parents(self, child: Name) -> List<Name> {
+  seat = @seats.get(child) else return []
+  seat.households.flat_map(household => @households[household])
+}
+
+fn Model.may_see(self, person: Name, car: Car) -> Bool {
+  (person == "olga" and @pools.has(car.pool))
+    or @swapped.get(car) == person
+    or (@turns.get(car) is some(drivers) and drivers.has(person))
+    or @seats.any((child, seat) => seat.pool == car.pool and @parents(child).has(person))
+}
+
+// ## Requests
+
+// Returns the reply, and the mail that follows from the request.
+pub fn Model.send(edit self, person: Name, request: Request) -> (Text, List<Text>) {
+  before = copy self
+  reply = @carry_out(person, request) catch refused { return ("ERR {refused.word}", []) }
+  for car in @in_use.keys() { @follow(before, car) }
+  (reply, replace(edit @news, []))
+}
+
+fn check(holds: Bool, word: Str) {
+  if not holds { fail Refused { word } }
+}
+
+fn Model.car_of(self, person: Name, child: Name, day: Int) -> Car {
+  check(day >= @today, "over")
+  car = Car { pool: @pool_of(child) else fail Refused { word: "child" }, day }
+  check(@may_see(person, car), "child")
+  car
+}
+
+fn Model.check_car(self, person: Name, car: Car) {
+  check(car.day >= @today, "over")
+  check(@may_see(person, car), "pool")
+}
+
+fn Model.describe(self, car: Car) -> Text {
+  "OK {car.words()} {@duty(car)} riders={list(@riders(car))} audience={list(@audience(car))}"
+}
+
+fn Model.carry_out(edit self, person: Name, request: Request) -> Text {
+  match request {
+    :post(child, day, text) => {
+      car = @car_of(person, child, day)
+      return "OK {@post(car, person, child, text)} {@duty(car)}"
+    }
+    :absent(child, day, is_absent) => {
+      car = @car_of(person, child, day)
+      check(person == "olga" or @parents(child).has(person), "parent")
+      if is_absent and not @absent.has((day, child)) {
+        _ = @post(car, person, child, "(won't be riding)")
+        @absent.add((day, child))
+      } else if not is_absent and @absent.swap_remove((day, child)) {
+        _ = @post(car, person, child, "(is riding after all)")
+      }
+
+      return "OK {@duty(car)}"
+    }
+    :ride(child, day) => return @describe(@car_of(person, child, day))
+    :car(car) => {
+      @check_car(person, car)
+      return @describe(car)
+    }
+    :offer(car, to, return_day) => return "OK {@offer(Offer { from: person, to, car, return_day })}"
+    :answer(number, accepts) => @answer(person, number, accepts)
+    :away(first, last, is_away) => {
+      check(first >= @today, "over")
+      for day in first..=last {
+        if is_away { @away.add((day, person)) } else { @away.swap_remove((day, person)) }
+        for pool in @pools.keys() {
+          if @holder(Car { pool, day }) == person { @in_use.add(Car { pool, day }) }
+        }
+      }
+    }
+    :organize(change) => {
+      check(person == "olga", "organizer")
+      @organize(change)
+    }
+  }
+
+  "OK"
+}
+
+fn Model.post(edit self, car: Car, sender: Name, child: Name, text: Str) -> Int {
+  number = @notes.count(note => note.car == car)
+  if @notes.has(Posted { car, number, sender, child, text }) { return number }
+
+  note = Posted { car, number: number + 1, sender, child, text }
+  @notes.push(note)
+  @in_use.add(car)
+  @copy_notes(car)
+  if @driver(car) is none { @tell(sender, car, "RETURNED {note.number} {@duty(car)}") }
+  note.number
+}
+
+fn Model.organize(edit self, change: RosterChange) {
+  match change {
+    :holiday(first, last, is_holiday) => {
+      check(first >= @today, "over")
+      for day in first..=last {
+        if is_holiday { @holidays.add(day) } else { @holidays.swap_remove(day) }
+      }
+    }
+    :turn(first, drivers) => {
+      check(@pools.has(first.pool) or not drivers.is_empty(), "pool")
+      @pools.add(first.pool)
+      for weeks in 0..days.size {
+        car = Car { ..first, day: first.day + 7 * weeks }
+        if drivers.is_empty() {
+          @turns.swap_remove(car)
+        } else {
+          @turns[car] = List.filled_by(drivers.size, i => drivers[(weeks + i) % drivers.size])
+        }
+      }
+    }
+    :household(name, parents) => @households[name] = parents
+    :child(name, seat) => {
+      check(@pools.has(seat.pool), "pool")
+      check(seat.households.all(household => @households.has(household)), "household")
+      @seats[name] = seat
+    }
+    :leave(name) => check(@seats.swap_remove(name) is not none, "child")
+  }
+}
+
+// ## Swaps
+
+// Each ride that would change hands, with who gives it and who takes it.
+fn Offer.legs(self) -> List<(Car, Name, Name)> {
+  var legs: List<(Car, Name, Name)> = [(@car, @from, @to)]
+  if @return_day is some(day) { legs.push((Car { ..@car, day }, @to, @from)) }
+  legs
+}
+
+fn Offer.first_car(self) -> Car {
+  Car { ..@car, day: min(@car.day, @return_day else @car.day) }
+}
+
+fn Model.check_possible(self, offer: Offer) {
+  for (car, giver, taker) in offer.legs() {
+    check(car.day >= @today, "over")
+    check(@holder(car) == giver, "turn")
+    check(not @away.has((car.day, taker)), "away")
+  }
+}
+
+fn Model.offer(edit self, offer: Offer) -> Int {
+  @check_car(offer.from, offer.car)
+  check(offer.from != offer.to, "same")
+  @check_possible(offer)
+  if @offers.find(offer) is some(index) { return index + 1 }
+
+  @offers.push(offer)
+  for (car, _, _) in offer.legs() { @in_use.add(car) }
+  @set_status(@offers.size, "offered")
+  @offers.size
+}
+
+fn Model.answer(edit self, person: Name, number: Int, accepts: Bool) {
+  offer = copy @offers.get(number - 1) else fail Refused { word: "swap" }
+  check([offer.from, offer.to].has(person) and offer.first_car().day >= @today, "swap")
+  status = if accepts { "agreed" } else { "declined" }
+  if offer.status == status { return }
+
+  check(person == offer.to or not accepts, "theirs")
+  check(offer.status == "offered", "closed")
+  if accepts {
+    @check_possible(offer)
+    for (car, _, taker) in offer.legs() { @swapped[car] = taker }
+  }
+
+  @set_status(number, status)
+}
+
+fn Model.set_status(edit self, number: Int, status: Str) {
+  @offers[number - 1].status = status
+  offer = copy @offers[number - 1]
+  var event = "SWAP {number} {status} from={offer.from} to={offer.to} date={date(offer.car.day)}"
+  if offer.return_day is some(day) { event.add(" return={date(day)}") }
+  for person in [offer.from, offer.to] { @tell(person, offer.first_car(), event) }
+}
+
+// ## Mail
+
+fn Model.tell(edit self, person: Name, car: Car, event: Str) {
+  if car.day >= @today { @news.push("{person} {car.words()} {event}") }
+}
+
+fn Model.copy_notes(edit self, car: Car) {
+  for note in @notes.filter(note => note.car == car) {
+    for person in @audience(car) {
+      if @copies.add((person, car, note.number)) {
+        @tell(person, car, "NOTE {note.number} {note.child} {note.sender} {note.text}")
+      }
+    }
+  }
+}
+
+// Works out what follows from a step.
+fn Model.follow(edit self, before: Model, car: Car) {
+  @copy_notes(car)
+  if @duty(car) != before.duty(car) {
+    for person in Set.of(before.audience(car) + @audience(car)) {
+      @tell(person, car, "CHANGED {@duty(car)}")
+    }
+  }
+
+  former = before.driver(car)
+  if former is some(person) and @driver(car) != person { @tell(person, car, "RELEASED") }
+  for note in before.notes.filter(note => note.car == car) {
+    if former is not none and @driver(car) is none {
+      @tell(note.sender, car, "RETURNED {note.number} {@duty(car)}")
+    }
+
+    if before.pool_of(note.child) == car.pool and @pool_of(note.child) != car.pool {
+      @tell(note.sender, car, "RETURNED {note.number} no-driver=left-pool")
+    }
+  }
+
+  for index, offer in copy @offers {
+    is_affected = @holder(car) != before.holder(car) and offer.legs().any(leg => leg.0 == car)
+    if is_affected and offer.status == "offered" { @set_status(index + 1, "lapsed") }
+  }
+}
