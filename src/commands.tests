@@ -13,6 +13,20 @@ fn send_to_both(edit broker: Broker, edit plain: Model, person: Name, request: R
   expect (person, line, news.sorted()) == (person, line, mail.sorted())
 }
 
+fn compare_everything(edit broker: Broker, edit plain: Model) {
+  for pool in traffic.everyone.pools {
+    for day in model.days {
+      send_to_both(edit broker, edit plain, "olga", :car(model.Car { pool, day }))
+    }
+  }
+
+  // Everyone reads their mail again from the start.
+  broker.positions.clear()
+  for person in model.people {
+    expect (person, broker.news(person).sorted()) == (person, plain.inbox(person).sorted())
+  }
+}
+
 test "every reply and every piece of mail agrees with a plain model" {
   simulate(() => {
     var broker = Broker {}, plain = Model(), car = traffic.everyone.any_car()
@@ -27,12 +41,7 @@ test "every reply and every piece of mail agrees with a plain model" {
       send_to_both(edit broker, edit plain, "olga", :car(car))
 
       if step % 30 == 0 {
-        for pool in traffic.everyone.pools {
-          for day in model.days {
-            send_to_both(edit broker, edit plain, "olga", :car(model.Car { pool, day }))
-          }
-        }
-
+        compare_everything(edit broker, edit plain)
         plain.today += 3
         broker.first_open = helpers.date(model.date(plain.today))
       }

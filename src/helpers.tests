@@ -47,16 +47,29 @@ fn Broker.commit(edit self, take draft: State) {
   @state = draft
 }
 
-// Returns the person's mail since the last call, without "MAIL" and the numbers.
-pub fn Broker.news(edit self, name: Name) -> List<Text> {
+// Returns the person's mail since the last call, as a listener gets it.
+pub fn Broker.mail(edit self, name: Name) -> List<Text> {
   caller = Caller { name, school: @school, first_open: @first_open }
   var position = @positions.get(name) else 0, text = ""
   while position < @state.inboxes.last_number(name) {
     text.add(queries.next_mail(@state, caller, edit position))
   }
 
+  // A client carries on from its last number, so the numbers have to rise.
+  var last = @positions.get(name) else 0
+  for line in text.lines() {
+    number = line.words().get(1)?.to_int() else panic("no number")
+    expect last < number <= position
+    last = number
+  }
+
   @positions[name] = position
-  text.lines().map(line => "{line.trim_prefix("MAIL ").cut(' ').1 else panic("no number")}")
+  text.lines().map(line => "{line}")
+}
+
+// The same, without "MAIL" and the numbers.
+pub fn Broker.news(edit self, name: Name) -> List<Text> {
+  @mail(name).map(line => "{line.trim_prefix("MAIL ").cut(' ').1 else panic("no number")}")
 }
 
 // Does all that the sweeper would.

@@ -53,6 +53,7 @@ pub type Model {
   in_use: Set<Car> = Set(),  // A change to the roster sends mail only about these rides.
   notes: List<Posted> = [],
   copies: Set<(Name, Car, Int)> = Set(),
+  kept: Map<(Name, Car, Text), Text> = Map(),  // Each person's latest mail on each subject.
   news: List<Text> = [],  // What this step should send, each after its receiver's name.
 }
 
@@ -284,7 +285,23 @@ fn Model.set_status(edit self, number: Int, status: Str) {
 // ## Mail
 
 fn Model.tell(edit self, person: Name, car: Car, event: Str) {
-  if car.day >= @today { @news.push("{person} {car.words()} {event}") }
+  if car.day < @today { return }
+  @news.push("{person} {car.words()} {event}")
+  @kept[(person, car, subject(event))] = "{car.words()} {event}"
+}
+
+fn subject(event: Str) -> Text {
+  match event.words().list()[..] {
+    ["CHANGED" | "RELEASED", ..] => event.cut(' ').0
+    [_, _, "no-driver=left-pool"] => event
+    [kind, number, ..] => "{kind} {number}"
+    else => panic("not mail")
+  }
+}
+
+// What someone gets who hasn't read any of their mail until now.
+pub fn Model.inbox(self, person: Name) -> List<Text> {
+  @kept.filter_map((key, line) => if key.0 == person and key.1.day >= @today { line } else { none })
 }
 
 fn Model.copy_notes(edit self, car: Car) {

@@ -113,6 +113,20 @@ test "nothing about a ride that's over is delivered, whether or not it has been 
   expect broker.send("ann", "ACCEPT 1") == "ERR swap"
 }
 
+test "a listener gets past whole batches of mail about a ride that's over" {
+  var broker = oak_broker()
+  for sender in ["ann", "bob", "gran", "olga"] {
+    for n in 0..50 {
+      expect broker.send(sender, "POST leo 2027-03-04 {n}").starts_with("OK ")
+    }
+  }
+
+  expect broker.send("bob", "POST leo 2027-03-18 Gate") == "OK 1 driver=gran"
+  broker.first_open = helpers.date("2027-03-05")
+  if each(true, false) { broker.sweep() }
+  expect broker.mail("gran") == ["MAIL 201 oak 2027-03-18 NOTE 1 leo bob Gate"]
+}
+
 test "the second half of a trade outlasts the first" {
   var broker = oak_broker()
   expect broker.send("gran", "SWAP oak 2027-03-04 ann 2027-03-11") == "OK 1"
