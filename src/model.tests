@@ -168,6 +168,7 @@ fn Model.carry_out(edit self, person: Name, request: Request) -> Text {
     :away(first, last, is_away) => {
       check(first >= @today, "over")
       for day in first..=last {
+        if @away.has((day, person)) == is_away { continue }
         if is_away { @away.add((day, person)) } else { @away.swap_remove((day, person)) }
         for pool in @pools.keys() {
           if @holder(Car { pool, day }) == person { @in_use.add(Car { pool, day }) }

@@ -98,6 +98,7 @@ fn State.return_notes_about(edit self, child: Name, id: RideId) {
 
 // The households are told even if nobody has written about the ride yet.
 pub fn State.set_away(edit self, person: Name, date: Date, is_away: Bool) {
+  if @roster.is_away(person, date) == is_away { return }
   held = @roster.pool_names()
     .map(pool => RideId { date, pool })
     .map(id => (id, @ride(id)))

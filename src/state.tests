@@ -53,6 +53,13 @@ test "the households hear that their driver is away, even if the ride has no not
   expect broker.events("bob") == ["CHANGED no-driver=away:gran"]
 }
 
+test "BACK from someone who wasn't away doesn't make later turns send mail" {
+  var broker = oak_broker()
+  expect broker.send("gran", "BACK 2027-03-01 2028-03-01") == "OK"
+  broker.organize(["TURN oak 2027-03-04 pat"])
+  expect broker.news("bob").size == 0
+}
+
 test "an absent child's household drops out, and catches up if the child rides after all" {
   var broker = broker_with_note()
   for _ in 0..2 {
