@@ -46,6 +46,7 @@
 - Notes that were copied to someone stay in their inbox after they're released, until the ride is over.
 - Mail other than a note replaces older mail of its kind about the same ride, note or swap, so there
   can be gaps in the numbers.
+- If the `--over-at` time comes twice, as the clocks go back, the day's rides are over the first time.
 - A connection that isn't listening is closed after five idle minutes.
 - A request may be about a date up to 366 days ahead, and its line may have 2,048 bytes. A note may
   have 1,000. Each person may have 50 notes on a ride, and 500 notes and 500 offers on rides that

@@ -1,6 +1,6 @@
 // The school's dates: which rides are over, and which week a date is in.
 import time { Date, TimeOfDay }
-import zone { Zone }
+import zone { LocalTime, Zone }
 import ./rejection { Rejection }
 
 const max_days_ahead = 366
@@ -11,11 +11,17 @@ pub data Calendar { zone: Zone, over_at: TimeOfDay? }
 // Returns the earliest date whose rides aren't over.
 pub fn Calendar.first_open_date(self, now: Moment) -> Date {
   local = @zone.to_local(now)
-  if @over_at is some(end) and local.time.ms_since_midnight() >= end.ms_since_midnight() {
+  if @over_at is some(end) and @has_reached(LocalTime { ..local, time: end }, now) {
     return local.date.plus_days(1) else panic("the clock is before the end of the year 9999")
   }
 
   local.date
+}
+
+// A time that comes twice, as the clocks go back, is reached the first time and stays reached.
+fn Calendar.has_reached(self, wall: LocalTime, now: Moment) -> Bool {
+  if @zone.to_moment(wall) is :ambiguous(first, _) { return now >= first }
+  @zone.to_local(now).time.ms_since_midnight() >= wall.time.ms_since_midnight()
 }
 
 // A request may only be about a date whose rides aren't over, and that's within a year.

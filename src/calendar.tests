@@ -22,3 +22,16 @@ test "a new week begins on each Monday" (date: Date) {
   next = date.plus_days(1) else return
   expect week_number(next) - week_number(date) == if next.weekday() == 1 { 1 } else { 0 }
 }
+
+test "a ride that's over stays over when the clocks change" {
+  (name, change) = each(
+    ("America/New_York", "2027-03-14T07:00:00Z"),
+    ("America/New_York", "2027-11-07T06:00:00Z"),
+    ("America/Santiago", "2027-04-04T03:00:00Z"),  // From midnight back to 23:00.
+  )
+  over_at = each(none, TimeOfDay.of(1, 30, 0), TimeOfDay.of(2, 30, 0), TimeOfDay.of(23, 30, 0))
+  calendar = Calendar { zone: tzdata.load(name) else panic("no zone"), over_at }
+  start = (time.parse(change) else panic("not a time")) - 12h
+  dates = List.filled_by(24 * 12 + 13, i => calendar.first_open_date(start + 5m * i))
+  expect dates.is_sorted() and dates[0] < dates[dates.size - 1]
+}
