@@ -42,4 +42,9 @@ pub fn Span.open_dates(self, first_open: Date) -> List<Date> {
 
 // Weeks begin on Monday. Unlike ISO weeks they don't start again each year, so a year of 53 weeks
 // doesn't give anyone two in a row.
-pub fn week_number(date: Date) -> Int { (date.day_number() + 3).floor_div(7) }
+pub fn week_number(date: Date) -> Int {
+  // Week 0 began on Monday 1969-12-29.
+  claim date.day_number() == -3 + 7 * result + (date.weekday() - 1)
+
+  (date.day_number() + 3).floor_div(7)
+}

@@ -2,7 +2,7 @@
 import time { Date }
 import server/store
 import ./names { Name }
-import ./plan { Plan, RideId }
+import ./plan { Duty, Plan, RideId }
 import ./rejection { Rejection }
 import ./rota { Rota, RotaNames }
 
@@ -21,6 +21,7 @@ data Turn { drivers: Rota? }
 
 // The pool, the weekday and the first date.
 type TurnKey = (Name, Int, Date)
+type Turns = store.Table<TurnKey, Turn>
 
 pub data Child { pool: Name, households: Rota }
 data ChildIndexes { pool: store.Index<Name> }
@@ -112,10 +113,49 @@ pub fn Roster.is_away(self, person: Name, date: Date) -> Bool { @away.has((date,
 
 pub fn Roster.is_absent(self, child: Name, date: Date) -> Bool { @absences.has((date, child)) }
 
-// `substitute` is whoever took the ride in its latest swap.
+// Who drives. `substitute` is whoever took the ride in its latest swap.
+pub spec fn Roster.duty(self, ride: RideId, substitute: Name?) -> Duty {
+  if @holidays.row(ride.date) is not none { return :holiday }
+  rota = drivers_of(@turns, ride) else return :no_turn
+  holder = substitute else rota.name_on(ride.date)
+  if @away.row((ride.date, holder)) is none { :driving(holder) } else { :away(holder) }
+}
+
+// Whether the child is in the car, if it goes.
+spec fn Roster.is_riding(self, child: Name, ride: RideId) -> Bool {
+  @children.row(child)?.pool == ride.pool and @absences.row((ride.date, child)) is none
+}
+
+// Whether the person is in the household that has the child that week.
+spec fn Roster.is_with(self, child: Name, person: Name, date: Date) -> Bool {
+  @children.row(child) is some(seat)
+    and @households.row(seat.households.name_on(date)) is some(household)
+    and household.parents.has(person)
+}
+
+pub spec fn Roster.has_rider(self, person: Name, ride: RideId) -> Bool {
+  any child: Name {
+    @is_riding(child, ride) and @is_with(child, person, ride.date)
+  }
+}
+
 pub fn Roster.plan(self, ride: RideId, substitute: Name?) -> Plan {
+  claim result.duty == @duty(ride, substitute)
+  claim every child: Name {
+    result.riders.has(child) == (result.duty.holder() is not none and @is_riding(child, ride))
+  }
+
+  claim every person: Name {
+    result.parents.has(person) == (result.duty.holder() is not none and @has_rider(person, ride))
+  }
+
+  // Nobody is named to drive on a day when they're away, or when there's no school.
+  claim if result.duty is :driving(driver) {
+    @away.row((ride.date, driver)) is none and @holidays.row(ride.date) is none
+  }
+
   if @holidays.has(ride.date) { return Plan { duty: :holiday } }
-  drivers = @drivers(ride) else return Plan { duty: :no_turn }
+  drivers = drivers_of(@turns, ride) else return Plan { duty: :no_turn }
   holder = substitute else drivers.name_on(ride.date)
   var plan = Plan {
     duty: if @is_away(holder, ride.date) { :away(holder) } else { :driving(holder) },
@@ -127,13 +167,18 @@ pub fn Roster.plan(self, ride: RideId, substitute: Name?) -> Plan {
     plan.parents.extend(@parents_in(child.households.name_on(ride.date)))
   }
 
+  prove every person: Name {
+    plan.parents.has(person) == any child in plan.riders { @is_with(child, person, ride.date) }
+  }
+
+  prove every child: Name { plan.riders.has(child) == @is_riding(child, ride) }
   plan
 }
 
 // Whether the person has a child in the ride's pool, or takes turns on its weekday. Whose week it
 // is doesn't matter.
 pub fn Roster.is_member(self, person: Name, ride: RideId) -> Bool {
-  if @drivers(ride) is some(drivers) and drivers.names.has(person) { return true }
+  if drivers_of(@turns, ride) is some(drivers) and drivers.names.has(person) { return true }
   @children_in(ride.pool).any(((name, _)) => @is_parent(person, name))
 }
 
@@ -142,14 +187,84 @@ pub fn Roster.is_parent(self, person: Name, child_name: Name) -> Bool {
   child.households.names.any(household => @parents_in(household).has(person))
 }
 
-fn Roster.drivers(self, ride: RideId) -> Rota? {
-  weekday = ride.date.weekday()
+// Whether the ride's pool has a turn for its weekday that began on `first`, and not after the ride.
+spec fn has_begun(turns: Turns, first: Date, ride: RideId) -> Bool {
+  turns.row((ride.pool, ride.date.weekday(), first)) is not none and first <= ride.date
+}
+
+fn drivers_of(turns: Turns, ride: RideId) -> Rota? {
+  // They come from the turn that began last, and before any has begun there are none.
+  claim if every first: Date { not has_begun(turns, first, ride) } { result is none }
+  claim every first: Date {
+    if has_begun(turns, first, ride)
+        and every other: Date { not has_begun(turns, other, ride) or other <= first } {
+      result == turns.row((ride.pool, ride.date.weekday(), first))?.drivers
+    }
+  }
+
+  (pool, weekday) = (ride.pool, ride.date.weekday())
   var begun =
-    @turns.all().under((ride.pool, weekday)).through((ride.pool, weekday, ride.date)).reversed()
-  (try begun.next()).value().drivers
+    turns.all().under((pool, weekday)).through(turn_bound(pool, weekday, ride.date)).reversed()
+  spec rows = begun.plan.rows
+  prove every key: TurnKey {
+    if rows.get(key) is not none { key.0 == pool and key.1 == weekday }
+  }
+
+  prove every first: Date {
+    identical(
+      rows.get((pool, weekday, first)),
+      if first <= ride.date { turns.row((pool, weekday, first)) } else { none },
+    )
+  }
+
+  latest = begun.next() else {
+    prove every first: Date { rows.get((pool, weekday, first)) is none }
+    return none
+  }
+
+  spec began = latest.key().2
+  prove latest.key() == (pool, weekday, began)
+  prove identical(rows.get((pool, weekday, began)), some(latest.value()))
+  prove has_begun(turns, began, ride)
+  prove every first: Date {
+    if rows.get((pool, weekday, first)) is not none {
+      (pool, weekday, first) <= (pool, weekday, began)
+    }
+  }
+
+  prove every first: Date {
+    if has_begun(turns, first, ride) { first <= began }
+  }
+
+  latest.value().drivers
+}
+
+// Where a walk over one weekday's turns begins or ends.
+fn turn_bound(pool: Name, weekday: Int, date: Date) -> store.Prefix<TurnKey> {
+  claim every first: Date { result.covers((pool, weekday, first)) == (first == date) }
+  claim every first: Date { result.follows((pool, weekday, first)) == (first < date) }
+
+  bound: store.Prefix<TurnKey> = (pool, weekday, date)
+  prove every first: Date {
+    bound.covers((pool, weekday, first)) == (first == date)
+      and bound.follows((pool, weekday, first)) == (first < date)
+  } by {
+    prove bound.covers((pool, weekday, first)) == (first == date)
+    prove bound.follows((pool, weekday, first)) == (first < date)
+  }
+
+  bound
 }
 
 fn Roster.children_in(self, pool: Name) -> List<(Name, Child)> {
+  claim every (name, child) in result {
+    identical(@children.row(name), some(child)) and child.pool == pool
+  }
+
+  claim every name: Name {
+    if @children.row(name)?.pool == pool { result.any(row => row.0 == name) }
+  }
+
   @children.all_with_key(it => it.pool, pool).to_list()
 }
 
