@@ -47,12 +47,42 @@ pub fn Roster.new() -> Roster { Roster {} }
 // ## Changes
 
 pub fn Roster.set_household(edit self, name: Name, parents: Parents) {
+  claim if succeeds { @households.row(name)?.parents == parents }
+  claim @households.differs_only_at(old @households, name)
+  claim identical(self, Roster { ..old self, households: @households })
+
   if not @households.has(name) and @households.size() >= max_households { fail Rejection.full }
   @households.put(name, Household { parents })
 }
 
 // Sets the drivers for `first`'s weekday from that date on, and creates the pool if it's new.
 pub fn Roster.set_turn(edit self, pool: Name, first: Date, drivers: RotaNames?) {
+  // It's the only turn from that date on, and no earlier one, other weekday or other pool changes.
+  claim if succeeds {
+    every key: TurnKey {
+      if key == (pool, first.weekday(), first) {
+        @turns.row(key) is some(turn)
+          and if drivers is some(names) {
+            turn.drivers == Rota { names, anchor: first }
+          } else {
+            turn.drivers is none
+          }
+      } else if key.0 == pool and key.1 == first.weekday() and key.2 > first {
+        @turns.row(key) is none
+      } else {
+        identical(@turns.row(key), (old @turns).row(key))
+      }
+    }
+  }
+
+  claim if succeeds {
+    every name: Name {
+      @has_pool(name) == (name == pool or (old self).has_pool(name))
+    }
+  }
+
+  claim identical(self, Roster { ..old self, pools: @pools, turns: @turns })
+
   if not @pools.has(pool) {
     if drivers is none { fail Rejection.pool }
     if @pools.size() >= max_pools { fail Rejection.full }
@@ -60,12 +90,55 @@ pub fn Roster.set_turn(edit self, pool: Name, first: Date, drivers: RotaNames?) 
   }
 
   key: TurnKey = (pool, first.weekday(), first)
-  for later in @turns.all().under((pool, first.weekday())).from(key).keys() { @turns.remove(later) }
+  replaced = turns_from(@turns, pool, first)
+  for done, later in replaced {
+    invariant every other: TurnKey {
+      identical(
+        @turns.row(other),
+        if replaced[..done].has(other) { none } else { (old @turns).row(other) },
+      )
+    }
+
+    @turns.remove(later)
+  }
+
   if @turns.count_under(pool) >= max_turns_per_pool { fail Rejection.full }
   @turns.insert(key, Turn { drivers: drivers.map(names => Rota { names, anchor: first }) })
 }
 
+fn turns_from(turns: Turns, pool: Name, first: Date) -> List<TurnKey> {
+  claim every key: TurnKey {
+    result.has(key)
+      == (turns.row(key) is not none
+        and key.0 == pool
+        and key.1 == first.weekday()
+        and key.2 >= first)
+  }
+
+  weekday = first.weekday()
+  walk = turns.all().under((pool, weekday)).from(turn_bound(pool, weekday, first))
+  spec rows = walk.plan.rows
+  prove every key: TurnKey {
+    if rows.get(key) is not none { key.0 == pool and key.1 == weekday }
+  }
+
+  prove every date: Date {
+    identical(
+      rows.get((pool, weekday, date)),
+      if date >= first { turns.row((pool, weekday, date)) } else { none },
+    )
+  }
+
+  keys = walk.keys()
+  prove every key: TurnKey { keys.has(key) == (rows.get(key) is not none) }
+  keys
+}
+
 pub fn Roster.set_child(edit self, name: Name, child: Child) {
+  claim if succeeds { @children.row(name) == child }
+  claim @children.differs_only_at(old @children, name)
+  claim identical(self, Roster { ..old self, children: @children })
+
   if not @pools.has(child.pool) { fail Rejection.pool }
   if not child.households.names.all(household => @households.has(household)) {
     fail Rejection.household
@@ -80,19 +153,34 @@ pub fn Roster.set_child(edit self, name: Name, child: Child) {
 }
 
 pub fn Roster.remove_child(edit self, name: Name) {
+  claim @children.row(name) is none and @children.differs_only_at(old @children, name)
+  claim identical(self, Roster { ..old self, children: @children })
+
   if not @children.has(name) { fail Rejection.child }
   @children.remove(name)
 }
 
 pub fn Roster.set_holiday(edit self, date: Date, is_holiday: Bool) {
+  claim (@holidays.row(date) is not none) == is_holiday
+  claim @holidays.differs_only_at(old @holidays, date)
+  claim identical(self, Roster { ..old self, holidays: @holidays })
+
   if is_holiday { @holidays.put(date, Mark {}) } else { @holidays.remove(date) }
 }
 
 pub fn Roster.set_away(edit self, person: Name, date: Date, is_away: Bool) {
+  claim (@away.row((date, person)) is not none) == is_away
+  claim @away.differs_only_at(old @away, (date, person))
+  claim identical(self, Roster { ..old self, away: @away })
+
   if is_away { @away.put((date, person), Mark {}) } else { @away.remove((date, person)) }
 }
 
 pub fn Roster.set_absent(edit self, child: Name, date: Date, is_absent: Bool) {
+  claim (@absences.row((date, child)) is not none) == is_absent
+  claim @absences.differs_only_at(old @absences, (date, child))
+  claim identical(self, Roster { ..old self, absences: @absences })
+
   if is_absent { @absences.put((date, child), Mark {}) } else { @absences.remove((date, child)) }
 }
 
