@@ -49,20 +49,103 @@ pub fn Inboxes.new() -> Inboxes { Inboxes {} }
 
 pub fn Inboxes.last_number(self, person: Name) -> Int { @counters.get(person)?.last_number else 0 }
 
-// News replaces older news on the same topic, so a driver who keeps changing their mind can't fill
-// anyone's inbox.
+// The piece of mail that has this number in the person's inbox.
+pub spec fn Inboxes.at(self, person: Name, number: Int) -> Mail? { @mail.row((person, number)) }
+
+// Whether two events are the same but for the duty that they name.
+pub spec fn is_same_news(one: Event, other: Event) -> Bool {
+  match (one, other) {
+    (:returned(number, _), :returned(other_number, _)) => number == other_number
+    (:changed(_), :changed(_)) => true
+    else => one == other
+  }
+}
+
+// Whether the notice is in its person's inbox, where a listener who had read all of `before` will
+// get it.
+pub spec fn Inboxes.has_new(self, before: Inboxes, ride: RideId, notice: Notice) -> Bool {
+  any number: Int {
+    before.last_number(notice.to) < number <= @last_number(notice.to)
+      and @at(notice.to, number) is some(mail)
+      and mail.ride == ride
+      and is_same_news(mail.event, notice.event)
+  }
+}
+
+// Whether all that's new since `before` is from these notices, and has a number that's new too.
+pub spec fn Inboxes.has_only(self, before: Inboxes, ride: RideId, notices: [Notice]) -> Bool {
+  every person: Name, number: Int {
+    if @at(person, number) is some(mail) and before.at(person, number) != mail {
+      before.last_number(person) < number <= @last_number(person)
+        and mail.ride == ride
+        and notices.has(Notice { to: person, event: mail.event })
+    }
+  }
+}
+
+// Whether all of `before`'s mail is still there, apart from news that these notices replace.
+pub spec fn Inboxes.has_kept(self, before: Inboxes, ride: RideId, notices: [Notice]) -> Bool {
+  every person: Name, number: Int {
+    if before.at(person, number) is some(mail) and @at(person, number) != mail {
+      mail.event is not :note(_) and mail.ride == ride and any notice in notices {
+        notice.to == person and is_same_news(mail.event, notice.event)
+      }
+    }
+  }
+}
+
 pub fn Inboxes.deliver(edit self, ride: RideId, notices: [Notice]) {
-  for notice in notices {
-    mail = Mail { ride, event: notice.event }
-    if mail.event is not :note(_)
-        and @mail.find(it => it.topic, topic_of(notice.to, mail)) is some((outdated, _)) {
-      @mail.remove(outdated)
+  claim every notice in notices { @has_new(old self, ride, notice) }
+  claim @has_only(old self, ride, notices) and @has_kept(old self, ride, notices)
+
+  // Each notice takes one number, so none is delivered twice.
+  claim every person: Name {
+    @last_number(person)
+      == (old self).last_number(person) + notices.count(notice => notice.to == person)
+  }
+
+  for done, notice in notices {
+    invariant every person: Name {
+      @last_number(person)
+        == (old self).last_number(person) + notices[..done].count(sent => sent.to == person)
     }
 
-    number = @last_number(notice.to) + 1
-    @counters.put(notice.to, Counter { last_number: number })
-    @mail.insert((notice.to, number), mail)
+    invariant every sent in notices[..done] { @has_new(old self, ride, sent) }
+    invariant @has_only(old self, ride, notices)
+    invariant @has_kept(old self, ride, notices)
+
+    @add(notice.to, Mail { ride, event: notice.event })
   }
+}
+
+// News replaces older news on the same topic, so a driver who keeps changing their mind can't fill
+// anyone's inbox.
+fn Inboxes.add(edit self, to: Name, mail: Mail) {
+  claim every person: Name {
+    @last_number(person) == (old self).last_number(person) + Int(person == to)
+  }
+
+  claim @at(to, @last_number(to)) == mail
+  claim every person: Name, number: Int {
+    if @at(person, number) != (old self).at(person, number) {
+      person == to
+        and (number == @last_number(to) or @at(person, number) is none)
+        and if (old self).at(person, number) is some(outdated) {
+          outdated.event is not :note(_)
+            and outdated.ride == mail.ride
+            and is_same_news(outdated.event, mail.event)
+        }
+    }
+  }
+
+  if mail.event is not :note(_)
+      and @mail.find(it => it.topic, topic_of(to, mail)) is some((outdated, _)) {
+    @mail.remove(outdated)
+  }
+
+  number = @last_number(to) + 1
+  @counters.put(to, Counter { last_number: number })
+  @mail.insert((to, number), mail)
 }
 
 pub fn Inboxes.count_copies(self, person: Name, ride: RideId) -> Int {
@@ -70,15 +153,32 @@ pub fn Inboxes.count_copies(self, person: Name, ride: RideId) -> Int {
 }
 
 pub fn Inboxes.mail_after(self, person: Name, after: Int, limit: Int) -> List<(Int, Mail)> {
+  claim every (number, mail) in result { number > after and @at(person, number) == mail }
+  claim every i in 1..result.size { result[i - 1].0 < result[i].0 }
+  claim every number: Int {
+    if number > after
+        and @at(person, number) is some(mail)
+        and (result.size < limit or (result.last() is some(last) and number <= last.0)) {
+      result.has((number, mail))
+    }
+  }
+
   @mail.all()
     .under(person)
     .after((person, after))
     .limit(limit)
-    .map(row => (row.key().1, row.value()))
+    .to_list()
+    .map(((key, mail)) => (key.1, mail))
 }
 
 // Removes a batch of the mail about a ride, and returns whether that was the last of it.
 pub fn Inboxes.remove_some(edit self, ride: RideId) -> Bool {
+  claim every person: Name { @last_number(person) == (old self).last_number(person) }
+  claim every person: Name, number: Int {
+    @at(person, number) == (old self).at(person, number)
+      or (@at(person, number) is none and (old self).at(person, number)?.ride == ride)
+  }
+
   for key in @mail.all_with_key(it => it.ride, ride).limit(removals_per_change).keys() {
     @mail.remove(key)
   }
