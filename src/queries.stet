@@ -1,6 +1,7 @@
 // The commands that only read.
 import ./access
 import ./caller { Caller }
+import ./inbox { Inboxes, Mail }
 import ./protocol { Query }
 import ./state { State }
 import ./wording
@@ -17,16 +18,42 @@ pub fn run(state: State, caller: Caller, query: Query) -> Text {
   "OK {wording.ride(ride)} {wording.plan(state.roster.plan(ride, state.ride(ride).substitute))}"
 }
 
-// Returns the next few lines of the caller's mail after the number `position`, and moves that past
-// them. Mail about a ride that's over is passed over.
-pub fn next_mail(state: State, caller: Caller, edit position: Int) -> Text {
-  batch = state.inboxes.mail_after(caller.name, position, mail_per_batch)
-  position = batch.last()?.0 else state.inboxes.last_number(caller.name)
+// Whether `due` is all of the caller's mail between two positions, once and in order, apart from
+// mail about a ride that's over.
+spec fn is_due(
+  due: [(Int, Mail)],
+  inboxes: Inboxes,
+  caller: Caller,
+  after: Int,
+  through: Int,
+) -> Bool {
+  (every i in 1..due.size { due[i - 1].0 < due[i].0 }) and every number: Int, mail: Mail {
+    due.has((number, mail))
+      == (after < number <= through
+        and inboxes.at(caller.name, number) == mail
+        and mail.ride.date >= caller.first_open)
+  }
+}
 
-  var lines = ""
-  for (number, mail) in batch {
-    if mail.ride.date >= caller.first_open { lines.add("{wording.mail(number, mail, state)}\n") }
+// Returns the next few lines of the caller's mail after the number `position`, and moves that past
+// them.
+pub fn next_mail(state: State, caller: Caller, edit position: Int) -> Text {
+  claim any due: List<(Int, Mail)> {
+    is_due(due, state.inboxes, caller, old position, position)
+      and result == wording.mail_lines(due, state)
   }
 
-  lines
+  // A listener who is behind always gets further.
+  claim if old position < state.inboxes.last_number(caller.name) { position > old position }
+
+  batch = state.inboxes.mail_after(caller.name, position, mail_per_batch)
+  position = batch.last()?.0 else state.inboxes.last_number(caller.name)
+  due = batch.filter(((_, mail)) => mail.ride.date >= caller.first_open)
+  prove every i in 0..batch.size { batch[i].0 <= position }
+  prove every j in 0..batch.size {
+    every i in 0..j { batch[i].0 < batch[j].0 }
+  }
+
+  prove is_due(due, state.inboxes, caller, old position, position)
+  wording.mail_lines(due, state)
 }

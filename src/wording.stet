@@ -5,8 +5,13 @@ import ./plan { Duty, Plan, RideId }
 import ./state { State }
 import ./swap { Terms }
 
-pub fn mail(number: Int, shown: Mail, state: State) -> Text {
-  "MAIL {number} {ride(shown.ride)} {event(shown, state)}"
+pub fn mail_lines(numbered: [(Int, Mail)], state: State) -> Text {
+  var lines = ""
+  for (number, shown) in numbered {
+    lines.add("MAIL {number} {ride(shown.ride)} {event(shown, state)}\n")
+  }
+
+  lines
 }
 
 fn event(shown: Mail, state: State) -> Text {
