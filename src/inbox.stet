@@ -152,6 +152,17 @@ pub fn Inboxes.count_copies(self, person: Name, ride: RideId) -> Int {
   @mail.all_by(it => it.topic).under((person, ride, "note")).count()
 }
 
+// Whether the person has been sent this mail since `before`, and still has it.
+pub fn Inboxes.was_sent_since(self, before: Inboxes, person: Name, mail: Mail) -> Bool {
+  (key, found) = @mail.find(it => it.topic, topic_of(person, mail)) else return false
+  key.1 > before.last_number(person) and found == mail
+}
+
+// Whether `rule` holds of each piece of mail that this change has added, and its person.
+pub fn Inboxes.all_added(self, before: Inboxes, rule: fn(Name, Mail) -> Bool) -> Bool {
+  @mail.all_changes(before.mail, (key, _, added) => rule(key.0, added else return true))
+}
+
 pub fn Inboxes.mail_after(self, person: Name, after: Int, limit: Int) -> List<(Int, Mail)> {
   claim every (number, mail) in result { number > after and @at(person, number) == mail }
   claim every i in 1..result.size { result[i - 1].0 < result[i].0 }

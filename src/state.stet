@@ -1,11 +1,13 @@
-// The stored data, and the rules that every change to it has to follow.
+// The stored data, and the ways to change it.
+part state_rules
+
 import time { Date }
 import server/saved_state
 import server/store
-import ./inbox { Inboxes }
+import ./inbox { Inboxes, Mail }
 import ./names { Name }
 import ./notes { Note, Notes }
-import ./plan { RideId }
+import ./plan { Duty, RideId }
 import ./ride { Notice, Ride }
 import ./roster { Roster }
 import ./swap { Agreed, Swap }
@@ -25,37 +27,6 @@ pub State is store.Tables
 pub const database = saved_state.Database<State>.new()
 
 pub fn State.new() -> State { State {} }
-
-pub State is saved_state.Stored {
-  // This runs after every change, and nothing is saved if a rule is broken.
-  fn rules(before: State, after: State, edit tx: saved_state.Tx) {
-    all_copied = after.rides.all_changes(before.rides, (id, _, changed) => {
-      ride = changed else return true
-      ride.audience.all(person => after.inboxes.count_copies(person, id) == after.notes.count(id))
-    })
-
-    tx.guard_rule("everyone in a ride's audience has all of its notes", all_copied)
-
-    all_accepted = after.rides.all_changes(before.rides, (id, was, changed) => {
-      taker = changed?.substitute else return true
-      was?.substitute == taker or was_just_accepted(before, after, id, taker)
-    })
-
-    tx.guard_rule("a ride changes hands only as a swap for it is accepted", all_accepted)
-  }
-}
-
-fn was_just_accepted(before: State, after: State, id: RideId, taker: Name) -> Bool {
-  after.swaps.on_ride(id).any(((number, swap)) => {
-    swap.status is :agreed
-      and before.swaps.get(number)?.status is some(:offered)
-      and swap.terms.handovers().any(handover => {
-        handover.ride == id
-          and handover.taker == taker
-          and before.ride(id).duty.holder() == handover.giver
-      })
-  })
-}
 
 // ## Rides and their notes
 

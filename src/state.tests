@@ -1,4 +1,5 @@
 import ./helpers { Broker, oak_broker }
+import ./ride { Event }
 
 // Ann has left a note on Gran's ride, and everyone has read their mail.
 fn broker_with_note() -> Broker {
@@ -176,14 +177,14 @@ test "holidays and absences are removed once their day is over, and no sooner" {
   }
 }
 
-// These two tests break each rule in `State.rules` on purpose, which the commands never do.
+// These tests break each rule in `State.rules` on purpose, which the commands never do.
 
 const thursday: RideId = RideId { date: helpers.date("2027-03-04"), pool: "oak" }
 
-fn is_allowed(before: State, after: State) -> Bool {
+fn broken_rule(before: State, after: State) -> Text? {
   var tx = saved_state.fake_tx("", Moment.epoch())
   saved_state.run_rules(before, after, edit tx)
-  tx.broken_rule is none
+  tx.broken_rule.map(rule => "{rule.text()}")
 }
 
 test "a change that leaves someone in the audience without a note is refused" {
@@ -191,8 +192,10 @@ test "a change that leaves someone in the audience without a note is refused" {
   var after = copy before, ride = before.ride(thursday)
   _ = ride.follow(plan.Plan { duty: :driving("pat") })
   after.rides.put(thursday, ride)
-  expect not is_allowed(before, after)
+  expect broken_rule(before, after) == "everyone in a ride's audience has all of its notes"
 }
+
+const needs_swap: Text = "a ride changes hands only as a swap for it is accepted"
 
 test "a handover is refused unless its swap was on offer before the change" {
   var broker = broker_with_note()
@@ -205,5 +208,57 @@ test "a handover is refused unless its swap was on offer before the change" {
   agreed = swap.accept("pat")
   after.save_swap(1, swap)
   after.hand_over(agreed)
-  expect is_allowed(broker.state, after) == was_offered
+  expect broken_rule(broker.state, after) == if was_offered { none } else { some(needs_swap) }
+}
+
+test "a change that undoes an agreed swap is refused" {
+  var broker = oak_broker()
+  expect broker.send("gran", "SWAP oak 2027-03-04 pat") == "OK 1"
+  expect broker.send("pat", "ACCEPT 1") == "OK"
+  var after = copy broker.state
+  after.rides.put(thursday, Ride(after.roster.plan(thursday, none)))
+  expect broken_rule(broker.state, after) == needs_swap
+}
+
+test "a change that sends mail to the wrong person is refused" {
+  var broker = broker_with_note()
+  expect broker.send("gran", "SWAP oak 2027-03-04 pat") == "OK 1"
+  notice = each(
+    Notice { to: "pat", event: :note(1) },
+    Notice { to: "pat", event: :changed(:holiday) },
+    Notice { to: "gran", event: :released },
+    Notice { to: "bob", event: :released },
+    Notice { to: "bob", event: :returned(1, :holiday) },
+    Notice { to: "bob", event: :stranded(1) },
+    Notice { to: "bob", event: :swap(1) },
+  )
+  var after = copy broker.state
+  after.inboxes.deliver(thursday, [notice])
+  expect broken_rule(broker.state, after) == "mail goes only to the people whom it's for"
+}
+
+const needs_telling: Text = "a former driver is released, and a note with no driver is returned"
+
+test "a change that takes a ride's driver is refused if its release or a returned note is missing" {
+  // The release and the returned note from an earlier day away don't count.
+  var broker = broker_with_note()
+  for word in ["AWAY", "BACK"] { expect broker.send("gran", "{word} 2027-03-04") == "OK" }
+
+  var after = copy broker.state, ride = after.ride(thursday)
+  after.roster.set_away("gran", thursday.date, true)
+  lost: Event = each(:released, :returned(1, :away("gran")))
+  notices = ride.follow(after.roster.plan(thursday, none))
+  after.inboxes.deliver(thursday, notices.filter(notice => notice.event != lost))
+  after.rides.put(thursday, ride)
+  expect broken_rule(broker.state, after) == needs_telling
+}
+
+test "a note on a ride with no driver is refused unless it's returned" {
+  var broker = broker_with_note()
+  expect broker.send("gran", "AWAY 2027-03-04") == "OK"
+  var after = copy broker.state, ride = after.ride(thursday)
+  after.notes.add(thursday, Note { sender: "bob", child: "leo", text: "Gate" })
+  after.inboxes.deliver(thursday, ride.post("bob").filter(notice => notice.event is :note(_)))
+  after.rides.put(thursday, ride)
+  expect broken_rule(broker.state, after) == needs_telling
 }

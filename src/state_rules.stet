@@ -1,0 +1,90 @@
+// The rules that every change to the stored data has to follow.
+part of state
+
+pub State is saved_state.Stored {
+  // This runs after every change, and nothing is saved if a rule is broken.
+  fn rules(before: State, after: State, edit tx: saved_state.Tx) {
+    all_copied = after.rides.all_changes(before.rides, (id, _, changed) => {
+      ride = changed else return true
+      ride.audience.all(person => after.inboxes.count_copies(person, id) == after.notes.count(id))
+    })
+
+    tx.guard_rule("everyone in a ride's audience has all of its notes", all_copied)
+
+    all_accepted = after.rides.all_changes(before.rides, (id, was, changed) => {
+      ride = changed else return true
+      was?.substitute == ride.substitute
+        or (ride.substitute is some(taker) and was_just_accepted(before, after, id, taker))
+    })
+
+    tx.guard_rule("a ride changes hands only as a swap for it is accepted", all_accepted)
+
+    all_theirs =
+      after.inboxes.all_added(before.inboxes, (person, mail) => is_for(before, after, person, mail))
+    tx.guard_rule("mail goes only to the people whom it's for", all_theirs)
+
+    all_told = after.rides.all_changes(before.rides, (id, was, changed) => {
+      ride = changed else return true
+      former = (was?.duty else before.ride(id).duty).driver()
+      was_released(before, after, id, former, ride.duty)
+        and were_returned(before, after, id, former, ride.duty)
+    })
+
+    tx.guard_rule("a former driver is released, and a note with no driver is returned", all_told)
+  }
+}
+
+fn was_just_accepted(before: State, after: State, id: RideId, taker: Name) -> Bool {
+  after.swaps.on_ride(id).any(((number, swap)) => {
+    swap.status is :agreed
+      and before.swaps.get(number)?.status is some(:offered)
+      and swap.terms.handovers().any(handover => {
+        handover.ride == id
+          and handover.taker == taker
+          and before.ride(id).duty.holder() == handover.giver
+      })
+  })
+}
+
+fn is_for(before: State, after: State, person: Name, mail: Mail) -> Bool {
+  id = mail.ride
+  match mail.event {
+    :note(number) => after.is_in_audience(person, id)
+      // A household gets its own note that its child is absent, as it drops out.
+      or (before.is_in_audience(person, id)
+        and number > before.notes.count(id)
+        and not before.is_driving(person, id))
+    :changed(_) => after.is_in_audience(person, id) or before.is_in_audience(person, id)
+    :released => before.is_driving(person, id) and not after.is_driving(person, id)
+    :returned(number, _) | :stranded(number) => after.notes.get(id, number)?.sender == person
+    :swap(number) => after.swaps.get(number) is some(swap) and swap.is_between(person)
+  }
+}
+
+// These two don't copy the ride, since a change may send a great deal of mail.
+fn State.is_in_audience(self, person: Name, id: RideId) -> Bool {
+  @rides.read(id, ride => ride.audience.has(person)) else @ride(id).audience.has(person)
+}
+
+fn State.is_driving(self, person: Name, id: RideId) -> Bool {
+  (@rides.read(id, ride => copy ride.duty) else @ride(id).duty) == :driving(person)
+}
+
+fn was_released(before: State, after: State, id: RideId, former: Name?, duty: Duty) -> Bool {
+  driver = former else return true
+  duty == :driving(driver)
+    or after.inboxes.was_sent_since(before.inboxes, driver, Mail { ride: id, event: :released })
+}
+
+// If the ride had no driver before either, only its new notes are returned.
+fn were_returned(before: State, after: State, id: RideId, former: Name?, duty: Duty) -> Bool {
+  if duty is :driving(_) { return true }
+  first = if former is none { before.notes.count(id) + 1 } else { 1 }
+  for number in first..=after.notes.count(id) {
+    note = after.notes.get(id, number) else return false
+    mail = Mail { ride: id, event: :returned(number, duty) }
+    if not after.inboxes.was_sent_since(before.inboxes, note.sender, mail) { return false }
+  }
+
+  true
+}
