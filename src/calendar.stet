@@ -25,7 +25,13 @@ fn Calendar.has_reached(self, wall: LocalTime, now: Moment) -> Bool {
 }
 
 // A request may only be about a date whose rides aren't over, and that's within a year.
+pub spec fn is_open(date: Date, first_open: Date) -> Bool {
+  first_open <= date and date.day_number() - first_open.day_number() <= 366
+}
+
 pub fn check_open(date: Date, first_open: Date) {
+  claim succeeds == is_open(date, first_open)
+
   if date < first_open { fail Rejection.over }
   if time.days_between(first_open, date) > max_days_ahead { fail Rejection.far }
 }

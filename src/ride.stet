@@ -57,6 +57,7 @@ spec fn copies_exactly_once(before: Ride, after: Ride, notices: [Notice]) -> Boo
 pub fn Ride.new(plan: Plan) -> Ride {
   claim every person: Name { had(result.copied, person) == 0 }
   claim result.duty == plan.duty and result.audience == plan.audience()
+  claim result.substitute is none and result.senders.is_empty()
 
   Ride { duty: plan.duty, audience: plan.audience() }
 }
@@ -84,6 +85,7 @@ pub fn Ride.post(edit self, sender: Name) -> List<Notice> {
 pub fn Ride.hand_over(edit self, id: RideId, agreed: Agreed) {
   require id == agreed.terms.ride or id == agreed.terms.in_return
   claim identical(self, Ride { ..old self, substitute: @substitute })
+  claim @substitute == agreed.terms.taker(id)
 
   @substitute = if id == agreed.terms.ride { agreed.terms.to } else { agreed.terms.from }
 }

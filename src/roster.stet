@@ -221,10 +221,16 @@ spec fn Roster.is_with(self, child: Name, person: Name, date: Date) -> Bool {
     and household.parents.has(person)
 }
 
-pub spec fn Roster.has_rider(self, person: Name, ride: RideId) -> Bool {
+spec fn Roster.has_rider(self, person: Name, ride: RideId) -> Bool {
   any child: Name {
     @is_riding(child, ride) and @is_with(child, person, ride.date)
   }
+}
+
+// Whether the person is driving, or has a child in the car.
+pub spec fn Roster.hears(self, person: Name, ride: RideId, substitute: Name?) -> Bool {
+  duty = @duty(ride, substitute)
+  duty == :driving(person) or (duty.holder() is not none and @has_rider(person, ride))
 }
 
 pub fn Roster.plan(self, ride: RideId, substitute: Name?) -> Plan {

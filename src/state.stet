@@ -30,7 +30,45 @@ pub fn State.new() -> State { State {} }
 
 // ## Rides and their notes
 
-pub fn State.ride(self, id: RideId) -> Ride { @rides.get(id) else Ride(@roster.plan(id, none)) }
+pub spec fn State.substitute(self, id: RideId) -> Name? { @rides.row(id)?.substitute }
+
+pub spec fn State.duty(self, id: RideId) -> Duty {
+  @rides.row(id)?.duty else @roster.duty(id, none)
+}
+
+pub spec fn State.hears(self, person: Name, id: RideId) -> Bool {
+  if @rides.row(id) is some(ride) {
+    ride.audience.has(person)
+  } else {
+    @roster.hears(person, id, none)
+  }
+}
+
+// Whether the ride's driver and audience are what the roster and its latest swap say.
+pub spec fn State.follows_roster(self, id: RideId) -> Bool {
+  @duty(id) == @roster.duty(id, @substitute(id)) and every person: Name {
+    @hears(person, id) == @roster.hears(person, id, @substitute(id))
+  }
+}
+
+// Whether the ride has the driver and the audience that it had in `before`.
+pub spec fn State.has_same_ride(self, before: State, id: RideId) -> Bool {
+  @substitute(id) == before.substitute(id)
+    and @duty(id) == before.duty(id)
+    and every person: Name { @hears(person, id) == before.hears(person, id) }
+}
+
+pub fn State.ride(self, id: RideId) -> Ride {
+  claim result.substitute == @substitute(id) and result.duty == @duty(id)
+  claim every person: Name { result.audience.has(person) == @hears(person, id) }
+  claim if @rides.row(id) is some(ride) {
+    identical(result, ride)
+  } else {
+    result.senders.is_empty()
+  }
+
+  @rides.get(id) else Ride(@roster.plan(id, none))
+}
 
 // Returns the note's number. A repeat of the ride's latest note is taken for a client's retry.
 pub fn State.post(edit self, id: RideId, note: Note) -> Int {
@@ -97,8 +135,16 @@ pub fn State.set_absent(edit self, id: RideId, sender: Name, child: Name, is_abs
 
 // Returns the swap's number.
 pub fn State.add_offer(edit self, swap: Swap) -> Int {
+  claim every id: RideId { @has_same_ride(old self, id) }
+  claim identical(self, State { ..old self, rides: @rides, swaps: @swaps, inboxes: @inboxes })
+
   // Its rides need rows, so that it lapses if the roster changes them.
-  for handover in swap.terms.handovers() { @rides.put(handover.ride, @ride(handover.ride)) }
+  for handover in swap.terms.handovers() {
+    invariant every id: RideId { @has_same_ride(old self, id) }
+
+    @rides.put(handover.ride, @ride(handover.ride))
+  }
+
   number = @swaps.new_number(swap.terms.from)
   @save_swap(number, swap)
   number
@@ -106,23 +152,42 @@ pub fn State.add_offer(edit self, swap: Swap) -> Int {
 
 // Tells both drivers too.
 pub fn State.save_swap(edit self, number: Int, swap: Swap) {
+  claim identical(self, State { ..old self, swaps: @swaps, inboxes: @inboxes })
+
   @swaps.put(number, swap)
   notices = [swap.terms.from, swap.terms.to].map(to => Notice { to, event: :swap(number) })
   @inboxes.deliver(swap.terms.first_ride(), notices)
 }
 
 pub fn State.hand_over(edit self, agreed: Agreed) {
-  for handover in agreed.terms.handovers() {
-    var ride = @ride(handover.ride)
-    ride.hand_over(handover.ride, agreed)
-    @settle(handover.ride, ride)
+  claim every id: RideId {
+    if agreed.terms.is_about(id) {
+      @substitute(id) == agreed.terms.taker(id) and @follows_roster(id)
+    } else {
+      identical(@rides.row(id), (old @rides).row(id))
+    }
   }
+
+  claim identical(self, State { ..old self, rides: @rides, swaps: @swaps, inboxes: @inboxes })
+
+  @hand_over_ride(agreed.terms.ride, agreed)
+  if agreed.terms.in_return is some(id) { @hand_over_ride(id, agreed) }
+}
+
+fn State.hand_over_ride(edit self, id: RideId, agreed: Agreed) {
+  var ride = @ride(id)
+  ride.hand_over(id, agreed)
+  @settle(id, ride)
 }
 
 // ## Telling people
 
 // Saves a ride as the roster now has it, and tells the people whom that affects.
 fn State.settle(edit self, id: RideId, take ride: Ride) {
+  claim @substitute(id) == (old ride).substitute and @follows_roster(id)
+  claim @rides.row(id) is not none and @rides.differs_only_at(old @rides, id)
+  claim identical(self, State { ..old self, rides: @rides, swaps: @swaps, inboxes: @inboxes })
+
   former_holder = ride.duty.holder()
   @inboxes.deliver(id, ride.follow(@roster.plan(id, ride.substitute)))
   if ride.duty.holder() != former_holder { @lapse_offers(id) }
@@ -130,6 +195,8 @@ fn State.settle(edit self, id: RideId, take ride: Ride) {
 }
 
 fn State.lapse_offers(edit self, id: RideId) {
+  claim identical(self, State { ..old self, swaps: @swaps, inboxes: @inboxes })
+
   var swaps = @swaps.on_ride(id)
   for edit (number, swap) in swaps {
     if swap.status is :offered {

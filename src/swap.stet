@@ -27,6 +27,17 @@ pub check Agreed { pub terms: Terms }
 // Each ride that changes hands, with who gives it and who takes it.
 pub data Handover { ride: RideId, giver: Name, taker: Name }
 
+pub spec fn Terms.is_about(self, id: RideId) -> Bool { id == @ride or id == @in_return }
+
+// Who gives and who takes a ride that the terms are about.
+pub spec fn Terms.giver(self, id: RideId) -> Name {
+  if id == @ride { @from } else { @to }
+}
+
+pub spec fn Terms.taker(self, id: RideId) -> Name {
+  if id == @ride { @to } else { @from }
+}
+
 pub fn Terms.handovers(self) -> List<Handover> {
   var all: List<Handover> = [Handover { ride: @ride, giver: @from, taker: @to }]
   if @in_return is some(ride) { all.push(Handover { ride, giver: @to, taker: @from }) }

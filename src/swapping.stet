@@ -11,6 +11,8 @@ import ./swap { Swap, Terms }
 
 // Returns the swap's number.
 pub fn offer(edit state: State, caller: Caller, ride: RideId, to: Name, in_return: Date?) -> Int {
+  claim every id: RideId { state.has_same_ride(old state, id) }
+
   _ = access.ride_of_pool(state, caller, ride)
   caller.school.check_people([to])
   offered = Swap.offer(caller.name, to, ride, in_return.map(date => RideId { ..ride, date }))
@@ -24,6 +26,33 @@ pub fn offer(edit state: State, caller: Caller, ride: RideId, to: Name, in_retur
 }
 
 pub fn accept(edit state: State, caller: Caller, number: Int) {
+  claim if fails { identical(state, old state) }
+
+  // A ride changes only if the caller was asked for it in an open offer, by the driver who holds
+  // it.
+  claim every id: RideId {
+    state.has_same_ride(old state, id)
+      or ((old state).swaps.at(number) is some(swap)
+        and swap.status is :offered
+        and swap.terms.to == caller.name
+        and swap.terms.is_about(id)
+        and (old state).duty(id).holder() == swap.terms.giver(id))
+  }
+
+  // An offer that's still possible can always be accepted.
+  claim if (old state).swaps.at(number) is some(swap) and swap.status is :offered {
+    succeeds == (swap.terms.to == caller.name and is_possible(old state, caller, swap.terms))
+  }
+
+  // Each of its rides then goes to the other driver.
+  claim if succeeds and (old state).swaps.at(number) is some(swap) and swap.status is :offered {
+    every id: RideId {
+      if swap.terms.is_about(id) and (old state).follows_roster(id) {
+        state.duty(id) == :driving(swap.terms.taker(id))
+      }
+    }
+  }
+
   var swap = own_swap(state, caller, number)
   if swap.status is :agreed { return }
   agreed = swap.accept(caller.name)
@@ -33,6 +62,8 @@ pub fn accept(edit state: State, caller: Caller, number: Int) {
 }
 
 pub fn decline(edit state: State, caller: Caller, number: Int) {
+  claim every id: RideId { state.has_same_ride(old state, id) }
+
   var swap = own_swap(state, caller, number)
   if swap.status is :declined { return }
   swap.decline()
@@ -48,7 +79,20 @@ fn own_swap(state: State, caller: Caller, number: Int) -> Swap {
   swap
 }
 
+spec fn can_pass(state: State, caller: Caller, id: RideId, giver: Name, taker: Name) -> Bool {
+  calendar.is_open(id.date, caller.first_open)
+    and state.duty(id).holder() == giver
+    and not state.roster.is_away(taker, id.date)
+}
+
+spec fn is_possible(state: State, caller: Caller, terms: Terms) -> Bool {
+  can_pass(state, caller, terms.ride, terms.from, terms.to)
+    and if terms.in_return is some(id) { can_pass(state, caller, id, terms.to, terms.from) }
+}
+
 fn check_possible(state: State, caller: Caller, terms: Terms) {
+  claim succeeds == is_possible(state, caller, terms)
+
   for handover in terms.handovers() {
     calendar.check_open(handover.ride.date, caller.first_open)
     if state.ride(handover.ride).duty.holder() != handover.giver { fail Rejection.turn }

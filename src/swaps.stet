@@ -26,6 +26,8 @@ pub Swaps is store.Tables
 
 pub fn Swaps.new() -> Swaps { Swaps {} }
 
+pub spec fn Swaps.at(self, number: Int) -> Swap? { @rows.row(number) }
+
 pub fn Swaps.get(self, number: Int) -> Swap? { @rows.get(number) }
 
 pub fn Swaps.on_ride(self, ride: RideId) -> List<(Int, Swap)> {
