@@ -12,6 +12,8 @@ import ./wording
 
 // Returns the reply.
 pub fn run(edit state: State, caller: Caller, command: Command) -> Text {
+  claim if succeeds and (old state).is_settled() { state.is_settled() }
+
   match command {
     :post(child, date, text) => {
       ride = access.ride_of_child(state, caller, child, date)
@@ -40,6 +42,8 @@ pub fn run(edit state: State, caller: Caller, command: Command) -> Text {
 }
 
 fn organize(edit roster: Roster, caller: Caller, change: RosterChange) {
+  claim if succeeds and (old roster).is_valid() { roster.is_valid() }
+
   match change {
     :household(name, parents) => {
       caller.school.check_people(parents)

@@ -44,6 +44,13 @@ pub Roster is store.Tables
 
 pub fn Roster.new() -> Roster { Roster {} }
 
+// Every turn is for a pool that exists.
+pub spec fn Roster.is_valid(self) -> Bool {
+  every key: TurnKey {
+    if @turns.row(key) is not none { @pools.row(key.0) is not none }
+  }
+}
+
 // ## Changes
 
 pub fn Roster.set_household(edit self, name: Name, parents: Parents) {
@@ -171,6 +178,11 @@ pub fn Roster.set_holiday(edit self, date: Date, is_holiday: Bool) {
 pub fn Roster.set_away(edit self, person: Name, date: Date, is_away: Bool) {
   claim (@away.row((date, person)) is not none) == is_away
   claim @away.differs_only_at(old @away, (date, person))
+  claim every ride: RideId, substitute: Name? {
+    @has_same_plan(old self, ride, substitute)
+      or (ride.date == date and (old self).duty(ride, substitute).holder() == person)
+  }
+
   claim identical(self, Roster { ..old self, away: @away })
 
   if is_away { @away.put((date, person), Mark {}) } else { @away.remove((date, person)) }
@@ -179,6 +191,11 @@ pub fn Roster.set_away(edit self, person: Name, date: Date, is_away: Bool) {
 pub fn Roster.set_absent(edit self, child: Name, date: Date, is_absent: Bool) {
   claim (@absences.row((date, child)) is not none) == is_absent
   claim @absences.differs_only_at(old @absences, (date, child))
+  claim every ride: RideId, substitute: Name? {
+    @has_same_plan(old self, ride, substitute)
+      or (ride.date == date and @pool_of(child) == ride.pool)
+  }
+
   claim identical(self, Roster { ..old self, absences: @absences })
 
   if is_absent { @absences.put((date, child), Mark {}) } else { @absences.remove((date, child)) }
@@ -193,7 +210,11 @@ pub fn Roster.leavers_since(self, before: Roster) -> List<Name> {
   before.children.all().keys().filter(child => @pool_of(child) != before.pool_of(child))
 }
 
-pub fn Roster.pool_names(self) -> List<Name> { @pools.all().keys() }
+pub fn Roster.pool_names(self) -> List<Name> {
+  claim every pool: Name { result.has(pool) == @has_pool(pool) }
+
+  @pools.all().keys()
+}
 
 pub fn Roster.has_pool(self, pool: Name) -> Bool { @pools.has(pool) }
 
@@ -204,7 +225,7 @@ pub fn Roster.is_absent(self, child: Name, date: Date) -> Bool { @absences.has((
 // Who drives. `substitute` is whoever took the ride in its latest swap.
 pub spec fn Roster.duty(self, ride: RideId, substitute: Name?) -> Duty {
   if @holidays.row(ride.date) is not none { return :holiday }
-  rota = drivers_of(@turns, ride) else return :no_turn
+  rota = rota_for(@turns, ride) else return :no_turn
   holder = substitute else rota.name_on(ride.date)
   if @away.row((ride.date, holder)) is none { :driving(holder) } else { :away(holder) }
 }
@@ -231,6 +252,18 @@ spec fn Roster.has_rider(self, person: Name, ride: RideId) -> Bool {
 pub spec fn Roster.hears(self, person: Name, ride: RideId, substitute: Name?) -> Bool {
   duty = @duty(ride, substitute)
   duty == :driving(person) or (duty.holder() is not none and @has_rider(person, ride))
+}
+
+pub spec fn Roster.has_same_plan(self, before: Roster, ride: RideId, substitute: Name?) -> Bool {
+  @duty(ride, substitute) == before.duty(ride, substitute) and every person: Name {
+    @hears(person, ride, substitute) == before.hears(person, ride, substitute)
+  }
+}
+
+pub proof fn only_pools_have_rides(roster: Roster, ride: RideId, substitute: Name?) {
+  claim if roster.is_valid() and roster.duty(ride, substitute).holder() is not none {
+    roster.has_pool(ride.pool)
+  }
 }
 
 pub fn Roster.plan(self, ride: RideId, substitute: Name?) -> Plan {
@@ -286,15 +319,28 @@ spec fn has_begun(turns: Turns, first: Date, ride: RideId) -> Bool {
   turns.row((ride.pool, ride.date.weekday(), first)) is not none and first <= ride.date
 }
 
-fn drivers_of(turns: Turns, ride: RideId) -> Rota? {
+// The drivers who take turns at a ride.
+spec fn rota_for(turns: Turns, ride: RideId) -> Rota? {
+  opaque
+
   // They come from the turn that began last, and before any has begun there are none.
   claim if every first: Date { not has_begun(turns, first, ride) } { result is none }
   claim every first: Date {
     if has_begun(turns, first, ride)
         and every other: Date { not has_begun(turns, other, ride) or other <= first } {
-      result == turns.row((ride.pool, ride.date.weekday(), first))?.drivers
+      identical(result, turns.row((ride.pool, ride.date.weekday(), first))?.drivers)
     }
   }
+
+  entries = turns.entries()
+  latest = try entries.find_last_where(
+    ((key, _)) => key.0 == ride.pool and key.1 == ride.date.weekday() and key.2 <= ride.date
+  )
+  entries[latest].1.drivers
+}
+
+fn drivers_of(turns: Turns, ride: RideId) -> Rota? {
+  claim identical(result, rota_for(turns, ride))
 
   (pool, weekday) = (ride.pool, ride.date.weekday())
   var begun =
@@ -375,8 +421,64 @@ pub fn Roster.has_marks_before(self, date: Date) -> Bool {
 }
 
 pub fn Roster.remove_some_marks_before(edit self, date: Date) {
-  batch = 3_000
-  for key in @holidays.all().before(date).limit(batch).keys() { @holidays.remove(key) }
-  for key in @away.all().before(date).limit(batch).keys() { @away.remove(key) }
-  for key in @absences.all().before(date).limit(batch).keys() { @absences.remove(key) }
+  claim every ride: RideId, substitute: Name? {
+    ride.date < date or @has_same_plan(old self, ride, substitute)
+  }
+
+  claim identical(self, Roster {
+    ..old self,
+    holidays: @holidays,
+    away: @away,
+    absences: @absences,
+  })
+
+  remove_some_days(edit @holidays, date)
+  remove_some_marks(edit @away, date)
+  remove_some_marks(edit @absences, date)
+}
+
+const removals_per_change = 3_000
+
+fn remove_some_days(edit marks: store.Table<Date, Mark>, date: Date) {
+  claim every key: Date {
+    key < date or identical(marks.row(key), (old marks).row(key))
+  }
+
+  keys = marks.all().before(date_bound(date)).limit(removals_per_change).keys()
+  prove every key in keys { key < date }
+  for key in keys { marks.remove(key) }
+}
+
+fn remove_some_marks(edit marks: store.Table<(Date, Name), Mark>, date: Date) {
+  claim every key: (Date, Name) {
+    key.0 < date or identical(marks.row(key), (old marks).row(key))
+  }
+
+  keys = marks.all().before(day_bound(date)).limit(removals_per_change).keys()
+  prove every key in keys { key.0 < date }
+  for key in keys { marks.remove(key) }
+}
+
+fn date_bound(date: Date) -> store.Prefix<Date> {
+  claim every key: Date { result.follows(key) == (key < date) }
+
+  bound: store.Prefix<Date> = date
+  prove every key: Date { bound.follows(key) == (key < date) } by {
+    prove bound.covers(key) == (key == date)
+    prove bound.follows(key) == (key < date)
+  }
+
+  bound
+}
+
+fn day_bound(date: Date) -> store.Prefix<(Date, Name)> {
+  claim every key: (Date, Name) { result.follows(key) == (key.0 < date) }
+
+  bound: store.Prefix<(Date, Name)> = date
+  prove every key: (Date, Name) { bound.follows(key) == (key.0 < date) } by {
+    prove bound.covers(key) == (key.0 == date)
+    prove bound.follows(key) == (key.0 < date)
+  }
+
+  bound
 }

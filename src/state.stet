@@ -51,6 +51,11 @@ pub spec fn State.follows_roster(self, id: RideId) -> Bool {
   }
 }
 
+// A ride's row holds its driver and audience, and this says that no row is out of date.
+pub spec fn State.is_settled(self) -> Bool {
+  @roster.is_valid() and every id: RideId { @follows_roster(id) }
+}
+
 // Whether the ride has the driver and the audience that it had in `before`.
 pub spec fn State.has_same_ride(self, before: State, id: RideId) -> Bool {
   @substitute(id) == before.substitute(id)
@@ -72,6 +77,9 @@ pub fn State.ride(self, id: RideId) -> Ride {
 
 // Returns the note's number. A repeat of the ride's latest note is taken for a client's retry.
 pub fn State.post(edit self, id: RideId, note: Note) -> Int {
+  claim every other: RideId { @has_same_ride(old self, other) }
+  claim identical(self, State { ..old self, rides: @rides, notes: @notes, inboxes: @inboxes })
+
   var ride = @ride(id)
   if @notes.get(id, ride.senders.size) != note {
     @notes.add(id, note)
@@ -88,37 +96,96 @@ pub fn State.post(edit self, id: RideId, note: Note) -> Int {
 pub fn State.edit_roster<E>(edit self, make_edit: fn(edit Roster) fails E) {
   before = copy @roster
   make_edit(edit @roster)
+  @settle_all(before)
+}
+
+fn State.settle_all(edit self, before: Roster) {
+  claim every id: RideId {
+    @follows_roster(id) and @substitute(id) == (old self).substitute(id)
+  }
+
+  claim identical(self, State { ..old self, rides: @rides, swaps: @swaps, inboxes: @inboxes })
+
   leavers = @roster.leavers_since(before)
-  for id in @rides.all().keys() {
+  ids = @rides.all().keys()
+  for done, id in ids {
+    invariant every other: RideId { @substitute(other) == (old self).substitute(other) }
+    invariant every other: RideId { @follows_roster(other) or ids[done..].has(other) }
+
     @settle(id, @ride(id))
-    for child in leavers {
-      if before.pool_of(child) == id.pool { @return_notes_about(child, id) }
-    }
+    @return_notes_about(leavers.filter(child => before.pool_of(child) == id.pool), id)
   }
 }
 
 // These notes stay with the old pool, so the child's new driver won't see them.
-fn State.return_notes_about(edit self, child: Name, id: RideId) {
+fn State.return_notes_about(edit self, children: [Name], id: RideId) {
+  claim identical(self, State { ..old self, inboxes: @inboxes })
+
+  if children.is_empty() { return }
   notices = @notes.on_ride(id)
-    .filter(((_, note)) => note.child == child)
+    .filter(((_, note)) => children.has(note.child))
     .map(((number, note)) => Notice { to: note.sender, event: :stranded(number) })
   @inboxes.deliver(id, notices)
 }
 
 // The households are told even if nobody has written about the ride yet.
 pub fn State.set_away(edit self, person: Name, date: Date, is_away: Bool) {
+  claim if (old self).is_settled() { @is_settled() }
+
   if @roster.is_away(person, date) == is_away { return }
-  held = @roster.pool_names()
-    .map(pool => RideId { date, pool })
-    .map(id => (id, @ride(id)))
-    .filter(((_, ride)) => ride.duty.holder() == person)
+  held = @rides_held_by(person, date)
   @roster.set_away(person, date, is_away)
-  for (id, ride) in take held { @settle(id, ride) }
+  prove every id: RideId {
+    if (old self).is_settled() { @follows_roster(id) or held.any(entry => entry.0 == id) }
+  } by {
+    roster.only_pools_have_rides(old @roster, id, @substitute(id))
+    prove if (old self).is_settled() { (old self).follows_roster(id) }
+    cases @roster.has_same_plan(old @roster, id, @substitute(id))
+  }
+
+  for done, (id, ride) in held {
+    invariant every other: RideId {
+      if (old self).is_settled() {
+        @follows_roster(other) or held[done..].any(entry => entry.0 == other)
+      }
+    }
+
+    @settle(id, ride)
+  }
+}
+
+fn State.rides_held_by(self, person: Name, date: Date) -> List<(RideId, Ride)> {
+  claim every id: RideId {
+    if id.date == date and @roster.has_pool(id.pool) and @duty(id).holder() == person {
+      result.any(entry => entry.0 == id)
+    }
+  }
+
+  claim every (id, ride) in result { ride.substitute == @substitute(id) }
+
+  var held = List<(RideId, Ride)>()
+  pools = @roster.pool_names()
+  for done, pool in pools {
+    invariant every id: RideId {
+      if id.date == date and pools[..done].has(id.pool) and @duty(id).holder() == person {
+        held.any(entry => entry.0 == id)
+      }
+    }
+
+    id = RideId { date, pool }
+    ride = @ride(id)
+    if ride.duty.holder() == person { held.push((id, ride)) }
+  }
+
+  held
 }
 
 // Leaves a note too, so that whoever ends up driving knows whether to wait. It's posted while the
 // child counts as riding, so that their own household gets it.
 pub fn State.set_absent(edit self, id: RideId, sender: Name, child: Name, is_absent: Bool) {
+  proved require @roster.pool_of(child) == id.pool
+  claim if succeeds and (old self).is_settled() { @is_settled() }
+
   if @roster.is_absent(child, id.date) == is_absent { return }
   if is_absent {
     _ = @post(id, Note { sender, child, text: "(won't be riding)" })
@@ -215,6 +282,8 @@ pub fn State.has_any_before(self, date: Date) -> Bool {
 // A ride's notes and swaps go after the mail that refers to them. The earliest ride goes first,
 // since a trade is removed with either of its rides, and its mail is kept under the earlier one.
 pub fn State.remove_some_before(edit self, date: Date) {
+  claim if (old self).is_settled() { @is_settled() }
+
   id = @ended else @earliest_ride_before(date) else return @roster.remove_some_marks_before(date)
   @rides.remove(id)
   @ended = id
@@ -226,5 +295,11 @@ pub fn State.remove_some_before(edit self, date: Date) {
 }
 
 fn State.earliest_ride_before(self, date: Date) -> RideId? {
+  claim if result is some(id) {
+    id.date < date
+  } else {
+    every id: RideId { @rides.row(id) is none or id.date >= date }
+  }
+
   @rides.all().limit(1).keys().first_where(id => id.date < date)
 }

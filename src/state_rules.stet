@@ -31,8 +31,15 @@ pub State is saved_state.Stored {
     })
 
     tx.guard_rule("a former driver is released, and a note with no driver is returned", all_told)
+
+    // This one is proved for every change, and never runs.
+    if not tx.skips_proof {
+      proved require if before.is_settled() { after.is_settled() }
+    }
   }
 }
+
+pub proof fn new_state_is_settled() { claim State {}.is_settled() }
 
 fn was_just_accepted(before: State, after: State, id: RideId, taker: Name) -> Bool {
   after.swaps.on_ride(id).any(((number, swap)) => {

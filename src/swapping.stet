@@ -27,6 +27,7 @@ pub fn offer(edit state: State, caller: Caller, ride: RideId, to: Name, in_retur
 
 pub fn accept(edit state: State, caller: Caller, number: Int) {
   claim if fails { identical(state, old state) }
+  claim if (old state).is_settled() { state.is_settled() }
 
   // A ride changes only if the caller was asked for it in an open offer, by the driver who holds
   // it.
