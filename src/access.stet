@@ -8,7 +8,36 @@ import ./plan { RideId }
 import ./rejection { Rejection }
 import ./state { State }
 
+pub spec fn is_stranger(state: State, caller: Caller, ride: RideId) -> Bool {
+  caller.name != caller.school.organizer
+    and not state.roster.has_member(caller.name, ride)
+    and state.substitute(ride) != caller.name
+}
+
+// Why a request about a pool's ride is refused, if it is.
+pub spec fn pool_refusal(state: State, caller: Caller, ride: RideId) -> Rejection? {
+  if calendar.refusal(ride.date, caller.first_open) is some(reason) { return reason }
+  if state.roster.has_pool(ride.pool) and not is_stranger(state, caller, ride) {
+    none
+  } else {
+    :pool
+  }
+}
+
+// Why a request about a child's ride is refused, if it is.
+pub spec fn child_refusal(state: State, caller: Caller, child: Name, date: Date) -> Rejection? {
+  if calendar.refusal(date, caller.first_open) is some(reason) { return reason }
+  pool = state.roster.pool_of(child) else return :child
+  if is_stranger(state, caller, RideId { date, pool }) { :child } else { none }
+}
+
 pub fn ride_of_child(state: State, caller: Caller, child: Name, date: Date) -> RideId {
+  claim if child_refusal(state, caller, child, date) is some(reason) {
+    fails e and e == reason
+  } else {
+    succeeds and result.date == date and state.roster.pool_of(child) == result.pool
+  }
+
   calendar.check_open(date, caller.first_open)
   ride = RideId { date, pool: state.roster.pool_of(child) else fail Rejection.child }
   if not is_involved(state, caller, ride) { fail Rejection.child }
@@ -25,6 +54,12 @@ pub fn ride_of_own_child(state: State, caller: Caller, child: Name, date: Date) 
 }
 
 pub fn ride_of_pool(state: State, caller: Caller, ride: RideId) -> RideId {
+  claim if pool_refusal(state, caller, ride) is some(reason) {
+    fails e and e == reason
+  } else {
+    succeeds and result == ride
+  }
+
   calendar.check_open(ride.date, caller.first_open)
   if not (state.roster.has_pool(ride.pool) and is_involved(state, caller, ride)) {
     fail Rejection.pool
@@ -34,6 +69,8 @@ pub fn ride_of_pool(state: State, caller: Caller, ride: RideId) -> RideId {
 }
 
 fn is_involved(state: State, caller: Caller, ride: RideId) -> Bool {
+  claim result == not is_stranger(state, caller, ride)
+
   caller.is_organizer()
     or state.roster.is_member(caller.name, ride)
     or state.ride(ride).substitute == caller.name

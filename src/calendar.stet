@@ -25,12 +25,13 @@ fn Calendar.has_reached(self, wall: LocalTime, now: Moment) -> Bool {
 }
 
 // A request may only be about a date whose rides aren't over, and that's within a year.
-pub spec fn is_open(date: Date, first_open: Date) -> Bool {
-  first_open <= date and date.day_number() - first_open.day_number() <= 366
+pub spec fn refusal(date: Date, first_open: Date) -> Rejection? {
+  days_ahead = date.day_number() - first_open.day_number()
+  if days_ahead < 0 { :over } else if days_ahead > 366 { :far } else { none }
 }
 
 pub fn check_open(date: Date, first_open: Date) {
-  claim succeeds == is_open(date, first_open)
+  claim if refusal(date, first_open) is some(reason) { fails e and e == reason } else { succeeds }
 
   if date < first_open { fail Rejection.over }
   if time.days_between(first_open, date) > max_days_ahead { fail Rejection.far }

@@ -1,8 +1,11 @@
 // The commands that write. Each one edits a draft of the State, which is discarded if the command
 // is rejected, so a command doesn't have to undo its earlier edits.
+import time { Date }
 import ./access
 import ./caller { Caller }
+import ./names { Name }
 import ./notes { Note }
+import ./plan { RideId }
 import ./protocol { Command, RosterChange }
 import ./rejection { Rejection }
 import ./roster { Roster }
@@ -10,8 +13,46 @@ import ./state { State }
 import ./swapping
 import ./wording
 
+// What a caller is told who has no part in what a command is about. It's none for anyone else.
+spec fn refusal(state: State, caller: Caller, command: Command) -> Rejection? {
+  match command {
+    :post(child, date, _) | :set_absent(child, date, _) =>
+      access.child_refusal(state, caller, child, date)
+    :offer(ride, _, _) => access.pool_refusal(state, caller, ride)
+    :accept(number) | :decline(number) => {
+      terms = state.swaps.at(number)?.terms else return :swap
+      if caller.name == terms.from or caller.name == terms.to { none } else { :swap }
+    }
+    :organize(_) => if caller.name == caller.school.organizer { none } else { :organizer }
+    :set_away(_, _) => none
+  }
+}
+
 // Returns the reply.
 pub fn run(edit state: State, caller: Caller, command: Command) -> Text {
+  // A stranger changes nothing, and is told the same as if there were no such child, pool or swap.
+  claim if refusal(old state, caller, command) is some(reason) {
+    fails e and e == reason and identical(state, old state)
+  }
+
+  claim caller.name == caller.school.organizer or state.roster.has_same_setup((old state).roster)
+
+  // People speak only for themselves and for their own children.
+  claim every person: Name, date: Date {
+    person == caller.name
+      or state.roster.is_away(person, date) == (old state).roster.is_away(person, date)
+  }
+
+  claim every child: Name, date: Date {
+    state.roster.is_absent(child, date) == (old state).roster.is_absent(child, date)
+      or caller.name == caller.school.organizer
+      or (old state).roster.has_child(caller.name, child)
+  }
+
+  // No command but ACCEPT hands a ride over.
+  claim command is :accept(_)
+    or every id: RideId { state.substitute(id) == (old state).substitute(id) }
+
   claim if succeeds and (old state).is_settled() { state.is_settled() }
 
   match command {
@@ -42,6 +83,10 @@ pub fn run(edit state: State, caller: Caller, command: Command) -> Text {
 }
 
 fn organize(edit roster: Roster, caller: Caller, change: RosterChange) {
+  claim every person: Name, date: Date {
+    roster.is_away(person, date) == (old roster).is_away(person, date)
+  }
+
   claim if succeeds and (old roster).is_valid() { roster.is_valid() }
 
   match change {

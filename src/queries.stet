@@ -3,13 +3,28 @@ import ./access
 import ./caller { Caller }
 import ./inbox { Inboxes, Mail }
 import ./protocol { Query }
+import ./rejection { Rejection }
 import ./state { State }
 import ./wording
 
 const mail_per_batch = 100
 
+spec fn refusal(state: State, caller: Caller, query: Query) -> Rejection? {
+  match query {
+    :ride(child, date) => access.child_refusal(state, caller, child, date)
+    :car(ride) => access.pool_refusal(state, caller, ride)
+  }
+}
+
 // Returns the reply.
 pub fn run(state: State, caller: Caller, query: Query) -> Text {
+  // A member is always answered, and a stranger learns nothing.
+  claim if refusal(state, caller, query) is some(reason) {
+    fails e and e == reason
+  } else {
+    succeeds
+  }
+
   ride = match query {
     :ride(child, date) => access.ride_of_child(state, caller, child, date)
     :car(ride) => access.ride_of_pool(state, caller, ride)

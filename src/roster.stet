@@ -51,6 +51,11 @@ pub spec fn Roster.is_valid(self) -> Bool {
   }
 }
 
+// Whether all that the organizer keeps is as it was in `before`.
+pub spec fn Roster.has_same_setup(self, before: Roster) -> Bool {
+  identical(self, Roster { ..before, away: @away, absences: @absences })
+}
+
 // ## Changes
 
 pub fn Roster.set_household(edit self, name: Name, parents: Parents) {
@@ -302,14 +307,31 @@ pub fn Roster.plan(self, ride: RideId, substitute: Name?) -> Plan {
   plan
 }
 
+// Whether the person is in any of the child's households.
+pub spec fn Roster.has_child(self, person: Name, child: Name) -> Bool {
+  @children.row(child) is some(seat) and any name in seat.households.names {
+    @households.row(name) is some(household) and household.parents.has(person)
+  }
+}
+
 // Whether the person has a child in the ride's pool, or takes turns on its weekday. Whose week it
 // is doesn't matter.
+pub spec fn Roster.has_member(self, person: Name, ride: RideId) -> Bool {
+  (rota_for(@turns, ride) is some(rota) and rota.names.has(person)) or any child: Name {
+    @children.row(child)?.pool == ride.pool and @has_child(person, child)
+  }
+}
+
 pub fn Roster.is_member(self, person: Name, ride: RideId) -> Bool {
+  claim result == @has_member(person, ride)
+
   if drivers_of(@turns, ride) is some(drivers) and drivers.names.has(person) { return true }
   @children_in(ride.pool).any(((name, _)) => @is_parent(person, name))
 }
 
 pub fn Roster.is_parent(self, person: Name, child_name: Name) -> Bool {
+  claim result == @has_child(person, child_name)
+
   child = @children.get(child_name) else return false
   child.households.names.any(household => @parents_in(household).has(person))
 }

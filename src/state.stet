@@ -130,6 +130,14 @@ fn State.return_notes_about(edit self, children: [Name], id: RideId) {
 
 // The households are told even if nobody has written about the ride yet.
 pub fn State.set_away(edit self, person: Name, date: Date, is_away: Bool) {
+  claim @roster.has_same_setup(old @roster)
+  claim every name: Name, day: Date {
+    @roster.is_away(name, day)
+        == (if name == person and day == date { is_away } else { (old @roster).is_away(name, day) })
+      and @roster.is_absent(name, day) == (old @roster).is_absent(name, day)
+  }
+
+  claim every id: RideId { @substitute(id) == (old self).substitute(id) }
   claim if (old self).is_settled() { @is_settled() }
 
   if @roster.is_away(person, date) == is_away { return }
@@ -183,6 +191,7 @@ fn State.rides_held_by(self, person: Name, date: Date) -> List<(RideId, Ride)> {
 // Leaves a note too, so that whoever ends up driving knows whether to wait. It's posted while the
 // child counts as riding, so that their own household gets it.
 pub fn State.set_absent(edit self, id: RideId, sender: Name, child: Name, is_absent: Bool) {
+  claim every other: RideId { @substitute(other) == (old self).substitute(other) }
   proved require @roster.pool_of(child) == id.pool
   claim if succeeds and (old self).is_settled() { @is_settled() }
 

@@ -81,7 +81,7 @@ fn own_swap(state: State, caller: Caller, number: Int) -> Swap {
 }
 
 spec fn can_pass(state: State, caller: Caller, id: RideId, giver: Name, taker: Name) -> Bool {
-  calendar.is_open(id.date, caller.first_open)
+  calendar.refusal(id.date, caller.first_open) is none
     and state.duty(id).holder() == giver
     and not state.roster.is_away(taker, id.date)
 }
