@@ -8,6 +8,9 @@
   driver who is found later still gets it.
 - **Does offering a swap count as accepting it?** Here it does, so the other driver's acceptance
   completes it.
+- **May a stranger learn how many swaps are offered?** Swaps are numbered across the school, so the
+  gaps between your own numbers count everyone else's offers. They don't say which pool, ride or
+  drivers. Hiding that would give each driver a different number for the same swap.
 
 ## Rules that must always hold
 1. My note reaches whoever is driving that ride and the households of the children in the car, and
