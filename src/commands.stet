@@ -54,6 +54,7 @@ pub fn run(edit state: State, caller: Caller, command: Command) -> Text {
     or every id: RideId { state.substitute(id) == (old state).substitute(id) }
 
   claim if succeeds and (old state).is_settled() { state.is_settled() }
+  claim state.has_kept_all_notes(old state)
 
   match command {
     :post(child, date, text) => {

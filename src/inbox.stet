@@ -94,9 +94,20 @@ pub spec fn Inboxes.has_kept(self, before: Inboxes, ride: RideId, notices: [Noti
   }
 }
 
+// Whether everyone still has each copy of the ride's notes that they had in `before`.
+pub spec fn Inboxes.has_kept_notes(self, before: Inboxes, ride: RideId) -> Bool {
+  every person: Name, number: Int {
+    if before.at(person, number) is some(mail) and mail.ride == ride and mail.event is :note(_) {
+      @at(person, number) == mail
+    }
+  }
+}
+
 pub fn Inboxes.deliver(edit self, ride: RideId, notices: [Notice]) {
   claim every notice in notices { @has_new(old self, ride, notice) }
   claim @has_only(old self, ride, notices) and @has_kept(old self, ride, notices)
+
+  claim every id: RideId { @has_kept_notes(old self, id) }
 
   // Each notice takes one number, so none is delivered twice.
   claim every person: Name {

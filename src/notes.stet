@@ -24,6 +24,15 @@ pub Notes is store.Tables
 
 pub fn Notes.new() -> Notes { Notes {} }
 
+pub spec fn Notes.at(self, ride: RideId, number: Int) -> Note? { @rows.row((ride, number)) }
+
+// Whether each note that the ride had in `before` is still there, word for word.
+pub spec fn Notes.has_kept(self, before: Notes, ride: RideId) -> Bool {
+  every number: Int {
+    if before.at(ride, number) is some(note) { @at(ride, number) == note }
+  }
+}
+
 pub fn Notes.count(self, ride: RideId) -> Int { @rows.count_under(ride) }
 
 pub fn Notes.get(self, ride: RideId, number: Int) -> Note? { @rows.get((ride, number)) }
@@ -33,6 +42,9 @@ pub fn Notes.on_ride(self, ride: RideId) -> List<(Int, Note)> {
 }
 
 pub fn Notes.add(edit self, ride: RideId, note: Note) {
+  claim if succeeds { @at(ride, (old self).count(ride) + 1) == note }
+  claim every id: RideId { @has_kept(old self, id) }
+
   on_this_ride = @rows.all_with_key(it => it.sender, note.sender).under(ride).count()
   if on_this_ride >= max_per_ride or @rows.count_by(it => it.sender, note.sender) >= max_standing {
     fail Rejection.quota
@@ -41,4 +53,8 @@ pub fn Notes.add(edit self, ride: RideId, note: Note) {
   @rows.insert((ride, @count(ride) + 1), note)
 }
 
-pub fn Notes.remove_ride(edit self, ride: RideId) { _ = @rows.remove_range(:under(ride)) }
+pub fn Notes.remove_ride(edit self, ride: RideId) {
+  claim every id: RideId { id == ride or @has_kept(old self, id) }
+
+  _ = @rows.remove_range(:under(ride))
+}

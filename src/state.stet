@@ -63,6 +63,15 @@ pub spec fn State.has_same_ride(self, before: State, id: RideId) -> Bool {
     and every person: Name { @hears(person, id) == before.hears(person, id) }
 }
 
+// Whether the ride's notes, and everyone's copies of them, are all still there.
+pub spec fn State.has_kept_notes(self, before: State, id: RideId) -> Bool {
+  @notes.has_kept(before.notes, id) and @inboxes.has_kept_notes(before.inboxes, id)
+}
+
+pub spec fn State.has_kept_all_notes(self, before: State) -> Bool {
+  every id: RideId { @has_kept_notes(before, id) }
+}
+
 pub fn State.ride(self, id: RideId) -> Ride {
   claim result.substitute == @substitute(id) and result.duty == @duty(id)
   claim every person: Name { result.audience.has(person) == @hears(person, id) }
@@ -77,6 +86,7 @@ pub fn State.ride(self, id: RideId) -> Ride {
 
 // Returns the note's number. A repeat of the ride's latest note is taken for a client's retry.
 pub fn State.post(edit self, id: RideId, note: Note) -> Int {
+  claim @has_kept_all_notes(old self)
   claim every other: RideId { @has_same_ride(old self, other) }
   claim identical(self, State { ..old self, rides: @rides, notes: @notes, inboxes: @inboxes })
 
@@ -100,6 +110,7 @@ pub fn State.edit_roster<E>(edit self, make_edit: fn(edit Roster) fails E) {
 }
 
 fn State.settle_all(edit self, before: Roster) {
+  claim @has_kept_all_notes(old self)
   claim every id: RideId {
     @follows_roster(id) and @substitute(id) == (old self).substitute(id)
   }
@@ -112,6 +123,8 @@ fn State.settle_all(edit self, before: Roster) {
     invariant every other: RideId { @substitute(other) == (old self).substitute(other) }
     invariant every other: RideId { @follows_roster(other) or ids[done..].has(other) }
 
+    invariant @has_kept_all_notes(old self)
+
     @settle(id, @ride(id))
     @return_notes_about(leavers.filter(child => before.pool_of(child) == id.pool), id)
   }
@@ -119,6 +132,7 @@ fn State.settle_all(edit self, before: Roster) {
 
 // These notes stay with the old pool, so the child's new driver won't see them.
 fn State.return_notes_about(edit self, children: [Name], id: RideId) {
+  claim @has_kept_all_notes(old self)
   claim identical(self, State { ..old self, inboxes: @inboxes })
 
   if children.is_empty() { return }
@@ -130,6 +144,7 @@ fn State.return_notes_about(edit self, children: [Name], id: RideId) {
 
 // The households are told even if nobody has written about the ride yet.
 pub fn State.set_away(edit self, person: Name, date: Date, is_away: Bool) {
+  claim @has_kept_all_notes(old self)
   claim @roster.has_same_setup(old @roster)
   claim every name: Name, day: Date {
     @roster.is_away(name, day)
@@ -157,6 +172,8 @@ pub fn State.set_away(edit self, person: Name, date: Date, is_away: Bool) {
         @follows_roster(other) or held[done..].any(entry => entry.0 == other)
       }
     }
+
+    invariant @has_kept_all_notes(old self)
 
     @settle(id, ride)
   }
@@ -191,6 +208,7 @@ fn State.rides_held_by(self, person: Name, date: Date) -> List<(RideId, Ride)> {
 // Leaves a note too, so that whoever ends up driving knows whether to wait. It's posted while the
 // child counts as riding, so that their own household gets it.
 pub fn State.set_absent(edit self, id: RideId, sender: Name, child: Name, is_absent: Bool) {
+  claim @has_kept_all_notes(old self)
   claim every other: RideId { @substitute(other) == (old self).substitute(other) }
   proved require @roster.pool_of(child) == id.pool
   claim if succeeds and (old self).is_settled() { @is_settled() }
@@ -211,6 +229,7 @@ pub fn State.set_absent(edit self, id: RideId, sender: Name, child: Name, is_abs
 
 // Returns the swap's number.
 pub fn State.add_offer(edit self, swap: Swap) -> Int {
+  claim @has_kept_all_notes(old self)
   claim every id: RideId { @has_same_ride(old self, id) }
   claim identical(self, State { ..old self, rides: @rides, swaps: @swaps, inboxes: @inboxes })
 
@@ -228,6 +247,7 @@ pub fn State.add_offer(edit self, swap: Swap) -> Int {
 
 // Tells both drivers too.
 pub fn State.save_swap(edit self, number: Int, swap: Swap) {
+  claim @has_kept_all_notes(old self)
   claim identical(self, State { ..old self, swaps: @swaps, inboxes: @inboxes })
 
   @swaps.put(number, swap)
@@ -236,6 +256,7 @@ pub fn State.save_swap(edit self, number: Int, swap: Swap) {
 }
 
 pub fn State.hand_over(edit self, agreed: Agreed) {
+  claim @has_kept_all_notes(old self)
   claim every id: RideId {
     if agreed.terms.is_about(id) {
       @substitute(id) == agreed.terms.taker(id) and @follows_roster(id)
@@ -260,6 +281,7 @@ fn State.hand_over_ride(edit self, id: RideId, agreed: Agreed) {
 
 // Saves a ride as the roster now has it, and tells the people whom that affects.
 fn State.settle(edit self, id: RideId, take ride: Ride) {
+  claim @has_kept_all_notes(old self)
   claim @substitute(id) == (old ride).substitute and @follows_roster(id)
   claim @rides.row(id) is not none and @rides.differs_only_at(old @rides, id)
   claim identical(self, State { ..old self, rides: @rides, swaps: @swaps, inboxes: @inboxes })
@@ -271,10 +293,13 @@ fn State.settle(edit self, id: RideId, take ride: Ride) {
 }
 
 fn State.lapse_offers(edit self, id: RideId) {
+  claim @has_kept_all_notes(old self)
   claim identical(self, State { ..old self, swaps: @swaps, inboxes: @inboxes })
 
   var swaps = @swaps.on_ride(id)
   for edit (number, swap) in swaps {
+    invariant @has_kept_all_notes(old self)
+
     if swap.status is :offered {
       swap.lapse()
       @save_swap(number, swap)
@@ -291,6 +316,14 @@ pub fn State.has_any_before(self, date: Date) -> Bool {
 // A ride's notes and swaps go after the mail that refers to them. The earliest ride goes first,
 // since a trade is removed with either of its rides, and its mail is kept under the earlier one.
 pub fn State.remove_some_before(edit self, date: Date) {
+  // It takes nothing from a later ride, unless an earlier call had already found that it was over.
+  claim every id: RideId {
+    id.date < date
+      or id == old @ended
+      or (@has_kept_notes(old self, id) and @has_same_ride(old self, id))
+  }
+
+  claim if @ended is some(id) { id.date < date or id == old @ended }
   claim if (old self).is_settled() { @is_settled() }
 
   id = @ended else @earliest_ride_before(date) else return @roster.remove_some_marks_before(date)
