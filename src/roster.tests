@@ -114,3 +114,29 @@ test "a pool has eight seats" {
   expect broker.send("olga", "CHILD zoe oak lee") == "ERR seats"
   expect broker.send("olga", "CHILD mia oak kim") == "OK"
 }
+
+test "twelve names may take turns" {
+  var broker = oak_broker()
+  (start, name, end) =
+    each(("TURN oak 2027-03-04", "ann", ""), ("CHILD mia oak", "lee", "2027-03-04"))
+  for (count, reply) in [(12, "OK"), (13, "ERR many")] {
+    expect broker.send("olga", "{start} {List.filled(count, name).join(",")} {end}") == reply
+  }
+}
+
+// Each line adds one more of something.
+fn numbered_line(kind: Str, number: Int) -> Text {
+  match kind {
+    "household" => "HOUSEHOLD home-{number} ann"
+    "pool" => "TURN pool-{number} 2027-03-04 ann"
+    else => "TURN oak {helpers.date("2027-03-04").plus_days(number) else panic("too late")} ann"
+  }
+}
+
+test "a full roster refuses another household, pool or turn, but still lets one be replaced" {
+  var broker = Broker {}
+  (kind, limit) = each(("household", 5_000), ("pool", 200), ("turn", 1_000))
+  for number in 1..=limit { broker.organize([numbered_line(kind, number)]) }
+  expect broker.send("olga", numbered_line(kind, limit + 1)) == "ERR full"
+  expect broker.send("olga", numbered_line(kind, limit)) == "OK"
+}
