@@ -121,10 +121,6 @@ pub fn Inboxes.deliver(edit self, ride: RideId, notices: [Notice]) {
         == (old self).last_number(person) + notices[..done].count(sent => sent.to == person)
     }
 
-    invariant every sent in notices[..done] { @has_new(old self, ride, sent) }
-    invariant @has_only(old self, ride, notices)
-    invariant @has_kept(old self, ride, notices)
-
     @add(notice.to, Mail { ride, event: notice.event })
   }
 }

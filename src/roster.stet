@@ -467,7 +467,6 @@ fn remove_some_days(edit marks: store.Table<Date, Mark>, date: Date) {
   }
 
   keys = marks.all().before(date_bound(date)).limit(removals_per_change).keys()
-  prove every key in keys { key < date }
   for key in keys { marks.remove(key) }
 }
 
@@ -477,7 +476,6 @@ fn remove_some_marks(edit marks: store.Table<(Date, Name), Mark>, date: Date) {
   }
 
   keys = marks.all().before(day_bound(date)).limit(removals_per_change).keys()
-  prove every key in keys { key.0 < date }
   for key in keys { marks.remove(key) }
 }
 
@@ -486,7 +484,6 @@ fn date_bound(date: Date) -> store.Prefix<Date> {
 
   bound: store.Prefix<Date> = date
   prove every key: Date { bound.follows(key) == (key < date) } by {
-    prove bound.covers(key) == (key == date)
     prove bound.follows(key) == (key < date)
   }
 
@@ -498,7 +495,6 @@ fn day_bound(date: Date) -> store.Prefix<(Date, Name)> {
 
   bound: store.Prefix<(Date, Name)> = date
   prove every key: (Date, Name) { bound.follows(key) == (key.0 < date) } by {
-    prove bound.covers(key) == (key.0 == date)
     prove bound.follows(key) == (key.0 < date)
   }
 

@@ -123,8 +123,6 @@ fn State.settle_all(edit self, before: Roster) {
     invariant every other: RideId { @substitute(other) == (old self).substitute(other) }
     invariant every other: RideId { @follows_roster(other) or ids[done..].has(other) }
 
-    invariant @has_kept_all_notes(old self)
-
     @settle(id, @ride(id))
     @return_notes_about(leavers.filter(child => before.pool_of(child) == id.pool), id)
   }
@@ -161,9 +159,8 @@ pub fn State.set_away(edit self, person: Name, date: Date, is_away: Bool) {
   prove every id: RideId {
     if (old self).is_settled() { @follows_roster(id) or held.any(entry => entry.0 == id) }
   } by {
+    // So looking at each pool's ride has missed none of theirs.
     roster.only_pools_have_rides(old @roster, id, @substitute(id))
-    prove if (old self).is_settled() { (old self).follows_roster(id) }
-    cases @roster.has_same_plan(old @roster, id, @substitute(id))
   }
 
   for done, (id, ride) in held {
@@ -172,8 +169,6 @@ pub fn State.set_away(edit self, person: Name, date: Date, is_away: Bool) {
         @follows_roster(other) or held[done..].any(entry => entry.0 == other)
       }
     }
-
-    invariant @has_kept_all_notes(old self)
 
     @settle(id, ride)
   }
@@ -234,11 +229,7 @@ pub fn State.add_offer(edit self, swap: Swap) -> Int {
   claim identical(self, State { ..old self, rides: @rides, swaps: @swaps, inboxes: @inboxes })
 
   // Its rides need rows, so that it lapses if the roster changes them.
-  for handover in swap.terms.handovers() {
-    invariant every id: RideId { @has_same_ride(old self, id) }
-
-    @rides.put(handover.ride, @ride(handover.ride))
-  }
+  for handover in swap.terms.handovers() { @rides.put(handover.ride, @ride(handover.ride)) }
 
   number = @swaps.new_number(swap.terms.from)
   @save_swap(number, swap)
@@ -298,8 +289,6 @@ fn State.lapse_offers(edit self, id: RideId) {
 
   var swaps = @swaps.on_ride(id)
   for edit (number, swap) in swaps {
-    invariant @has_kept_all_notes(old self)
-
     if swap.status is :offered {
       swap.lapse()
       @save_swap(number, swap)
