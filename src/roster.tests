@@ -124,19 +124,22 @@ test "twelve names may take turns" {
   }
 }
 
-// Each line adds one more of something.
-fn numbered_line(kind: Str, number: Int) -> Text {
-  match kind {
-    "household" => "HOUSEHOLD home-{number} ann"
-    "pool" => "TURN pool-{number} 2027-03-04 ann"
-    else => "TURN oak {helpers.date("2027-03-04").plus_days(number) else panic("too late")} ann"
+type Entry = household | pool | turn
+
+fn Roster.add_numbered(edit self, entry: Entry, number: Int) {
+  name = Name.of("name-{number}") else panic("not a name")
+  date = helpers.date("2027-03-04").plus_days(number) else panic("too late")
+  match entry {
+    :household => @set_household(name, ["ann"])
+    :pool => @set_turn(name, date, ["ann"])
+    :turn => @set_turn("oak", date, ["ann"])
   }
 }
 
 test "a full roster refuses another household, pool or turn, but still lets one be replaced" {
-  var broker = Broker {}
-  (kind, limit) = each(("household", 5_000), ("pool", 200), ("turn", 1_000))
-  for number in 1..=limit { broker.organize([numbered_line(kind, number)]) }
-  expect broker.send("olga", numbered_line(kind, limit + 1)) == "ERR full"
-  expect broker.send("olga", numbered_line(kind, limit)) == "OK"
+  var roster = Roster()
+  (entry, limit) = each<(Entry, Int)>((:household, 5_000), (:pool, 200), (:turn, 1_000))
+  for number in 1..=limit { roster.add_numbered(entry, number) }
+  expect roster.add_numbered(entry, limit + 1) fails :full
+  expect roster.add_numbered(entry, limit) succeeds
 }
