@@ -1,4 +1,6 @@
 // Who belongs to the carpools, whose turn it is, and from that, the plan for any ride.
+part roster_turns, roster_sweep
+
 import time { Date }
 import server/store
 import ./names { Name }
@@ -116,34 +118,6 @@ pub fn Roster.set_turn(edit self, pool: Name, first: Date, drivers: RotaNames?) 
 
   if @turns.count_under(pool) >= max_turns_per_pool { fail Rejection.full }
   @turns.insert(key, Turn { drivers: drivers.map(names => Rota { names, anchor: first }) })
-}
-
-fn turns_from(turns: Turns, pool: Name, first: Date) -> List<TurnKey> {
-  claim every key: TurnKey {
-    result.has(key)
-      == (turns.row(key) is not none
-        and key.0 == pool
-        and key.1 == first.weekday()
-        and key.2 >= first)
-  }
-
-  weekday = first.weekday()
-  walk = turns.all().under((pool, weekday)).from(turn_bound(pool, weekday, first))
-  spec rows = walk.plan.rows
-  prove every key: TurnKey {
-    if rows.get(key) is not none { key.0 == pool and key.1 == weekday }
-  }
-
-  prove every date: Date {
-    identical(
-      rows.get((pool, weekday, date)),
-      if date >= first { turns.row((pool, weekday, date)) } else { none },
-    )
-  }
-
-  keys = walk.keys()
-  prove every key: TurnKey { keys.has(key) == (rows.get(key) is not none) }
-  keys
 }
 
 pub fn Roster.set_child(edit self, name: Name, child: Child) {
@@ -336,88 +310,6 @@ pub fn Roster.is_parent(self, person: Name, child_name: Name) -> Bool {
   child.households.names.any(household => @parents_in(household).has(person))
 }
 
-// Whether the ride's pool has a turn for its weekday that began on `first`, and not after the ride.
-spec fn has_begun(turns: Turns, first: Date, ride: RideId) -> Bool {
-  turns.row((ride.pool, ride.date.weekday(), first)) is not none and first <= ride.date
-}
-
-// The drivers who take turns at a ride.
-spec fn rota_for(turns: Turns, ride: RideId) -> Rota? {
-  opaque
-
-  // They come from the turn that began last, and before any has begun there are none.
-  claim if every first: Date { not has_begun(turns, first, ride) } { result is none }
-  claim every first: Date {
-    if has_begun(turns, first, ride)
-        and every other: Date { not has_begun(turns, other, ride) or other <= first } {
-      identical(result, turns.row((ride.pool, ride.date.weekday(), first))?.drivers)
-    }
-  }
-
-  entries = turns.entries()
-  latest = try entries.find_last_where(
-    ((key, _)) => key.0 == ride.pool and key.1 == ride.date.weekday() and key.2 <= ride.date
-  )
-  entries[latest].1.drivers
-}
-
-fn drivers_of(turns: Turns, ride: RideId) -> Rota? {
-  claim identical(result, rota_for(turns, ride))
-
-  (pool, weekday) = (ride.pool, ride.date.weekday())
-  var begun =
-    turns.all().under((pool, weekday)).through(turn_bound(pool, weekday, ride.date)).reversed()
-  spec rows = begun.plan.rows
-  prove every key: TurnKey {
-    if rows.get(key) is not none { key.0 == pool and key.1 == weekday }
-  }
-
-  prove every first: Date {
-    identical(
-      rows.get((pool, weekday, first)),
-      if first <= ride.date { turns.row((pool, weekday, first)) } else { none },
-    )
-  }
-
-  latest = begun.next() else {
-    prove every first: Date { rows.get((pool, weekday, first)) is none }
-    return none
-  }
-
-  spec began = latest.key().2
-  prove latest.key() == (pool, weekday, began)
-  prove identical(rows.get((pool, weekday, began)), some(latest.value()))
-  prove has_begun(turns, began, ride)
-  prove every first: Date {
-    if rows.get((pool, weekday, first)) is not none {
-      (pool, weekday, first) <= (pool, weekday, began)
-    }
-  }
-
-  prove every first: Date {
-    if has_begun(turns, first, ride) { first <= began }
-  }
-
-  latest.value().drivers
-}
-
-// Where a walk over one weekday's turns begins or ends.
-fn turn_bound(pool: Name, weekday: Int, date: Date) -> store.Prefix<TurnKey> {
-  claim every first: Date { result.covers((pool, weekday, first)) == (first == date) }
-  claim every first: Date { result.follows((pool, weekday, first)) == (first < date) }
-
-  bound: store.Prefix<TurnKey> = (pool, weekday, date)
-  prove every first: Date {
-    bound.covers((pool, weekday, first)) == (first == date)
-      and bound.follows((pool, weekday, first)) == (first < date)
-  } by {
-    prove bound.covers((pool, weekday, first)) == (first == date)
-    prove bound.follows((pool, weekday, first)) == (first < date)
-  }
-
-  bound
-}
-
 fn Roster.children_in(self, pool: Name) -> List<(Name, Child)> {
   claim every (name, child) in result {
     identical(@children.row(name), some(child)) and child.pool == pool
@@ -432,71 +324,4 @@ fn Roster.children_in(self, pool: Name) -> List<(Name, Child)> {
 
 fn Roster.parents_in(self, household: Name) -> Parents {
   @households.get(household)?.parents else panic("a child's households are never removed")
-}
-
-// ## Days that are over
-
-pub fn Roster.has_marks_before(self, date: Date) -> Bool {
-  @holidays.all().before(date).count() > 0
-    or @away.all().before(date).count() > 0
-    or @absences.all().before(date).count() > 0
-}
-
-pub fn Roster.remove_some_marks_before(edit self, date: Date) {
-  claim every ride: RideId, substitute: Name? {
-    ride.date < date or @has_same_plan(old self, ride, substitute)
-  }
-
-  claim identical(self, Roster {
-    ..old self,
-    holidays: @holidays,
-    away: @away,
-    absences: @absences,
-  })
-
-  remove_some_days(edit @holidays, date)
-  remove_some_marks(edit @away, date)
-  remove_some_marks(edit @absences, date)
-}
-
-const removals_per_change = 3_000
-
-fn remove_some_days(edit marks: store.Table<Date, Mark>, date: Date) {
-  claim every key: Date {
-    key < date or identical(marks.row(key), (old marks).row(key))
-  }
-
-  keys = marks.all().before(date_bound(date)).limit(removals_per_change).keys()
-  for key in keys { marks.remove(key) }
-}
-
-fn remove_some_marks(edit marks: store.Table<(Date, Name), Mark>, date: Date) {
-  claim every key: (Date, Name) {
-    key.0 < date or identical(marks.row(key), (old marks).row(key))
-  }
-
-  keys = marks.all().before(day_bound(date)).limit(removals_per_change).keys()
-  for key in keys { marks.remove(key) }
-}
-
-fn date_bound(date: Date) -> store.Prefix<Date> {
-  claim every key: Date { result.follows(key) == (key < date) }
-
-  bound: store.Prefix<Date> = date
-  prove every key: Date { bound.follows(key) == (key < date) } by {
-    prove bound.follows(key) == (key < date)
-  }
-
-  bound
-}
-
-fn day_bound(date: Date) -> store.Prefix<(Date, Name)> {
-  claim every key: (Date, Name) { result.follows(key) == (key.0 < date) }
-
-  bound: store.Prefix<(Date, Name)> = date
-  prove every key: (Date, Name) { bound.follows(key) == (key.0 < date) } by {
-    prove bound.follows(key) == (key.0 < date)
-  }
-
-  bound
 }

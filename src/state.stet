@@ -203,9 +203,9 @@ fn State.rides_held_by(self, person: Name, date: Date) -> List<(RideId, Ride)> {
 // Leaves a note too, so that whoever ends up driving knows whether to wait. It's posted while the
 // child counts as riding, so that their own household gets it.
 pub fn State.set_absent(edit self, id: RideId, sender: Name, child: Name, is_absent: Bool) {
+  proved require @roster.pool_of(child) == id.pool
   claim @has_kept_all_notes(old self)
   claim every other: RideId { @substitute(other) == (old self).substitute(other) }
-  proved require @roster.pool_of(child) == id.pool
   claim if succeeds and (old self).is_settled() { @is_settled() }
 
   if @roster.is_absent(child, id.date) == is_absent { return }

@@ -29,8 +29,7 @@ pub fn accept(edit state: State, caller: Caller, number: Int) {
   claim if fails { identical(state, old state) }
   claim if (old state).is_settled() { state.is_settled() }
 
-  // A ride changes only if the caller was asked for it in an open offer, by the driver who holds
-  // it.
+  // A ride changes only by an open offer to the caller, and only if it's still the giver's.
   claim every id: RideId {
     state.has_same_ride(old state, id)
       or ((old state).swaps.at(number) is some(swap)
