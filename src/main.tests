@@ -213,3 +213,28 @@ test "a note stands until its day ends, and is then erased from the disk" {
     expect count_files_containing("Cello") == 0
   })
 }
+
+// Restarts the server with other settings for when rides are over, and lets it sweep.
+fn restart_with(calendar: [Text]) {
+  common: List<Text> = ["--listen", "127.0.0.1:8090", "--organizer", "olga"]
+  start(common + calendar)
+  wait(1s)
+  for person in people { reconnect(person) }
+}
+
+test "a ride keeps its notes and its swap through a start with a mistaken --over-at" {
+  with_oak(() => {
+    expect send("ann", "POST mia 2027-03-04 Cello") == "OK 1 driver=gran"
+    expect send("gran", "SWAP oak 2027-03-04 pat") == "OK 1"
+    expect send("pat", "ACCEPT 1") == "OK"
+
+    move_clock(day * 3)  // It's 09:00 on the day of the ride.
+    restart_with(["--zone", "UTC", "--over-at", "06:00"])
+    expect send("ann", "RIDE mia 2027-03-04").starts_with("ERR over ")
+
+    restart_with(["--zone", "UTC", "--over-at", "18:00"])
+    expect send("ann", "POST mia 2027-03-04 Gate") == "OK 2 driver=pat"
+    expect send("pat", "LISTEN 0").contains("NOTE 1 mia ann Cello")
+    expect not send("gran", "LISTEN 0").contains("Gate")
+  })
+}
