@@ -238,3 +238,30 @@ test "a ride keeps its notes and its swap through a start with a mistaken --over
     expect not send("gran", "LISTEN 0").contains("Gate")
   })
 }
+
+test "whatever settings the server has run with, a ride is either over or has all that it had" {
+  zones: [Text] = ["Pacific/Kiritimati", "UTC", "Etc/GMT+12"]  // The first, a middle and the last.
+  earlier: List<Text> = ["--zone", each(zones)] + each<List<Text>>([], ["--over-at", "00:00"])
+  with_oak(() => {
+    expect send("bob", "ABSENT leo 2027-03-04") == "OK driver=gran"
+    expect send("gran", "SWAP oak 2027-03-04 pat") == "OK 1"
+    expect send("pat", "ACCEPT 1") == "OK"
+
+    // These are the hours since the ride's date began in UTC, where it's now 09:00 three days
+    // before.
+    var last_hour = -63
+    for hour in [-15, -13, 1, 11, 13, 25, 35, 37] {
+      move_clock(1h * (hour - last_hour))
+      last_hour = hour
+      restart_with(earlier)
+      restart_with(["--zone", "Etc/GMT+12"])
+      ride = send("olga", "CAR oak 2027-03-04")
+      if hour < 36 {
+        expect ride == "OK oak 2027-03-04 driver=pat riders=mia audience=ann,pat"
+        expect send("pat", "LISTEN 0").contains("NOTE 1 leo bob (won't be riding)")
+      } else {
+        expect ride.starts_with("ERR over ")
+      }
+    }
+  })
+}
