@@ -50,9 +50,12 @@
 - Mail other than a note replaces older mail of its kind about the same ride, note or swap, so there
   can be gaps in the numbers.
 - If the `--over-at` time comes twice, as the clocks go back, the day's rides are over the first time.
+- A ride that's over stays stored, unseen, until its date has ended in every time zone, which is at
+  noon UTC the next day. So a restart with another `--zone` or `--over-at` that opens it again finds it
+  whole. Its notes and offers count toward the quotas until then.
 - A connection that isn't listening is closed after five idle minutes.
 - A request may be about a date up to 366 days ahead, and its line may have 2,048 bytes. A note may
-  have 1,000. Each person may have 50 notes on a ride, and 500 notes and 500 offers on rides that
-  aren't over. The notes that ABSENT and PRESENT leave count too.
+  have 1,000. Each person may have 50 notes on a ride, and 500 notes and 500 offers on all the
+  rides that are stored. The notes that ABSENT and PRESENT leave count too.
 - There may be 200 pools of 8 children and 1,000 TURNs each, and 5,000 households of 6 parents. Up to
   12 drivers or households may take turns.

@@ -24,6 +24,9 @@ fn Calendar.has_reached(self, wall: LocalTime, now: Moment) -> Bool {
   @zone.to_local(now).time.ms_since_midnight() >= wall.time.ms_since_midnight()
 }
 
+// Returns the earliest date that's open under any Calendar. The last time zone is 12 hours behind.
+pub fn first_open_anywhere(now: Moment) -> Date { time.date(now - 12h) }
+
 // A request may only be about a date whose rides aren't over, and that's within a year.
 pub spec fn refusal(date: Date, first_open: Date) -> Rejection? {
   days_ahead = date.day_number() - first_open.day_number()

@@ -46,7 +46,7 @@ fn serve(address: net.Address, school: School, tokens: config.Tokens) {
     port => Console.line("listening on {address.line_with_port(port)}"),
     connection => talk.handle_connection(edit connection, school, tokens),
     talk.send_goodbye,
-    background: () => sweeper.run(school.calendar),
+    background: sweeper.run,
   )
   if not has_listened { tasks.quit(1) }
 }

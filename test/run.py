@@ -100,15 +100,18 @@ def stop():
     assert server.wait(timeout=60) == 0
 
 
-def is_swept_within(seconds):
-    """Lets today's ride be over for that long, and then looks for its swap."""
+def end_today_and_reopen_it():
     start(LATE)
-    time.sleep(seconds)
+    client = Client("olga")
+    client.socket.sendall(f"CAR oak {TODAY}\n".encode())
+    assert client.lines.readline().startswith("ERR over ")
+    time.sleep(1)  # The sweeper has its turn.
     stop()
+
     start()
-    duty = Client("olga").ok(f"CAR oak {TODAY}")[2]
+    assert Client("olga").ok(f"CAR oak {TODAY}")[2] == "driver=pat"
+    listener("pat").expect_every_note(DATES[:1])
     stop()
-    return duty != "driver=pat"
 
 
 def check():
@@ -139,7 +142,7 @@ def check():
     timed("catching up", lambda: listener(NEWCOMERS[0]).expect_every_note(DATES))
 
     stop()
-    assert any(is_swept_within(seconds) for seconds in [1, 5, 25])
+    end_today_and_reopen_it()
 
 
 for bad in [command(EARLY, organizer="nobody"), command(["--zone", "Mars/Olympus"])]:
