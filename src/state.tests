@@ -54,6 +54,19 @@ test "the households hear that their driver is away, even if the ride has no not
   expect broker.events("bob") == ["CHANGED no-driver=away:gran"]
 }
 
+test "the households hear that their driver is away, even if that was said before the ride was theirs" {
+  var broker = oak_broker()
+  (before, after) = each(
+    ("TURN oak 2027-03-04 pat", "TURN oak 2027-03-04 gran"),
+    ("HOLIDAY 2027-03-04", "SCHOOLDAY 2027-03-04"),
+    ("LEAVE leo", "CHILD leo oak kim"),
+  )
+  broker.organize([before])
+  expect broker.send("gran", "AWAY 2027-03-04") == "OK"
+  broker.organize([after])
+  expect broker.events("bob") == ["CHANGED no-driver=away:gran"]
+}
+
 test "BACK from someone who wasn't away doesn't make later turns send mail" {
   var broker = oak_broker()
   expect broker.send("gran", "BACK 2027-03-01 2028-03-01") == "OK"
