@@ -112,6 +112,15 @@ pub fn Ride.follow(edit self, plan: Plan) -> List<Notice> {
     }
   }
 
+  // No household is left thinking that a driver who is away will come.
+  claim if @duty is :away(_) {
+    every person: Name {
+      not @audience.has(person)
+        or (old @duty == @duty and (old @audience).has(person))
+        or result.has(Notice { to: person, event: :changed(@duty) })
+    }
+  }
+
   audience = plan.audience()
   var notices = List<Notice>()
   if plan.duty != @duty {
