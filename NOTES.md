@@ -28,6 +28,8 @@
 ## Other rules
 - A change to the roster sends mail only about rides that have had a note, a swap offered or their
   driver away. Otherwise one TURN would send everyone a line for each week of the year.
+- While a ride's driver is away, everyone in its audience has been sent `CHANGED` to say so, even if
+  they joined it later, or the ride only fell to that driver later.
 - A pool's members are the parents of its children, whoever's week it is, the drivers who take turns
   on that weekday, and whoever took that ride in a swap. They and the organizer may see a ride and
   post to it. A sender gets a copy of their own note only if they're in the audience.

@@ -73,7 +73,7 @@ pub fn run(edit state: State, caller: Caller, command: Command) -> Text {
     :decline(number) => swapping.decline(edit state, caller, number)
     :organize(change) => {
       if not caller.is_organizer() { fail Rejection.organizer }
-      state.edit_roster(roster => organize(edit roster, caller, change))
+      state.edit_roster(caller.first_open, roster => organize(edit roster, caller, change))
     }
     :set_away(span, is_away) => for date in span.open_dates(caller.first_open) {
       state.set_away(caller.name, date, is_away)

@@ -77,6 +77,10 @@ fn Model.driver(self, car: Car) -> Name? {
   if @away.has((car.day, holder)) { none } else { holder }
 }
 
+fn Model.is_driver_away(self, car: Car) -> Bool {
+  @holder(car) is not none and @driver(car) is none
+}
+
 fn Model.duty(self, car: Car) -> Text {
   if @driver(car) is some(name) { return "driver={name}" }
   if @holder(car) is some(name) { return "no-driver=away:{name}" }
@@ -116,6 +120,10 @@ fn Model.may_see(self, person: Name, car: Car) -> Bool {
 pub fn Model.send(edit self, person: Name, request: Request) -> (Text, List<Text>) {
   before = copy self
   reply = @carry_out(person, request) catch refused { return ("ERR {refused.word}", []) }
+  for car in @turns.keys() {
+    if @is_driver_away(car) { @in_use.add(car) }
+  }
+
   for car in @in_use.keys() { @follow(before, car) }
   (reply, replace(edit @news, []))
 }
@@ -168,11 +176,7 @@ fn Model.carry_out(edit self, person: Name, request: Request) -> Text {
     :away(first, last, is_away) => {
       check(first >= @today, "over")
       for day in first..=last {
-        if @away.has((day, person)) == is_away { continue }
         if is_away { @away.add((day, person)) } else { @away.swap_remove((day, person)) }
-        for pool in @pools.keys() {
-          if @holder(Car { pool, day }) == person { @in_use.add(Car { pool, day }) }
-        }
       }
     }
     :organize(change) => {
@@ -320,6 +324,10 @@ fn Model.follow(edit self, before: Model, car: Car) {
   @copy_notes(car)
   if @duty(car) != before.duty(car) {
     for person in Set.of(before.audience(car) + @audience(car)) {
+      @tell(person, car, "CHANGED {@duty(car)}")
+    }
+  } else if @is_driver_away(car) {
+    for person in Set.of(@audience(car)).difference(Set.of(before.audience(car))) {
       @tell(person, car, "CHANGED {@duty(car)}")
     }
   }

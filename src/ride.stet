@@ -123,8 +123,8 @@ pub fn Ride.follow(edit self, plan: Plan) -> List<Notice> {
 
   audience = plan.audience()
   var notices = List<Notice>()
-  if plan.duty != @duty {
-    for person in (copy @audience).union(audience) {
+  for person in (copy @audience).union(audience) {
+    if plan.duty != @duty or (plan.duty is :away(_) and not @audience.has(person)) {
       notices.push(Notice { to: person, event: :changed(plan.duty) })
     }
   }

@@ -3,6 +3,7 @@ part roster_turns, roster_sweep
 
 import time { Date }
 import server/store
+import ./calendar
 import ./names { Name }
 import ./plan { Duty, Plan, RideId }
 import ./rejection { Rejection }
@@ -187,6 +188,21 @@ pub fn Roster.pool_of(self, child: Name) -> Name? { @children.get(child)?.pool }
 // Returns the children who are no longer in the pool that they were in.
 pub fn Roster.leavers_since(self, before: Roster) -> List<Name> {
   before.children.all().keys().filter(child => @pool_of(child) != before.pool_of(child))
+}
+
+// Returns the open rides that a change of turns or holidays may have given to someone who is away.
+pub fn Roster.uncovered_since(self, before: Roster, first_open: Date) -> List<RideId> {
+  var with_new_turns = Set<Name>()
+  _ = @turns.all_changes(before.turns, (key, _, _) => {
+    with_new_turns.add(key.0)
+    true
+  })
+
+  calendar.open_dates(first_open).flat_map(date => {
+    is_reopened = before.holidays.has(date) and not @holidays.has(date)
+    pools = if is_reopened { @pool_names() } else { with_new_turns.keys() }
+    pools.map(pool => RideId { date, pool }).filter(ride => @plan(ride, none).duty is :away(_))
+  })
 }
 
 pub fn Roster.pool_names(self) -> List<Name> {

@@ -103,10 +103,21 @@ pub fn State.post(edit self, id: RideId, note: Note) -> Int {
 // ## The roster
 
 // Every ride is worked out again afterward, so no edit can leave one with the wrong audience.
-pub fn State.edit_roster<E>(edit self, make_edit: fn(edit Roster) fails E) {
+pub fn State.edit_roster<E>(edit self, first_open: Date, make_edit: fn(edit Roster) fails E) {
   before = copy @roster
   make_edit(edit @roster)
+  @add_uncovered_rides(before, first_open)
   @settle_all(before)
+}
+
+// A ride that has fallen to someone who is away needs a row, so that its households are told.
+fn State.add_uncovered_rides(edit self, before: Roster, first_open: Date) {
+  claim every id: RideId { @substitute(id) == (old self).substitute(id) }
+  claim identical(self, State { ..old self, rides: @rides })
+
+  for id in @roster.uncovered_since(before, first_open) {
+    if not @rides.has(id) { @rides.insert(id, Ride(before.plan(id, none))) }
+  }
 }
 
 fn State.settle_all(edit self, before: Roster) {

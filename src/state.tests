@@ -67,6 +67,14 @@ test "the households hear that their driver is away, even if that was said befor
   expect broker.events("bob") == ["CHANGED no-driver=away:gran"]
 }
 
+test "a new turn warns of a driver who is away on the first open day or the last" {
+  var broker = oak_broker()
+  date = each("2027-03-01", "2028-03-01")
+  expect broker.send("pat", "AWAY {date}") == "OK"
+  broker.organize(["TURN oak {date} pat"])
+  expect broker.news("bob") == ["oak {date} CHANGED no-driver=away:pat"]
+}
+
 test "BACK from someone who wasn't away doesn't make later turns send mail" {
   var broker = oak_broker()
   expect broker.send("gran", "BACK 2027-03-01 2028-03-01") == "OK"
