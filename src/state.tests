@@ -97,6 +97,19 @@ test "an absent child's household drops out, and catches up if the child rides a
   expect broker.events("bob") == ["NOTE 3 mia ann Gate", "NOTE 4 leo bob (is riding after all)"]
 }
 
+test "an ABSENT that was returned when its child moved can be sent again to the new driver" {
+  var broker = oak_broker()
+  expect broker.send("ann", "ABSENT mia 2027-03-04") == "OK driver=gran"
+  broker.organize(["TURN elm 2027-03-04 pat", "CHILD mia elm lee"])
+  expect broker.events("ann").last() == "RETURNED 1 no-driver=left-pool"
+
+  for _ in 0..2 {
+    expect broker.send("ann", "ABSENT mia 2027-03-04") == "OK driver=pat"
+  }
+
+  expect broker.news("pat") == ["elm 2027-03-04 NOTE 1 mia ann (won't be riding)"]
+}
+
 test "only a child's households and the organizer can say that the child is absent" {
   var broker = oak_broker()
   expect broker.send(each("ann", "gran"), "ABSENT leo 2027-03-04") == "ERR parent"
