@@ -110,6 +110,38 @@ test "an ABSENT that was returned when its child moved can be sent again to the 
   expect broker.news("pat") == ["elm 2027-03-04 NOTE 1 mia ann (won't be riding)"]
 }
 
+type Errand = absent | present | move | sibling_absent | post
+
+test "after ABSENT or PRESENT, the last that the driver has heard of the child is what was said" (
+  errands: List<Errand>,
+) {
+  var broker = oak_broker(), pool = "oak", driver: Name = "gran"
+  var heard_absent = Set<Name>()  // The drivers who think that Mia won't be riding.
+  broker.organize(["TURN elm 2027-03-04 pat"])
+  for errand in errands.first_items(30) {
+    if errand is :move {
+      (pool, driver) = if pool == "oak" { ("elm", "pat") } else { ("oak", "gran") }
+    }
+
+    (person, line) = match errand {
+      :absent => ("ann", "ABSENT mia 2027-03-04")
+      :present => ("ann", "PRESENT mia 2027-03-04")
+      :move => ("olga", "CHILD mia {pool} lee")
+      :sibling_absent => ("bob", "ABSENT leo 2027-03-04")
+      :post => ("ann", "POST mia 2027-03-04 Cello")
+    }
+
+    expect broker.send(person, line).starts_with("OK")
+
+    for news in broker.news(driver) {
+      if news.ends_with("mia ann (won't be riding)") { heard_absent.add(driver) }
+      if news.ends_with("mia ann (is riding after all)") { heard_absent.swap_remove(driver) }
+    }
+
+    if errand is :absent | :present { expect heard_absent.has(driver) == (errand is :absent) }
+  }
+}
+
 test "only a child's households and the organizer can say that the child is absent" {
   var broker = oak_broker()
   expect broker.send(each("ann", "gran"), "ABSENT leo 2027-03-04") == "ERR parent"
