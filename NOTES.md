@@ -40,7 +40,8 @@
 - Weeks run from Monday to Sunday, and go on alternating through holidays.
 - A TURN replaces any later ones for its pool and weekday. The first TURN creates its pool.
 - A child is in one pool, on all of its days. If they move, their notes stay with the old pool's
-  rides, and are reported back to their senders.
+  rides, and are reported back to their senders. Their absences go with them, and the new driver
+  gets a note of one when ABSENT is sent again.
 - A ride may be offered to anyone who has a token, and to several people at once. An offer lapses
   when one of its rides goes to someone else or is called off, and silently when one is over.
 - Nobody can take a ride on a day when they're away. A driver who is away can still offer theirs.

@@ -49,6 +49,7 @@ pub type Model {
   holidays: Set<Int> = Set(),
   away: Set<(Int, Name)> = Set(),
   absent: Set<(Int, Name)> = Set(),
+  announced: Set<(Car, Name)> = Set(),  // The absences that each ride has been told of.
   swapped: Map<Car, Name> = Map(),
   in_use: Set<Car> = Set(),  // A change to the roster sends mail only about these rides.
   notes: List<Posted> = [],
@@ -157,10 +158,13 @@ fn Model.carry_out(edit self, person: Name, request: Request) -> Text {
     :absent(child, day, is_absent) => {
       car = @car_of(person, child, day)
       check(person == "olga" or @parents(child).has(person), "parent")
-      if is_absent and not @absent.has((day, child)) {
+      if is_absent and not (@absent.has((day, child)) and @announced.has((car, child))) {
         _ = @post(car, person, child, "(won't be riding)")
         @absent.add((day, child))
-      } else if not is_absent and @absent.swap_remove((day, child)) {
+        @announced.add((car, child))
+      } else if not is_absent and (@absent.has((day, child)) or @announced.has((car, child))) {
+        @absent.swap_remove((day, child))
+        @announced.swap_remove((car, child))
         _ = @post(car, person, child, "(is riding after all)")
       }
 

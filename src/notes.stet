@@ -10,6 +10,10 @@ const max_standing = 500
 
 pub data Note { sender: Name, child: Name, text: NoteText }
 
+// The notes that ABSENT and PRESENT leave.
+pub const absent_text: NoteText = "(won't be riding)"
+pub const present_text: NoteText = "(is riding after all)"
+
 type NoteKey = (RideId, Int)
 
 data NoteIndexes { sender: store.Index<Name> }
@@ -39,6 +43,18 @@ pub fn Notes.get(self, ride: RideId, number: Int) -> Note? { @rows.get((ride, nu
 
 pub fn Notes.on_ride(self, ride: RideId) -> List<(Int, Note)> {
   @rows.all().under(ride).map(row => (row.key().1, row.value()))
+}
+
+// Whether the ride's latest note on whether the child rides says that they don't.
+pub fn Notes.says_absent(self, ride: RideId, child: Name) -> Bool {
+  for row in @rows.all().under(ride).reversed() {
+    note = row.value()
+    if note.child == child and (note.text == absent_text or note.text == present_text) {
+      return note.text == absent_text
+    }
+  }
+
+  false
 }
 
 pub fn Notes.add(edit self, ride: RideId, note: Note) {

@@ -6,7 +6,7 @@ import server/saved_state
 import server/store
 import ./inbox { Inboxes, Mail }
 import ./names { Name }
-import ./notes { Note, Notes }
+import ./notes { Note, Notes, absent_text, present_text }
 import ./plan { Duty, RideId }
 import ./ride { Notice, Ride }
 import ./roster { Roster }
@@ -219,16 +219,16 @@ pub fn State.set_absent(edit self, id: RideId, sender: Name, child: Name, is_abs
   claim every other: RideId { @substitute(other) == (old self).substitute(other) }
   claim if succeeds and (old self).is_settled() { @is_settled() }
 
-  if @roster.is_absent(child, id.date) == is_absent { return }
-  if is_absent {
-    _ = @post(id, Note { sender, child, text: "(won't be riding)" })
+  // The two can differ, since an absence follows its child to another pool and its note doesn't.
+  if @roster.is_absent(child, id.date) == is_absent and @notes.says_absent(id, child) == is_absent {
+    return
   }
+
+  if is_absent { _ = @post(id, Note { sender, child, text: absent_text }) }
 
   @roster.set_absent(child, id.date, is_absent)
   @settle(id, @ride(id))
-  if not is_absent {
-    _ = @post(id, Note { sender, child, text: "(is riding after all)" })
-  }
+  if not is_absent { _ = @post(id, Note { sender, child, text: present_text }) }
 }
 
 // ## Swaps
