@@ -286,6 +286,17 @@ test "a change that undoes an agreed swap is refused" {
   expect broken_rule(broker.state, after) == needs_swap
 }
 
+test "a change that saves another offer under a swap's number is refused" {
+  var broker = oak_broker()
+  expect broker.send("gran", "SWAP oak 2027-03-04 pat") == "OK 1"
+  (is_declined, to) = each<(Bool, Name)>((false, "sam"), (true, "pat"))
+  if is_declined { expect broker.send("pat", "DECLINE 1") == "OK" }
+
+  var after = copy broker.state
+  after.save_swap(1, Swap.offer("gran", to, thursday, none))
+  expect broken_rule(broker.state, after) == "a swap keeps its terms, and never reopens"
+}
+
 test "a change that sends mail to the wrong person is refused" {
   var broker = broker_with_note()
   expect broker.send("gran", "SWAP oak 2027-03-04 pat") == "OK 1"

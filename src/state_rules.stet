@@ -19,6 +19,11 @@ pub State is saved_state.Stored {
 
     tx.guard_rule("a ride changes hands only as a swap for it is accepted", all_accepted)
 
+    tx.guard_rule(
+      "a swap keeps its terms, and never reopens",
+      after.swaps.are_honored(before.swaps),
+    )
+
     all_theirs =
       after.inboxes.all_added(before.inboxes, (person, mail) => is_for(before, after, person, mail))
     tx.guard_rule("mail goes only to the people whom it's for", all_theirs)

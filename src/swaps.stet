@@ -43,6 +43,15 @@ pub fn Swaps.new_number(edit self, from: Name) -> Int {
 
 pub fn Swaps.put(edit self, number: Int, swap: Swap) { @rows.put(number, swap) }
 
+// Whether each swap that this change has saved again has its terms, and its status if it had
+// closed.
+pub fn Swaps.are_honored(self, before: Swaps) -> Bool {
+  @rows.all_changes(before.rows, (_, was, changed) => {
+    (some(earlier), some(swap)) = (was, changed) else return true
+    swap.terms == earlier.terms and (earlier.status is :offered or swap.status == earlier.status)
+  })
+}
+
 pub fn Swaps.remove_ride(edit self, ride: RideId) {
   for number in @rows.all_with_key(it => it.ride, ride).keys() { @rows.remove(number) }
 }
