@@ -11,6 +11,28 @@
 - **May a stranger learn how many swaps are offered?** Swaps are numbered across the school, so the
   gaps between your own numbers count everyone else's offers. They don't say which pool, ride or
   drivers. Hiding that would give each driver a different number for the same swap.
+- **May a driver learn things by making offers?** `ERR away` tells them that anyone at the school is away
+  on a day of theirs. And a trade may ask for a ride of the pool that they can't see, so guessing names
+  tells them who drives it. Refusing that would stop Thursday's driver from trading with Friday's,
+  unless they have a child in the pool.
+- **What happens to the rides of someone whose token is taken away?** Here they're still the driver, so a
+  note is confirmed and not returned, though they can't read it. A TURN replaces them, except on a ride
+  that they took in a swap. The organizer could be given a way to undo a swap.
+- **Is a name that's used again the same child?** Here it is. After `LEAVE mia`, another family's
+  `mia` gets the first one's absences, so she's left out of those cars until her household sends
+  PRESENT. LEAVE could drop them, but a child who came back would then be riding while her note said
+  that she wasn't.
+- **Should a POST carry an id of the client's?** Without one, a retry that follows someone else's note is
+  posted again, and the driver gets the same words twice.
+- **What if the machine's clock runs far ahead and is then put right?** The rides that it passed have
+  been erased, and open again without their notes and swaps, with no warning. Keeping them over would be
+  safer, but a clock that was once a year ahead would then close the broker for a year.
+- **Should one person be kept from holding up the rest?** Here anyone who has a token can take every
+  connection by listening on each, or slow all writes by repeating a year-long AWAY and BACK. A limit for
+  each person would need numbers that SPEC.md doesn't give.
+- **May a long HOLIDAY, SCHOOLDAY or AWAY be saved in parts?** Here each is all or nothing, so other
+  writes wait for it, and one that's too large to save has to be sent as shorter spans (README.md has
+  the sizes).
 
 ## Rules that must always hold
 1. My note reaches whoever is driving that ride and the households of the children in the car, and
@@ -55,9 +77,11 @@
 - If the `--over-at` time comes twice, as the clocks go back, the day's rides are over the first time.
 - A ride that's over stays stored, unseen, until its date has ended in every time zone, which is at
   noon UTC the next day. So a restart with another `--zone` or `--over-at` that opens it again finds it
-  whole. Its notes and offers count toward the quotas until then.
+  whole, though a listener who was passed over its mail meanwhile needs `LISTEN 0`. Its notes and
+  offers count toward the quotas until it's removed.
 - A connection that isn't listening is closed after five idle minutes.
-- A request may be about a date up to 366 days ahead, and its line may have 2,048 bytes. A note may
+- The date in a TURN or a CHILD may be any, past or future.
+- Other requests may be about a date up to 366 days ahead. A line may have 2,048 bytes. A note may
   have 1,000. Each person may have 50 notes on a ride, and 500 notes and 500 offers on all the
   rides that are stored. The notes that ABSENT and PRESENT leave count too.
 - There may be 200 pools of 8 children and 1,000 TURNs each, and 5,000 households of 6 parents. Up to
