@@ -40,12 +40,6 @@ pub fn check_open(date: Date, first_open: Date) {
   if time.days_between(first_open, date) > max_days_ahead { fail Rejection.far }
 }
 
-// Returns every date that a request may be about.
-pub fn open_dates(first_open: Date) -> List<Date> {
-  last = first_open.plus_days(max_days_ahead) else panic("the clock is before the year 9999")
-  first_open.through(last)
-}
-
 // Both ends are included.
 pub data Span { first: Date, last: Date }
 

@@ -14,38 +14,30 @@ fn send_to_both(edit broker: Broker, edit plain: Model, person: Name, request: R
 }
 
 fn compare_everything(edit broker: Broker, edit plain: Model) {
+  // Everyone reads their mail again from the start.
+  broker.positions.clear()
+  var inboxes = Map<Name, List<Text>>()
+  for person in model.people {
+    inboxes[person] = broker.news(person).sorted()
+    expect (person, inboxes[person]) == (person, plain.inbox(person).sorted())
+  }
+
   for pool in traffic.everyone.pools {
     for day in model.days {
       car = model.Car { pool, day }
       send_to_both(edit broker, edit plain, "olga", :car(car))
-      expect_warned_if_driver_is_away(edit broker, car)
+      expect_warned_if_driver_is_away(broker.send("olga", "CAR {car.words()}"), inboxes)
     }
   }
-
-  // Everyone reads their mail again from the start.
-  broker.positions.clear()
-  for person in model.people {
-    expect (person, broker.news(person).sorted()) == (person, plain.inbox(person).sorted())
-  }
 }
 
-// Whether the person's inbox has this news, whether or not they've read it.
-fn Broker.has_mail(edit self, person: Name, line: Str) -> Bool {
-  position = @positions.swap_remove(person) else 0
-  found = @news(person).any(news => news == line)
-  @positions[person] = position
-  found
-}
-
-// This goes by the broker's own replies, so it can't share a mistake with the model.
-fn expect_warned_if_driver_is_away(edit broker: Broker, car: model.Car) {
-  reply = broker.send("olga", "CAR {car.words()}")
-  ["OK", _, _, duty, _, audience] = reply.words().list()[..] else return
+// This goes by the broker's own reply to CAR, so it can't share a mistake with the model.
+fn expect_warned_if_driver_is_away(reply: Str, inboxes: Map<Name, List<Text>>) {
+  ["OK", pool, date, duty, _, audience] = reply.words().list()[..] else return
   if not duty.starts_with("no-driver=away:") { return }
-  for person in model.people {
+  for person, inbox in inboxes {
     if audience.trim_prefix("audience=").split(',').has(person) {
-      expect (person, reply, broker.has_mail(person, "{car.words()} CHANGED {duty}"))
-        == (person, reply, true)
+      expect (person, reply, inbox.has("{pool} {date} CHANGED {duty}")) == (person, reply, true)
     }
   }
 }

@@ -3,7 +3,6 @@ part roster_turns, roster_sweep
 
 import time { Date }
 import server/store
-import ./calendar
 import ./names { Name }
 import ./plan { Duty, Plan, RideId }
 import ./rejection { Rejection }
@@ -198,11 +197,21 @@ pub fn Roster.uncovered_since(self, before: Roster, first_open: Date) -> List<Ri
     true
   })
 
-  calendar.open_dates(first_open).flat_map(date => {
+  @dates_with_anyone_away(first_open).flat_map(date => {
     is_reopened = before.holidays.has(date) and not @holidays.has(date)
     pools = if is_reopened { @pool_names() } else { with_new_turns.keys() }
     pools.map(pool => RideId { date, pool }).filter(ride => @plan(ride, none).duty is :away(_))
   })
+}
+
+fn Roster.dates_with_anyone_away(self, first: Date) -> List<Date> {
+  var dates = List<Date>(), next = @away.all().from(first).limit(1).keys()
+  while next.first() is some((date, _)) {
+    dates.push(date)
+    next = @away.all().after(date).limit(1).keys()
+  }
+
+  dates
 }
 
 pub fn Roster.pool_names(self) -> List<Name> {
