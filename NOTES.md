@@ -1,20 +1,6 @@
 # Notes
 
 ## Open questions
-- **Whose households hear about a ride?** SPEC.md says "that ride's driver and households". Here a
-  ride is one pool's car on one date, so a note reaches the household of every child in that car,
-  and not only the household of the child that it names.
-- **Is a note kept if its ride has no driver?** Here it's reported to its sender and kept, so that a
-  driver who is found later still gets it.
-- **Does offering a swap count as accepting it?** Here it does, so the other driver's acceptance
-  completes it.
-- **May a stranger learn how many swaps are offered?** Swaps are numbered across the school, so the
-  gaps between your own numbers count everyone else's offers. They don't say which pool, ride or
-  drivers. Hiding that would give each driver a different number for the same swap.
-- **May a driver learn things by making offers?** `ERR away` tells them that anyone at the school is away
-  on a day of theirs. And a trade may ask for a ride of the pool that they can't see, so guessing names
-  tells them who drives it. Refusing that would stop Thursday's driver from trading with Friday's,
-  unless they have a child in the pool.
 - **What happens to the rides of someone whose token is taken away?** Here they're still the driver, so a
   note is confirmed and not returned, though they can't read it. A TURN replaces them, except on a ride
   that they took in a swap. The organizer could be given a way to undo a swap.
@@ -22,17 +8,6 @@
   `mia` gets the first one's absences, so she's left out of those cars until her household sends
   PRESENT. LEAVE could drop them, but a child who came back would then be riding while her note said
   that she wasn't.
-- **Should a POST carry an id of the client's?** Without one, a retry that follows someone else's note is
-  posted again, and the driver gets the same words twice.
-- **What if the machine's clock runs far ahead and is then put right?** The rides that it passed have
-  been erased, and open again without their notes and swaps, with no warning. Keeping them over would be
-  safer, but a clock that was once a year ahead would then close the broker for a year.
-- **Should one person be kept from holding up the rest?** Here anyone who has a token can take every
-  connection by listening on each, or slow all writes by repeating a year-long AWAY and BACK. A limit for
-  each person would need numbers that SPEC.md doesn't give.
-- **May a long HOLIDAY, SCHOOLDAY or AWAY be saved in parts?** Here each is all or nothing, so other
-  writes wait for it, and one that's too large to save has to be sent as shorter spans (README.md has
-  the sizes).
 
 ## Rules that must always hold
 1. My note reaches whoever is driving that ride and the households of the children in the car, and
@@ -48,6 +23,8 @@
    them.
 
 ## Other rules
+- A note reaches the household of every child in the car, and not only of the child that it names.
+- A note whose ride has no driver is returned and kept, so a driver who is found later still gets it.
 - A change to the roster sends mail only about rides that have had a note, a swap offered or their
   driver away. Otherwise one TURN would send everyone a line for each week of the year.
 - While a ride's driver is away, everyone in its audience has been sent `CHANGED` to say so, even if
@@ -64,13 +41,18 @@
 - A child is in one pool, on all of its days. If they move, their notes stay with the old pool's
   rides, and are reported back to their senders. Their absences go with them, and the new driver
   gets a note of one when ABSENT is sent again.
+- Offering a swap counts as accepting it, so the other driver's acceptance completes it.
+- Swaps are numbered across the school, so the gaps between your own numbers count everyone else's
+  offers. That's no secret, and nor is what an offer's refusal reveals: that the other person is away,
+  or who drives the ride that a trade asks for, even one that you can't see.
 - A ride may be offered to anyone who has a token, and to several people at once. An offer lapses
   when one of its rides goes to someone else or is called off, and silently when one is over.
 - Nobody can take a ride on a day when they're away. A driver who is away can still offer theirs.
 - An agreed swap outlasts a change of turns, and only another swap undoes it. It doesn't make a ride
   on a holiday or a day with no turn.
 - A POST that repeats its ride's latest note, from the same sender and about the same child, is taken
-  for a retry, and gets that note's number.
+  for a retry, and gets that note's number. A POST has no id of the client's, so a retry that follows
+  another note is posted again. A doubled note is better than a lost one.
 - Notes that were copied to someone stay in their inbox after they're released, until the ride is over.
 - Mail other than a note replaces older mail of its kind about the same ride, note or swap, so there
   can be gaps in the numbers.
@@ -79,6 +61,11 @@
   noon UTC the next day. So a restart with another `--zone` or `--over-at` that opens it again finds it
   whole, though a listener who was passed over its mail meanwhile needs `LISTEN 0`. Its notes and
   offers count toward the quotas until it's removed.
+- The machine's clock is trusted.
+- A HOLIDAY, SCHOOLDAY, AWAY or BACK is saved whole or not at all. Other writes wait for it, and one
+  that's too large to save has to be sent as shorter spans (README.md has the sizes).
+- There's no limit for each person on connections or on the pace of requests. The organizer can take a
+  token away.
 - A connection that isn't listening is closed after five idle minutes.
 - The date in a TURN or a CHILD may be any, past or future.
 - Other requests may be about a date up to 366 days ahead. A line may have 2,048 bytes. A note may
