@@ -8,12 +8,15 @@ import ./helpers
 
 with scenarios
 
-const people: [Str] = ["olga", "ann", "bob", "gran", "pat"]
+const people: [Str] = ["olga", "ann", "bob", "gran", "pat", "zed"]
 
 fn token_of(person: Str) -> Text { "{person}-0123456789abcdef" }
 
+fn tokens_setting(names: [Str]) -> Text {
+  "TOKENS={names.map(person => "{person}:{token_of(person)}").join(",")}"
+}
+
 fn with_server(scenario: fn()) {
-  tokens = people.map(person => "{person}:{token_of(person)}").join(",")
   scenarios.run(
     main,
     settings: [
@@ -23,7 +26,7 @@ fn with_server(scenario: fn()) {
       "olga",
       "--zone",
       "UTC",
-      "TOKENS={tokens}",
+      tokens_setting(people),
     ],
     scenario,
   )
@@ -72,7 +75,7 @@ test "only the organizer sets up a household, from people who can sign in" {
     sign_in("olga")
     sign_in("ann")
     expect send("ann", "HOUSEHOLD lee ann") == "ERR organizer only the organizer may do that"
-    expect send("olga", "HOUSEHOLD lee ann,zed").starts_with("ERR person ")
+    expect send("olga", "HOUSEHOLD lee ann,sam").starts_with("ERR person ")
     expect send("olga", "\r\nHOUSEHOLD lee ann,bob\r") == "OK"
   })
 }
@@ -262,6 +265,70 @@ test "whatever settings the server has run with, a ride is either over or has al
       } else {
         expect ride.starts_with("ERR over ")
       }
+    }
+  })
+}
+
+// Restarts the server with a token for everyone else, and signs them in.
+fn restart_without(missing: [Str]) {
+  others = people.filter(person => not missing.has(person))
+  start([tokens_setting(others)])
+  for person in others { reconnect(person) }
+}
+
+// All of the person's mail, without "MAIL" and the numbers.
+fn inbox(person: Str) -> List<Text> {
+  lines = send(person, "LISTEN 0").lines().map(line => line.words().list())
+  reconnect(person)
+  lines[1..].map(words => words[2..].join(" "))
+}
+
+// Zed took Gran's ride, which has a note on it, and the server has restarted without his token.
+fn with_zed_gone(scenario: fn()) {
+  with_oak(() => {
+    expect send("gran", "SWAP oak 2027-03-04 zed") == "OK 1"
+    expect send("zed", "ACCEPT 1") == "OK"
+    expect send("ann", "POST mia 2027-03-04 Cello") == "OK 1 driver=zed"
+    restart_without(["zed"])
+    scenario()
+  })
+}
+
+test "a ride has no driver once its driver's token is gone, and its households are told once" {
+  with_zed_gone(() => {
+    expect send("bob", "CAR oak 2027-03-04")
+      == "OK oak 2027-03-04 no-driver=gone:zed riders=leo,mia audience=ann,bob"
+    expect inbox("bob").last() == "oak 2027-03-04 CHANGED no-driver=gone:zed"
+    expect send("ann", "POST mia 2027-03-04 Inhaler") == "OK 2 no-driver=gone:zed"
+    expect inbox("ann") == [
+      "oak 2027-03-04 NOTE 1 mia ann Cello",
+      "oak 2027-03-04 CHANGED no-driver=gone:zed",
+      "oak 2027-03-04 RETURNED 1 no-driver=gone:zed",
+      "oak 2027-03-04 NOTE 2 mia ann Inhaler",
+      "oak 2027-03-04 RETURNED 2 no-driver=gone:zed",
+    ]
+
+    others = people.filter(person => person != "zed")
+    mail = others.map(person => send(person, "LISTEN 0"))
+    restart_without(["zed"])
+    expect others.map(person => send(person, "LISTEN 0")) == mail
+  })
+}
+
+test "a trade can't hand a ride to someone whose token is gone, and a new turn replaces them" {
+  with_oak(() => {
+    expect send("gran", "SWAP oak 2027-03-04 ann 2027-03-11") == "OK 1"
+    restart_without(["gran"])
+    expect send("ann", "ACCEPT 1").starts_with("ERR person ")
+    expect send("ann", "CAR oak 2027-03-11").contains(" driver=ann ")
+    for date in ["2027-03-04", "2027-03-18"] {
+      expect send("ann", "CAR oak {date}").contains(" no-driver=gone:gran ")
+    }
+
+    expect inbox("bob") == ["oak 2027-03-04 CHANGED no-driver=gone:gran"]
+    expect send("olga", "TURN oak 2027-03-04 pat,ann") == "OK"
+    for date in ["2027-03-04", "2027-03-18"] {
+      expect send("ann", "CAR oak {date}").contains(" driver=pat ")
     }
   })
 }
