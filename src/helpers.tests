@@ -72,6 +72,9 @@ pub fn Broker.news(edit self, name: Name) -> List<Text> {
   @mail(name).map(line => "{line.trim_prefix("MAIL ").cut(' ').1 else panic("no number")}")
 }
 
+// Starts again with tokens for just these people.
+pub fn Broker.restart(edit self, people: [Name]) { @school.people = Set.of(people) }
+
 // Does all that the sweeper would.
 pub fn Broker.sweep(edit self) {
   while @state.has_any_before(@first_open) {

@@ -63,6 +63,11 @@ fn some_of(names: [Name], most: Int) -> List<Name> {
   List.filled_by(1 + Sim.below(most), _ => sim.one_of(names))
 }
 
+// The people who have tokens at a start. The organizer always has one.
+pub fn draw_tokens() -> List<Name> {
+  model.people.filter(person => person == "olga" or not one_in(4))
+}
+
 // Now and then it's someone else, who may well be refused.
 fn Cast.usually(self, likely: Name?) -> Name {
   if likely is some(name) and not one_in(6) { name } else { sim.one_of(@people) }

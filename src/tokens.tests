@@ -1,0 +1,76 @@
+// Runs random requests between starts that have random tokens. It goes by the broker's own replies
+// and mail, and uses the model only to draw requests that make sense.
+import ./helpers { Broker }
+import ./model { Car, Model, Request }
+import ./names { Name }
+import ./traffic
+
+type School {
+  broker: Broker = Broker {},
+  known: Model = Model(),
+  copies: Set<(Name, Text)> = Set(),  // Each note that each person has been sent.
+}
+
+fn School.expect_driver_has_token(self, line: Str) {
+  driver = line.words().filter_map(word => word.strip_prefix("driver=")).first() else return
+  expect (line, @broker.school.people.any(person => person == driver)) == (line, true)
+}
+
+fn School.read_mail(edit self) {
+  for person in model.people {
+    for line in @broker.news(person) {
+      @expect_driver_has_token(line)
+      if line.contains(" NOTE ") {
+        expect (person, line, @copies.add((person, line))) == (person, line, true)
+      }
+    }
+  }
+}
+
+fn School.send(edit self, person: Name, request: Request) -> Text {
+  _ = @known.send(person, request)
+  reply = @broker.send(person, traffic.line(request))
+  @expect_driver_has_token(reply)
+  reply
+}
+
+fn School.restart(edit self, people: [Name]) {
+  @broker.restart(people)
+  @read_mail()
+}
+
+fn School.rides(edit self) -> List<Text> {
+  traffic.everyone.pools.flat_map(pool => {
+    model.days.map(day => @send("olga", :car(Car { pool, day })))
+  })
+}
+
+test "whichever tokens a start has, nobody drives without one, and nothing is lost or sent twice" {
+  simulate(() => {
+    var school = School {}, car = traffic.everyone.any_car()
+    for change in traffic.oak + traffic.elm { _ = school.send("olga", :organize(change)) }
+
+    for step in 1..=60 {
+      if traffic.one_in(8) { car = traffic.everyone.any_car() }
+      (person, request) = traffic.everyone.draw(school.known, car)
+      if school.broker.school.people.has(person) { _ = school.send(person, request) }
+      school.read_mail()
+
+      if step % 15 == 0 {
+        // A start with mistaken tokens is put right, and every ride is as it was.
+        (people, rides) = (school.broker.school.people.keys(), school.rides())
+        school.restart(traffic.draw_tokens())
+        _ = school.rides()
+        school.restart(people)
+        expect school.rides() == rides
+
+        school.restart(traffic.draw_tokens())
+      }
+    }
+
+    // Everyone still has each note that they were sent.
+    school.broker.positions.clear()
+    kept = model.people.flat_map(person => school.broker.news(person).map(line => (person, line)))
+    expect Set.of(kept).has_all(school.copies)
+  })
+}
