@@ -1,9 +1,6 @@
 # Notes
 
 ## Open questions
-- **What happens to the rides of someone whose token is taken away?** Here they're still the driver, so a
-  note is confirmed and not returned, though they can't read it. A TURN replaces them, except on a ride
-  that they took in a swap. The organizer could be given a way to undo a swap.
 - **Is a name that's used again the same child?** Here it is. After `LEAVE mia`, another family's
   `mia` gets the first one's absences, so she's left out of those cars until her household sends
   PRESENT. LEAVE could drop them, but a child who came back would then be riding while her note said
@@ -21,19 +18,26 @@
    delivered after that.
 7. Only the organizer changes the roster, and a stranger to a pool can't see its rides or post to
    them.
+8. No reply or new mail says that a ride is driven by someone who can't sign in.
+9. A start with a token missing loses no note and no agreed swap, and nobody gets a note twice.
 
 ## Other rules
 - A note reaches the household of every child in the car, and not only of the child that it names.
 - A note whose ride has no driver is returned and kept, so a driver who is found later still gets it.
-- A change to the roster sends mail only about rides that have had a note, a swap offered or their
-  driver away. Otherwise one TURN would send everyone a line for each week of the year.
+- A change to the roster, or to who has a token, sends mail only about saved rides, which are those
+  that have had a note, a swap offered or their driver away. Otherwise one TURN would send everyone a
+  line for each week of the year.
 - While a ride's driver is away, everyone in its audience has been sent `CHANGED` to say so, even if
   they joined it later, or the ride only fell to that driver later.
+- `gone` outranks `away`, and `holiday` and `no-turn` outrank `gone`. Whoever joins a saved ride whose
+  driver is gone is sent `CHANGED`. A ride's first note or offer doesn't send it, since nothing changed.
+- Someone who has no token keeps their rides, their open offers and their place in a household, but no
+  ACCEPT may hand them a ride.
 - A pool's members are the parents of its children, whoever's week it is, the drivers who take turns
   on that weekday, and whoever took that ride in a swap. They and the organizer may see a ride and
   post to it. A sender gets a copy of their own note only if they're in the audience.
 - Nobody rides on a holiday or a day with no turn, so such a ride has no audience. If its driver is
-  away, the households still hear.
+  away or gone, the households still hear.
 - A note about an absent child still goes to the car's driver. That child's household stops hearing
   about the ride, unless they have another child in the car.
 - Weeks run from Monday to Sunday, and go on alternating through holidays.

@@ -2,9 +2,9 @@
 import time { Date }
 import ./calendar { Calendar }
 import ./names { Name }
-import ./rejection { Rejection }
 
-// The settings that the rules depend on. `people` is everyone who has a token.
+// The settings that the rules depend on. `people` is everyone who has a token, which a start saves
+// in the roster.
 pub data School { organizer: Name, people: Set<Name>, calendar: Calendar }
 
 // `first_open` is the earliest date whose rides aren't over at the time of the request.
@@ -14,8 +14,4 @@ pub fn Caller.is_organizer(self) -> Bool { @name == @school.organizer }
 
 pub fn School.caller(self, name: Name, now: Moment) -> Caller {
   Caller { name, school: self, first_open: @calendar.first_open_date(now) }
-}
-
-pub fn School.check_people(self, names: [Name]) {
-  if not names.all(name => @people.has(name)) { fail Rejection.person }
 }

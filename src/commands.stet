@@ -37,6 +37,11 @@ pub fn run(edit state: State, caller: Caller, command: Command) -> Text {
 
   claim caller.name == caller.school.organizer or state.roster.has_same_setup((old state).roster)
 
+  // No command gives anyone a token, or takes one away.
+  claim every person: Name {
+    state.roster.has_token(person) == (old state).roster.has_token(person)
+  }
+
   // People speak only for themselves and for their own children.
   claim every person: Name, date: Date {
     person == caller.name
@@ -88,15 +93,16 @@ fn organize(edit roster: Roster, caller: Caller, change: RosterChange) {
     roster.is_away(person, date) == (old roster).is_away(person, date)
   }
 
+  claim every person: Name { roster.has_token(person) == (old roster).has_token(person) }
   claim if succeeds and (old roster).is_valid() { roster.is_valid() }
 
   match change {
     :household(name, parents) => {
-      caller.school.check_people(parents)
+      roster.check_people(parents)
       roster.set_household(name, parents)
     }
     :turn(pool, first, drivers) => {
-      if drivers is some(people) { caller.school.check_people(people) }
+      if drivers is some(people) { roster.check_people(people) }
       roster.set_turn(pool, first, drivers)
     }
     :child(name, child) => roster.set_child(name, child)

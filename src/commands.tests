@@ -8,9 +8,16 @@ fn send_to_both(edit broker: Broker, edit plain: Model, person: Name, request: R
   line = traffic.line(request)
   (reply, mail) = plain.send(person, request)
   expect (person, line, broker.send(person, line)) == (person, line, reply)
+  expect (person, line, all_news(edit broker)) == (person, line, mail.sorted())
+}
 
-  news = model.people.flat_map(name => broker.news(name).map(event => "{name} {event}"))
-  expect (person, line, news.sorted()) == (person, line, mail.sorted())
+fn restart_both(edit broker: Broker, edit plain: Model, tokens: [Name]) {
+  broker.restart(tokens)
+  expect (tokens, all_news(edit broker)) == (tokens, plain.restart(tokens).sorted())
+}
+
+fn all_news(edit broker: Broker) -> List<Text> {
+  model.people.flat_map(name => broker.news(name).map(event => "{name} {event}")).sorted()
 }
 
 fn compare_everything(edit broker: Broker, edit plain: Model) {
@@ -51,8 +58,18 @@ test "every reply and every piece of mail agrees with a plain model" {
 
     for step in 1..=90 {
       if traffic.one_in(8) { car = traffic.everyone.any_car() }
+      if traffic.one_in(20) {
+        tokens = if traffic.one_in(2) { model.people } else { traffic.draw_tokens() }
+        restart_both(edit broker, edit plain, tokens)
+      }
+
       (person, request) = traffic.everyone.draw(plain, car)
-      send_to_both(edit broker, edit plain, person, request)
+      send_to_both(
+        edit broker,
+        edit plain,
+        if plain.tokens.has(person) { person } else { "olga" },
+        request,
+      )
       send_to_both(edit broker, edit plain, "olga", :car(car))
 
       if step % 30 == 0 {

@@ -12,13 +12,21 @@ import ./state { State }
 
 pub fn date(text: Str) -> Date { Date.parse(text) else panic("not a date") }
 
+const people: List<Name> = ["olga", "ann", "bob", "cat", "dan", "gran", "pat", "sam"]
+
+fn first_state() -> State {
+  var state = State()
+  state.set_people(people)
+  state
+}
+
 // It begins on Monday 2027-03-01, with an empty roster that olga keeps.
 pub data Broker {
-  state: State = State(),
+  state: State = first_state(),
   first_open: Date = date("2027-03-01"),
   school: School = School {
     organizer: "olga",
-    people: Set.of<Name>(["olga", "ann", "bob", "cat", "dan", "gran", "pat", "sam"]),
+    people: Set.of(people),
     calendar: Calendar { zone: zone.Zone.new_utc(), over_at: none },
   },
   positions: Map<Name, Int> = Map(),  // How far each person has read.
@@ -73,7 +81,16 @@ pub fn Broker.news(edit self, name: Name) -> List<Text> {
 }
 
 // Starts again with tokens for just these people.
-pub fn Broker.restart(edit self, people: [Name]) { @school.people = Set.of(people) }
+pub fn Broker.restart(edit self, names: [Name]) {
+  @school.people = Set.of(names)
+  var draft = copy @state
+  draft.set_people(names)
+  @commit(draft)
+}
+
+pub fn Broker.restart_without(edit self, missing: [Name]) {
+  @restart(people.filter(person => not missing.has(person)))
+}
 
 // Does all that the sweeper would.
 pub fn Broker.sweep(edit self) {

@@ -10,6 +10,7 @@ import time
 import tzdata
 import server/config
 import server/listener
+import server/rules
 import server/saved_state
 import ./calendar { Calendar }
 import ./caller { School }
@@ -38,7 +39,17 @@ fn read_school(options: Options, tokens: config.Tokens) -> School {
   School { organizer, people, calendar: Calendar { zone, over_at: options.over_at } }
 }
 
+// A start with the same tokens as the last one saves nothing.
+fn save_people(school: School) {
+  if database.state().roster.people_with_tokens() == school.people { return }
+  database.change(rules.no_caller(), (state, tx) => {
+    tx.allow_when_full()
+    state.set_people(school.people.keys())
+  })
+}
+
 fn serve(address: net.Address, school: School, tokens: config.Tokens) {
+  save_people(school)  // This comes first, so that no reply names a driver whose token is gone.
   has_listened = listener.serve(
     address.host,
     address.port,

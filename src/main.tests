@@ -332,3 +332,16 @@ test "a trade can't hand a ride to someone whose token is gone, and a new turn r
     }
   })
 }
+
+test "whatever fails as the server starts without a token, its ride's households are told once" {
+  with_oak(() => {
+    expect send("ann", "POST mia 2027-03-04 Cello") == "OK 1 driver=gran"
+    simulate(() => start([tokens_setting(["olga", "ann", "bob"])]))
+    reconnect("ann")
+    expect send("ann", "LISTEN 1").lines() == [
+      "OK",
+      "MAIL 2 oak 2027-03-04 CHANGED no-driver=gone:gran",
+      "MAIL 3 oak 2027-03-04 RETURNED 1 no-driver=gone:gran",
+    ]
+  })
+}

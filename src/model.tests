@@ -42,6 +42,7 @@ type Refused { word: Text }
 pub type Model {
   pub today: Int = 0,
   pub readonly offers: List<Offer> = [],
+  pub readonly tokens: List<Name> = people,
   pools: Set<Name> = Set(),
   households: Map<Name, List<Name>> = Map(),
   turns: Map<Car, List<Name>> = Map(),  // Each ride's drivers, beginning with that week's.
@@ -75,16 +76,19 @@ pub fn Model.holder(self, car: Car) -> Name? {
 
 fn Model.driver(self, car: Car) -> Name? {
   holder = try @holder(car)
-  if @away.has((car.day, holder)) { none } else { holder }
+  if @tokens.has(holder) and not @away.has((car.day, holder)) { holder } else { none }
 }
 
-fn Model.is_driver_away(self, car: Car) -> Bool {
+fn Model.is_driver_missing(self, car: Car) -> Bool {
   @holder(car) is not none and @driver(car) is none
 }
 
 fn Model.duty(self, car: Car) -> Text {
   if @driver(car) is some(name) { return "driver={name}" }
-  if @holder(car) is some(name) { return "no-driver=away:{name}" }
+  if @holder(car) is some(name) {
+    return if @tokens.has(name) { "no-driver=away:{name}" } else { "no-driver=gone:{name}" }
+  }
+
   if @holidays.has(car.day) { "no-driver=holiday" } else { "no-driver=no-turn" }
 }
 
@@ -121,12 +125,23 @@ fn Model.may_see(self, person: Name, car: Car) -> Bool {
 pub fn Model.send(edit self, person: Name, request: Request) -> (Text, List<Text>) {
   before = copy self
   reply = @carry_out(person, request) catch refused { return ("ERR {refused.word}", []) }
+  (reply, @mail_since(before))
+}
+
+// Returns the mail that follows from a start with these tokens.
+pub fn Model.restart(edit self, tokens: [Name]) -> List<Text> {
+  before = copy self
+  @tokens = tokens
+  @mail_since(before)
+}
+
+fn Model.mail_since(edit self, before: Model) -> List<Text> {
   for car in @turns.keys() {
-    if @is_driver_away(car) { @in_use.add(car) }
+    if @holder(car) is some(holder) and @away.has((car.day, holder)) { @in_use.add(car) }
   }
 
   for car in @in_use.keys() { @follow(before, car) }
-  (reply, replace(edit @news, []))
+  replace(edit @news, [])
 }
 
 fn check(holds: Bool, word: Str) {
@@ -213,6 +228,7 @@ fn Model.organize(edit self, change: RosterChange) {
       }
     }
     :turn(first, drivers) => {
+      check(drivers.all(driver => @tokens.has(driver)), "person")
       check(@pools.has(first.pool) or not drivers.is_empty(), "pool")
       @pools.add(first.pool)
       for weeks in 0..days.size {
@@ -224,7 +240,10 @@ fn Model.organize(edit self, change: RosterChange) {
         }
       }
     }
-    :household(name, parents) => @households[name] = parents
+    :household(name, parents) => {
+      check(parents.all(parent => @tokens.has(parent)), "person")
+      @households[name] = parents
+    }
     :child(name, seat) => {
       check(@pools.has(seat.pool), "pool")
       check(seat.households.all(household => @households.has(household)), "household")
@@ -248,6 +267,7 @@ fn Offer.first_car(self) -> Car {
 }
 
 fn Model.check_possible(self, offer: Offer) {
+  for (_, _, taker) in offer.legs() { check(@tokens.has(taker), "person") }
   for (car, giver, taker) in offer.legs() {
     check(car.day >= @today, "over")
     check(@holder(car) == giver, "turn")
@@ -257,6 +277,7 @@ fn Model.check_possible(self, offer: Offer) {
 
 fn Model.offer(edit self, offer: Offer) -> Int {
   @check_car(offer.from, offer.car)
+  check(@tokens.has(offer.to), "person")
   check(offer.from != offer.to, "same")
   @check_possible(offer)
   if @offers.find(offer) is some(index) { return index + 1 }
@@ -330,7 +351,7 @@ fn Model.follow(edit self, before: Model, car: Car) {
     for person in Set.of(before.audience(car) + @audience(car)) {
       @tell(person, car, "CHANGED {@duty(car)}")
     }
-  } else if @is_driver_away(car) {
+  } else if @is_driver_missing(car) {
     for person in Set.of(@audience(car)).difference(Set.of(before.audience(car))) {
       @tell(person, car, "CHANGED {@duty(car)}")
     }

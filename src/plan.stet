@@ -11,6 +11,7 @@ pub RideId is Ordered
 pub type Duty =
   | driving(Name)
   | away(Name)  // It's this person's ride, but they can't drive that day.
+  | gone(Name)  // It's this person's ride, but they have no token.
   | holiday
   | no_turn
 
@@ -21,10 +22,13 @@ pub fn Duty.driver(self) -> Name? {
 // Whose ride it is, whether or not they can drive it.
 pub fn Duty.holder(self) -> Name? {
   match self {
-    :driving(name) | :away(name) => name
+    :driving(name) | :away(name) | :gone(name) => name
     :holiday | :no_turn => none
   }
 }
+
+// Whether children are waiting for a ride that nobody is going to drive.
+pub fn Duty.needs_cover(self) -> Bool { self is :away(_) | :gone(_) }
 
 // `parents` are those whose households have the `riders` that week.
 pub data Plan { duty: Duty, riders: List<Name> = [], parents: Set<Name> = Set() }

@@ -112,8 +112,8 @@ pub fn Ride.follow(edit self, plan: Plan) -> List<Notice> {
     }
   }
 
-  // No household is left thinking that a driver who is away will come.
-  claim if @duty is :away(_) {
+  // No household is left thinking that a driver who is away or gone will come.
+  claim if @duty is :away(_) | :gone(_) {
     every person: Name {
       not @audience.has(person)
         or (old @duty == @duty and (old @audience).has(person))
@@ -122,13 +122,7 @@ pub fn Ride.follow(edit self, plan: Plan) -> List<Notice> {
   }
 
   audience = plan.audience()
-  var notices = List<Notice>()
-  for person in (copy @audience).union(audience) {
-    if plan.duty != @duty or (plan.duty is :away(_) and not @audience.has(person)) {
-      notices.push(Notice { to: person, event: :changed(plan.duty) })
-    }
-  }
-
+  var notices = @announce(plan.duty, audience)
   if @duty.driver() is some(former) and plan.duty.driver() != former {
     notices.push(Notice { to: former, event: :released })
     if plan.duty.driver() is none { notices.append(return_notes(@senders, plan.duty)) }
@@ -137,6 +131,26 @@ pub fn Ride.follow(edit self, plan: Plan) -> List<Notice> {
   @duty = plan.duty
   @audience = audience
   notices + catch_up(edit @copied, @audience, @senders.size)
+}
+
+// Everyone hears of a new duty, and a newcomer also hears of one that needs cover.
+fn Ride.announce(self, duty: Duty, audience: Set<Name>) -> List<Notice> {
+  claim every notice in result { notice.event == :changed(duty) }
+  claim every person in audience {
+    if duty != @duty or (duty.needs_cover() and not @audience.has(person)) {
+      result.has(Notice { to: person, event: :changed(duty) })
+    }
+  }
+
+  told = if duty != @duty {
+    (copy @audience).union(audience)
+  } else if duty.needs_cover() {
+    (copy audience).difference(@audience)
+  } else {
+    return []
+  }
+
+  told.map(to => Notice { to, event: :changed(duty) })
 }
 
 fn return_notes(senders: [Name], reason: Duty) -> List<Notice> {

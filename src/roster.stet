@@ -40,6 +40,7 @@ pub type Roster {
   holidays: store.Table<Date, Mark> = store.Table(),
   away: store.Table<(Date, Name), Mark> = store.Table(),
   absences: store.Table<(Date, Name), Mark> = store.Table(),
+  people: store.Table<Name, Mark> = store.Table(),  // Everyone who has a token.
 }
 
 pub Roster is store.Tables
@@ -59,6 +60,14 @@ pub spec fn Roster.has_same_setup(self, before: Roster) -> Bool {
 }
 
 // ## Changes
+
+pub fn Roster.set_people(edit self, people: [Name]) {
+  claim every person: Name { @has_token(person) == people.has(person) }
+  claim identical(self, Roster { ..old self, people: @people })
+
+  @people.clear()
+  for person in people { @people.put(person, Mark {}) }
+}
 
 pub fn Roster.set_household(edit self, name: Name, parents: Parents) {
   claim if succeeds { @households.row(name)?.parents == parents }
@@ -200,7 +209,9 @@ pub fn Roster.uncovered_since(self, before: Roster, first_open: Date) -> List<Ri
   @dates_with_anyone_away(first_open).flat_map(date => {
     is_reopened = before.holidays.has(date) and not @holidays.has(date)
     pools = if is_reopened { @pool_names() } else { with_new_turns.keys() }
-    pools.map(pool => RideId { date, pool }).filter(ride => @plan(ride, none).duty is :away(_))
+    pools
+      .map(pool => RideId { date, pool })
+      .filter(ride => @plan(ride, none).duty.holder() is some(holder) and @is_away(holder, date))
   })
 }
 
@@ -222,6 +233,14 @@ pub fn Roster.pool_names(self) -> List<Name> {
 
 pub fn Roster.has_pool(self, pool: Name) -> Bool { @pools.has(pool) }
 
+pub fn Roster.has_token(self, person: Name) -> Bool { @people.has(person) }
+
+pub fn Roster.people_with_tokens(self) -> Set<Name> { Set.of(@people.all().keys()) }
+
+pub fn Roster.check_people(self, names: [Name]) {
+  if not names.all(name => @has_token(name)) { fail Rejection.person }
+}
+
 pub fn Roster.is_away(self, person: Name, date: Date) -> Bool { @away.has((date, person)) }
 
 pub fn Roster.is_absent(self, child: Name, date: Date) -> Bool { @absences.has((date, child)) }
@@ -231,6 +250,7 @@ pub spec fn Roster.duty(self, ride: RideId, substitute: Name?) -> Duty {
   if @holidays.row(ride.date) is not none { return :holiday }
   rota = rota_for(@turns, ride) else return :no_turn
   holder = substitute else rota.name_on(ride.date)
+  if @people.row(holder) is none { return :gone(holder) }
   if @away.row((ride.date, holder)) is none { :driving(holder) } else { :away(holder) }
 }
 
@@ -280,18 +300,17 @@ pub fn Roster.plan(self, ride: RideId, substitute: Name?) -> Plan {
     result.parents.has(person) == (result.duty.holder() is not none and @has_rider(person, ride))
   }
 
-  // Nobody is named to drive on a day when they're away, or when there's no school.
+  // Nobody is named to drive who can't sign in, or on a day when they're away or there's no school.
   claim if result.duty is :driving(driver) {
-    @away.row((ride.date, driver)) is none and @holidays.row(ride.date) is none
+    @people.row(driver) is not none
+      and @away.row((ride.date, driver)) is none
+      and @holidays.row(ride.date) is none
   }
 
   if @holidays.has(ride.date) { return Plan { duty: :holiday } }
   drivers = drivers_of(@turns, ride) else return Plan { duty: :no_turn }
   holder = substitute else drivers.name_on(ride.date)
-  var plan = Plan {
-    duty: if @is_away(holder, ride.date) { :away(holder) } else { :driving(holder) },
-  }
-
+  var plan = Plan { duty: @duty_of(holder, ride.date) }
   for (name, child) in @children_in(ride.pool) {
     if @is_absent(name, ride.date) { continue }
     plan.riders.push(name)
@@ -304,6 +323,11 @@ pub fn Roster.plan(self, ride: RideId, substitute: Name?) -> Plan {
 
   prove every child: Name { plan.riders.has(child) == @is_riding(child, ride) }
   plan
+}
+
+fn Roster.duty_of(self, holder: Name, date: Date) -> Duty {
+  if not @has_token(holder) { return :gone(holder) }
+  if @is_away(holder, date) { :away(holder) } else { :driving(holder) }
 }
 
 // Whether the person is in any of the child's households.

@@ -110,6 +110,20 @@ pub fn State.edit_roster<E>(edit self, first_open: Date, make_edit: fn(edit Rost
   @settle_all(before)
 }
 
+// Takes in who has a token now. Each ride stays its holder's, in case theirs comes back.
+pub fn State.set_people(edit self, people: [Name]) {
+  claim every person: Name { @roster.has_token(person) == people.has(person) }
+  claim if (old @roster).is_valid() { @is_settled() }
+
+  // No note and no agreed swap is lost.
+  claim @has_kept_all_notes(old self)
+  claim every id: RideId { @substitute(id) == (old self).substitute(id) }
+
+  before = copy @roster
+  @roster.set_people(people)
+  @settle_all(before)
+}
+
 // A ride that has fallen to someone who is away needs a row, so that its households are told.
 fn State.add_uncovered_rides(edit self, before: Roster, first_open: Date) {
   claim every id: RideId { @substitute(id) == (old self).substitute(id) }
@@ -226,8 +240,9 @@ pub fn State.set_absent(edit self, id: RideId, sender: Name, child: Name, is_abs
 
   if is_absent { _ = @post(id, Note { sender, child, text: absent_text }) }
 
+  ride = @ride(id)
   @roster.set_absent(child, id.date, is_absent)
-  @settle(id, @ride(id))
+  @settle(id, ride)
   if not is_absent { _ = @post(id, Note { sender, child, text: present_text }) }
 }
 

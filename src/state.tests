@@ -314,6 +314,13 @@ test "a change that sends mail to the wrong person is refused" {
   expect broken_rule(broker.state, after) == "mail goes only to the people whom it's for"
 }
 
+test "a change that announces a driver who can't sign in is refused" {
+  before = broker_with_note().state
+  var after = copy before
+  after.inboxes.deliver(thursday, [Notice { to: "ann", event: :changed(:driving("zed")) }])
+  expect broken_rule(before, after) == "new mail names no driver who can't sign in"
+}
+
 const needs_telling: Text = "a former driver is released, and a note with no driver is returned"
 
 test "a change that takes a ride's driver is refused if its release or a returned note is missing" {

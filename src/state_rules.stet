@@ -28,6 +28,13 @@ pub State is saved_state.Stored {
       after.inboxes.all_added(before.inboxes, (person, mail) => is_for(before, after, person, mail))
     tx.guard_rule("mail goes only to the people whom it's for", all_theirs)
 
+    all_real = after.inboxes.all_added(before.inboxes, (_, mail) => {
+      :changed(:driving(driver)) = mail.event else return true
+      after.roster.has_token(driver)
+    })
+
+    tx.guard_rule("new mail names no driver who can't sign in", all_real)
+
     all_told = after.rides.all_changes(before.rides, (id, was, changed) => {
       ride = changed else return true
       former = (was?.duty else before.ride(id).duty).driver()
@@ -45,6 +52,12 @@ pub State is saved_state.Stored {
 }
 
 pub proof fn new_state_is_settled() { claim State {}.is_settled() }
+
+pub proof fn every_driver_can_sign_in(state: State, id: RideId) {
+  claim if state.is_settled() and state.duty(id) is :driving(driver) {
+    state.roster.has_token(driver)
+  }
+}
 
 fn was_just_accepted(before: State, after: State, id: RideId, taker: Name) -> Bool {
   after.swaps.on_ride(id).any(((number, swap)) => {

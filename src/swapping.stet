@@ -14,7 +14,7 @@ pub fn offer(edit state: State, caller: Caller, ride: RideId, to: Name, in_retur
   claim every id: RideId { state.has_same_ride(old state, id) }
 
   _ = access.ride_of_pool(state, caller, ride)
-  caller.school.check_people([to])
+  state.roster.check_people([to])
   offered = Swap.offer(caller.name, to, ride, in_return.map(date => RideId { ..ride, date }))
   check_possible(state, caller, offered.terms)
 
@@ -82,6 +82,7 @@ fn own_swap(state: State, caller: Caller, number: Int) -> Swap {
 spec fn can_pass(state: State, caller: Caller, id: RideId, giver: Name, taker: Name) -> Bool {
   calendar.refusal(id.date, caller.first_open) is none
     and state.duty(id).holder() == giver
+    and state.roster.has_token(taker)
     and not state.roster.is_away(taker, id.date)
 }
 
@@ -93,6 +94,7 @@ spec fn is_possible(state: State, caller: Caller, terms: Terms) -> Bool {
 fn check_possible(state: State, caller: Caller, terms: Terms) {
   claim succeeds == is_possible(state, caller, terms)
 
+  state.roster.check_people(terms.handovers().map(handover => handover.taker))
   for handover in terms.handovers() {
     calendar.check_open(handover.ride.date, caller.first_open)
     if state.ride(handover.ride).duty.holder() != handover.giver { fail Rejection.turn }

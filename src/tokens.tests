@@ -1,10 +1,11 @@
-// Runs random requests between starts that have random tokens. It goes by the broker's own replies
-// and mail, and uses the model only to draw requests that make sense.
-import ./helpers { Broker }
+// Starts that have other tokens than the last one.
+import ./helpers { Broker, oak_broker }
 import ./model { Car, Model, Request }
 import ./names { Name }
 import ./traffic
 
+// This goes by the broker's own replies and mail, and uses the model only to draw requests that
+// make sense.
 type School {
   broker: Broker = Broker {},
   known: Model = Model(),
@@ -36,6 +37,7 @@ fn School.send(edit self, person: Name, request: Request) -> Text {
 
 fn School.restart(edit self, people: [Name]) {
   @broker.restart(people)
+  _ = @known.restart(people)
   @read_mail()
 }
 
@@ -73,4 +75,47 @@ test "whichever tokens a start has, nobody drives without one, and nothing is lo
     kept = model.people.flat_map(person => school.broker.news(person).map(line => (person, line)))
     expect Set.of(kept).has_all(school.copies)
   })
+}
+
+test "gone outranks away, and a holiday or the end of the turns outranks gone" {
+  var broker = oak_broker()
+  expect broker.send("gran", "AWAY 2027-03-04") == "OK"
+  broker.restart_without(["gran"])
+  expect broker.news("bob") == ["oak 2027-03-04 CHANGED no-driver=gone:gran"]
+
+  (line, reason) = each(("HOLIDAY 2027-03-04", "holiday"), ("TURN oak 2027-03-04 -", "no-turn"))
+  broker.organize([line])
+  expect broker.news("bob") == ["oak 2027-03-04 CHANGED no-driver={reason}"]
+}
+
+test "a driver whose token comes back was released, and gets only the notes that they missed" {
+  var broker = oak_broker()
+  expect broker.send("ann", "POST mia 2027-03-04 Cello") == "OK 1 driver=gran"
+  broker.restart_without(["gran"])
+  expect broker.send("ann", "POST mia 2027-03-04 Inhaler") == "OK 2 no-driver=gone:gran"
+  broker.restart_without([])
+  expect broker.news("gran") == [
+    "oak 2027-03-04 NOTE 1 mia ann Cello",
+    "oak 2027-03-04 RELEASED",
+    "oak 2027-03-04 CHANGED driver=gran",
+    "oak 2027-03-04 NOTE 2 mia ann Inhaler",
+  ]
+}
+
+test "the households hear that a driver whose token comes back is away, even after a holiday" {
+  var broker = oak_broker()
+  broker.organize(["HOLIDAY 2027-03-04"])
+  expect broker.send("gran", "AWAY 2027-03-04") == "OK"
+  broker.restart_without(["gran"])
+  broker.organize(["SCHOOLDAY 2027-03-04"])
+  broker.restart_without([])
+  expect broker.news("bob") == ["oak 2027-03-04 CHANGED no-driver=away:gran"]
+}
+
+test "a household that joins a saved ride hears that its driver is gone" {
+  var broker = oak_broker()
+  expect broker.send("ann", "POST mia 2027-03-04 Cello") == "OK 1 driver=gran"
+  broker.restart_without(["gran"])
+  broker.organize(["HOUSEHOLD kim cat"])
+  expect broker.news("cat").first() == "oak 2027-03-04 CHANGED no-driver=gone:gran"
 }

@@ -46,6 +46,7 @@ pub fn duty(shown: Duty) -> Text {
   match shown {
     :driving(name) => "driver={name}"
     :away(name) => "no-driver=away:{name}"
+    :gone(name) => "no-driver=gone:{name}"
     :holiday => "no-driver=holiday"
     :no_turn => "no-driver=no-turn"
   }
