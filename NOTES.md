@@ -51,6 +51,9 @@
   or who drives the ride that a trade asks for, even one that you can't see.
 - A ride may be offered to anyone who has a token, and to several people at once. An offer lapses
   when one of its rides goes to someone else or is called off, and silently when one is over.
+- The organizer's offer of a ride whose driver is gone lapses if that driver's token comes back, while
+  the driver's own offers stand. It can't be accepted while someone else is the organizer. Like any
+  offer, it can't be to its own sender.
 - Nobody can take a ride on a day when they're away. A driver who is away can still offer theirs.
 - An agreed swap outlasts a change of turns, and only another swap undoes it. It doesn't make a ride
   on a holiday or a day with no turn.

@@ -315,6 +315,44 @@ test "a ride has no driver once its driver's token is gone, and its households a
   })
 }
 
+test "the organizer can offer a ride whose driver is gone, and it stays with whoever accepts" {
+  with_zed_gone(() => {
+    expect send("ann", "POST mia 2027-03-04 Inhaler") == "OK 2 no-driver=gone:zed"
+    expect send("bob", "SWAP oak 2027-03-04 pat").starts_with("ERR turn ")
+    expect send("olga", "SWAP oak 2027-03-04 pat") == "OK 2"
+    expect inbox("pat") == ["oak 2027-03-04 SWAP 2 offered from=olga to=pat date=2027-03-04"]
+    expect send("bob", "CAR oak 2027-03-04").contains(" no-driver=gone:zed ")
+
+    expect send("pat", "ACCEPT 2") == "OK"
+    expect inbox("pat")[1..] == [
+      "oak 2027-03-04 CHANGED driver=pat",
+      "oak 2027-03-04 NOTE 1 mia ann Cello",
+      "oak 2027-03-04 NOTE 2 mia ann Inhaler",
+    ]
+
+    restart_without([])
+    expect send("bob", "CAR oak 2027-03-04").contains(" driver=pat ")
+    expect not inbox("zed").any(line => line.contains("NOTE 2"))
+  })
+}
+
+test "a driver whose token comes back has their ride again, and the organizer's offer lapses" {
+  with_zed_gone(() => {
+    expect send("ann", "POST mia 2027-03-04 Inhaler") == "OK 2 no-driver=gone:zed"
+    expect send("olga", "SWAP oak 2027-03-04 pat") == "OK 2"
+    restart_without([])
+    expect send("bob", "CAR oak 2027-03-04").contains(" driver=zed ")
+    expect inbox("zed").filter(line => line.contains("NOTE"))
+      == ["oak 2027-03-04 NOTE 1 mia ann Cello", "oak 2027-03-04 NOTE 2 mia ann Inhaler"]
+    for person in ["olga", "pat"] {
+      expect inbox(person) == ["oak 2027-03-04 SWAP 2 lapsed from=olga to=pat date=2027-03-04"]
+    }
+
+    expect send("pat", "ACCEPT 2").starts_with("ERR closed ")
+    expect send("olga", "SWAP oak 2027-03-04 pat").starts_with("ERR turn ")
+  })
+}
+
 test "a trade can't hand a ride to someone whose token is gone, and a new turn replaces them" {
   with_oak(() => {
     expect send("gran", "SWAP oak 2027-03-04 ann 2027-03-11") == "OK 1"

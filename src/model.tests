@@ -79,6 +79,10 @@ fn Model.driver(self, car: Car) -> Name? {
   if @tokens.has(holder) and not @away.has((car.day, holder)) { holder } else { none }
 }
 
+pub fn Model.is_driver_gone(self, car: Car) -> Bool {
+  @holder(car) is some(holder) and not @tokens.has(holder)
+}
+
 fn Model.is_driver_missing(self, car: Car) -> Bool {
   @holder(car) is not none and @driver(car) is none
 }
@@ -270,7 +274,8 @@ fn Model.check_possible(self, offer: Offer) {
   for (_, _, taker) in offer.legs() { check(@tokens.has(taker), "person") }
   for (car, giver, taker) in offer.legs() {
     check(car.day >= @today, "over")
-    check(@holder(car) == giver, "turn")
+    is_rescue = giver == "olga" and @is_driver_gone(car) and offer.return_day is none
+    check(@holder(car) == giver or is_rescue, "turn")
     check(not @away.has((car.day, taker)), "away")
   }
 }
@@ -371,6 +376,10 @@ fn Model.follow(edit self, before: Model, car: Car) {
 
   for index, offer in copy @offers {
     is_affected = @holder(car) != before.holder(car) and offer.legs().any(leg => leg.0 == car)
-    if is_affected and offer.status == "offered" { @set_status(index + 1, "lapsed") }
+    is_back = before.is_driver_gone(car) and not @is_driver_gone(car)
+    is_needless = is_back and offer.from == "olga" and offer.car == car
+    if (is_affected or is_needless) and offer.status == "offered" {
+      @set_status(index + 1, "lapsed")
+    }
   }
 }

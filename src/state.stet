@@ -303,19 +303,24 @@ fn State.settle(edit self, id: RideId, take ride: Ride) {
   claim @rides.row(id) is not none and @rides.differs_only_at(old @rides, id)
   claim identical(self, State { ..old self, rides: @rides, swaps: @swaps, inboxes: @inboxes })
 
-  former_holder = ride.duty.holder()
+  former = copy ride.duty
   @inboxes.deliver(id, ride.follow(@roster.plan(id, ride.substitute)))
-  if ride.duty.holder() != former_holder { @lapse_offers(id) }
+  if ride.duty.holder() != former.holder() {
+    @lapse_offers(id, spared_giver: none)
+  } else if former is :gone(holder) and ride.duty != former {
+    @lapse_offers(id, spared_giver: holder)  // They're back, so only they may give it away.
+  }
+
   if @rides.get(id) != ride { @rides.put(id, ride) }
 }
 
-fn State.lapse_offers(edit self, id: RideId) {
+fn State.lapse_offers(edit self, id: RideId, spared_giver: Name?) {
   claim @has_kept_all_notes(old self)
   claim identical(self, State { ..old self, swaps: @swaps, inboxes: @inboxes })
 
   var swaps = @swaps.on_ride(id)
   for edit (number, swap) in swaps {
-    if swap.status is :offered {
+    if swap.status is :offered and swap.terms.giver(id) != spared_giver {
       swap.lapse()
       @save_swap(number, swap)
     }

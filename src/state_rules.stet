@@ -60,13 +60,15 @@ pub proof fn every_driver_can_sign_in(state: State, id: RideId) {
 }
 
 fn was_just_accepted(before: State, after: State, id: RideId, taker: Name) -> Bool {
+  duty = before.ride(id).duty
   after.swaps.on_ride(id).any(((number, swap)) => {
     swap.status is :agreed
       and before.swaps.get(number)?.status is some(:offered)
       and swap.terms.handovers().any(handover => {
         handover.ride == id
           and handover.taker == taker
-          and before.ride(id).duty.holder() == handover.giver
+          and (duty.holder() == handover.giver
+            or (duty is :gone(_) and swap.terms.in_return is none))
       })
   })
 }

@@ -8,7 +8,8 @@ import ./rejection { Rejection }
 // `from` gives `ride` to `to`, and in a trade takes `in_return` from them.
 pub data Terms { from: Name, to: Name, ride: RideId, in_return: RideId? }
 
-// An offer lapses when one of its rides becomes someone else's, or is called off.
+// An offer lapses when one of its rides becomes someone else's, or is called off. The organizer's
+// offer of a ride whose driver is gone also lapses if they come back.
 pub type Status = offered | agreed | declined | lapsed
 
 pub type Swap { pub readonly terms: Terms, pub readonly status: Status = :offered }
@@ -30,7 +31,7 @@ pub data Handover { ride: RideId, giver: Name, taker: Name }
 pub spec fn Terms.is_about(self, id: RideId) -> Bool { id == @ride or id == @in_return }
 
 // Who gives and who takes a ride that the terms are about.
-pub spec fn Terms.giver(self, id: RideId) -> Name {
+pub fn Terms.giver(self, id: RideId) -> Name {
   if id == @ride { @from } else { @to }
 }
 

@@ -13,6 +13,13 @@ import ./swap { Swap, Terms }
 pub fn offer(edit state: State, caller: Caller, ride: RideId, to: Name, in_return: Date?) -> Int {
   claim every id: RideId { state.has_same_ride(old state, id) }
 
+  // Nobody can offer a ride that isn't theirs, but for the organizer when its driver is gone.
+  claim if succeeds and (old state).duty(ride).holder() != caller.name {
+    caller.name == caller.school.organizer
+      and (old state).duty(ride) is :gone(_)
+      and in_return is none
+  }
+
   _ = access.ride_of_pool(state, caller, ride)
   state.roster.check_people([to])
   offered = Swap.offer(caller.name, to, ride, in_return.map(date => RideId { ..ride, date }))
@@ -29,14 +36,14 @@ pub fn accept(edit state: State, caller: Caller, number: Int) {
   claim if fails { identical(state, old state) }
   claim if (old state).is_settled() { state.is_settled() }
 
-  // A ride changes only by an open offer to the caller, and only if it's still the giver's.
+  // A ride changes only by an open offer to the caller, and only if it's still the giver's to give.
   claim every id: RideId {
     state.has_same_ride(old state, id)
       or ((old state).swaps.at(number) is some(swap)
         and swap.status is :offered
         and swap.terms.to == caller.name
         and swap.terms.is_about(id)
-        and (old state).duty(id).holder() == swap.terms.giver(id))
+        and may_give(old state, caller, swap.terms, id, swap.terms.giver(id)))
   }
 
   // An offer that's still possible can always be accepted.
@@ -79,25 +86,43 @@ fn own_swap(state: State, caller: Caller, number: Int) -> Swap {
   swap
 }
 
-spec fn can_pass(state: State, caller: Caller, id: RideId, giver: Name, taker: Name) -> Bool {
+// A ride is its holder's to give. While they're gone, it's the organizer's too, but not in a trade.
+spec fn may_give(state: State, caller: Caller, terms: Terms, id: RideId, giver: Name) -> Bool {
+  state.duty(id).holder() == giver
+    or (state.duty(id) is :gone(_) and giver == caller.school.organizer and terms.in_return is none)
+}
+
+spec fn can_pass(
+  state: State,
+  caller: Caller,
+  terms: Terms,
+  id: RideId,
+  giver: Name,
+  taker: Name,
+) -> Bool {
   calendar.refusal(id.date, caller.first_open) is none
-    and state.duty(id).holder() == giver
+    and may_give(state, caller, terms, id, giver)
     and state.roster.has_token(taker)
     and not state.roster.is_away(taker, id.date)
 }
 
 spec fn is_possible(state: State, caller: Caller, terms: Terms) -> Bool {
-  can_pass(state, caller, terms.ride, terms.from, terms.to)
-    and if terms.in_return is some(id) { can_pass(state, caller, id, terms.to, terms.from) }
+  can_pass(state, caller, terms, terms.ride, terms.from, terms.to)
+    and if terms.in_return is some(id) { can_pass(state, caller, terms, id, terms.to, terms.from) }
 }
 
 fn check_possible(state: State, caller: Caller, terms: Terms) {
   claim succeeds == is_possible(state, caller, terms)
 
   state.roster.check_people(terms.handovers().map(handover => handover.taker))
+  is_organizers_gift = terms.from == caller.school.organizer and terms.in_return is none
   for handover in terms.handovers() {
     calendar.check_open(handover.ride.date, caller.first_open)
-    if state.ride(handover.ride).duty.holder() != handover.giver { fail Rejection.turn }
+    duty = state.ride(handover.ride).duty
+    if not (duty.holder() == handover.giver or (duty is :gone(_) and is_organizers_gift)) {
+      fail Rejection.turn
+    }
+
     if state.roster.is_away(handover.taker, handover.ride.date) { fail Rejection.away }
   }
 }

@@ -155,3 +155,41 @@ test "a person may make 500 offers on rides that aren't over" {
   expect broker.send("gran", "SWAP oak 2027-03-18 pat") == "ERR quota"
   expect broker.send("ann", "SWAP oak 2027-03-11 pat") == "OK 501"
 }
+
+test "a ride whose driver is gone can't be traded, or offered by anyone but the organizer" {
+  var broker = oak_broker()
+  broker.organize(["TURN oak 2027-03-25 olga"])
+  broker.restart_without(["gran"])
+  for (person, rest, rejection) in [
+    ("ann", "2027-03-04 pat", "turn"),
+    ("ann", "2027-03-11 olga 2027-03-04", "turn"),
+    ("olga", "2027-03-04 ann 2027-03-11", "turn"),
+    ("olga", "2027-03-25 ann 2027-03-04", "turn"),
+    ("olga", "2027-03-04 gran", "person"),
+    ("olga", "2027-03-04 olga", "same"),
+  ] {
+    expect broker.send(person, "SWAP oak {rest}") == "ERR {rejection}"
+  }
+}
+
+test "a driver's own offer stands while they're gone and after, though the organizer's lapses" {
+  var broker = broker_with_offer()
+  if each(true, false) { expect broker.send("gran", "AWAY 2027-03-04") == "OK" }
+  broker.restart_without(["gran"])
+  expect broker.send("olga", "SWAP oak 2027-03-04 sam") == "OK 2"
+  if each(true, false) {
+    broker.restart_without([])
+    expect broker.send("sam", "ACCEPT 2") == "ERR closed"
+  }
+
+  expect broker.send("pat", "ACCEPT 1") == "OK"
+  expect broker.send("sam", "ACCEPT 2") == "ERR closed"
+}
+
+test "an organizer's offer of someone else's ride can't be accepted once there's another organizer" {
+  var broker = oak_broker()
+  broker.restart_without(["gran"])
+  expect broker.send("olga", "SWAP oak 2027-03-04 pat") == "OK 1"
+  broker.school.organizer = "ann"
+  expect broker.send("pat", "ACCEPT 1") == "ERR turn"
+}

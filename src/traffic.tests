@@ -80,7 +80,7 @@ pub fn Cast.draw(self, known: Model, car: Car) -> (Name, Request) {
   in_car = @children.filter(child => known.pool_of(child) == car.pool)
   child = sim.one_of(if in_car.is_empty() or one_in(8) { @children } else { in_car })
   parent = @usually(known.parents(child).first())
-  holder = @usually(known.holder(car))
+  holder = @usually(if known.is_driver_gone(car) { "olga" } else { known.holder(car) })
   match Sim.below(20) {
     0..=3 => (parent, :post(child, car.day, sim.one_of<Text>(["Cello", "Gate", "Coat"])))
     4..=5 => (parent, :absent(child, car.day, one_in(2)))
