@@ -383,3 +383,16 @@ test "whatever fails as the server starts without a token, its ride's households
     ]
   })
 }
+
+test "the name of a child who left with an absence is kept for their family, through a restart" {
+  with_oak(() => {
+    expect send("ann", "ABSENT mia 2027-03-04") == "OK driver=gran"
+    for line in ["HOUSEHOLD fox pat", "LEAVE mia"] { expect send("olga", line) == "OK" }
+    expect send("olga", "CHILD mia oak fox").starts_with("ERR taken ")
+    restart_without([])
+    expect send("olga", "CHILD mia oak fox").starts_with("ERR taken ")
+
+    for line in ["CHILD mia-f oak fox", "CHILD mia oak lee"] { expect send("olga", line) == "OK" }
+    expect send("olga", "CAR oak 2027-03-04").ends_with(" riders=leo,mia-f audience=bob,gran,pat")
+  })
+}
