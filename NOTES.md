@@ -1,11 +1,5 @@
 # Notes
 
-## Open questions
-- **Is a name that's used again the same child?** Here it is. After `LEAVE mia`, another family's
-  `mia` gets the first one's absences, so she's left out of those cars until her household sends
-  PRESENT. LEAVE could drop them, but a child who came back would then be riding while her note said
-  that she wasn't.
-
 ## Rules that must always hold
 1. My note reaches whoever is driving that ride and the households of the children in the car, and
    nobody else.
@@ -20,6 +14,7 @@
    them.
 8. No reply or new mail says that a ride is driven by someone who can't sign in.
 9. A start with a token missing loses no note and no agreed swap, and nobody gets a note twice.
+10. Once a child leaves, their absences never pass to another family's child.
 
 ## Other rules
 - A note reaches the household of every child in the car, and not only of the child that it names.
@@ -45,6 +40,9 @@
 - A child is in one pool, on all of its days. If they move, their notes stay with the old pool's
   rides, and are reported back to their senders. Their absences go with them, and the new driver
   gets a note of one when ABSENT is sent again.
+- A child who is seated under a name that isn't reserved has no absences, though any notes about an
+  earlier child of that name stay on their rides. Names that left before the broker began to reserve
+  them aren't reserved.
 - Offering a swap counts as accepting it, so the other driver's acceptance completes it.
 - Swaps are numbered across the school, so the gaps between your own numbers count everyone else's
   offers. That's no secret, and nor is what an offer's refusal reveals: that the other person is away,

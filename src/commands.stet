@@ -4,7 +4,7 @@ import time { Date }
 import ./access
 import ./caller { Caller }
 import ./names { Name }
-import ./notes { Note }
+import ./notes { Note, Notes }
 import ./plan { RideId }
 import ./protocol { Command, RosterChange }
 import ./rejection { Rejection }
@@ -78,7 +78,10 @@ pub fn run(edit state: State, caller: Caller, command: Command) -> Text {
     :decline(number) => swapping.decline(edit state, caller, number)
     :organize(change) => {
       if not caller.is_organizer() { fail Rejection.organizer }
-      state.edit_roster(caller.first_open, roster => organize(edit roster, caller, change))
+      state.edit_roster(
+        caller.first_open,
+        (roster, notes) => organize(edit roster, notes, caller, change),
+      )
     }
     :set_away(span, is_away) => for date in span.open_dates(caller.first_open) {
       state.set_away(caller.name, date, is_away)
@@ -88,7 +91,7 @@ pub fn run(edit state: State, caller: Caller, command: Command) -> Text {
   "OK"
 }
 
-fn organize(edit roster: Roster, caller: Caller, change: RosterChange) {
+fn organize(edit roster: Roster, notes: Notes, caller: Caller, change: RosterChange) {
   claim every person: Name, date: Date {
     roster.is_away(person, date) == (old roster).is_away(person, date)
   }
@@ -105,8 +108,8 @@ fn organize(edit roster: Roster, caller: Caller, change: RosterChange) {
       if drivers is some(people) { roster.check_people(people) }
       roster.set_turn(pool, first, drivers)
     }
-    :child(name, child) => roster.set_child(name, child)
-    :leave(child) => roster.remove_child(child)
+    :child(name, child) => roster.set_child(name, child, caller.first_open)
+    :leave(child) => roster.remove_child(child, notes.last_date_about(child))
     :set_holiday(span, is_holiday) => for date in span.open_dates(caller.first_open) {
       roster.set_holiday(date, is_holiday)
     }

@@ -56,3 +56,47 @@ test "a child is left out of a car only for an absence of their own" (steps: Lis
     }
   }
 }
+
+test "a name is free at once if no ride has a note about it, and otherwise once they're all over" {
+  var broker = oak_broker()
+  expect broker.send("ann", "ABSENT mia 2027-03-04") == "OK driver=gran"
+  broker.organize(["HOUSEHOLD fox pat", "LEAVE leo", "CHILD leo oak fox", "LEAVE mia"])
+  is_swept = each(true, false)
+  for (today, reply) in [("2027-03-04", "ERR taken"), ("2027-03-05", "OK")] {
+    broker.first_open = helpers.date(today)
+    if is_swept { broker.sweep() }
+    expect broker.send("olga", "CHILD mia oak fox") == reply
+  }
+}
+
+test "any note reserves a name until its ride is over, even one that was left in a former pool" {
+  var broker = oak_broker()
+  broker.organize(["TURN elm 2027-03-04 pat"])
+  expect broker.send("bob", "POST mia 2027-03-11 Her coat is here") == "OK 1 driver=ann"
+  broker.organize(["CHILD mia elm lee"])
+  expect broker.send("ann", "POST mia 2027-03-04 Cello") == "OK 1 driver=pat"
+  broker.organize(["LEAVE mia"])
+  broker.first_open = helpers.date("2027-03-11")
+  broker.sweep()
+  expect broker.send("olga", "CHILD mia elm kim") == "ERR taken"
+}
+
+test "a child who comes back to one of their last households is the same child" {
+  var broker = oak_broker()
+  expect broker.send("ann", "ABSENT mia 2027-03-04") == "OK driver=gran"
+  broker.organize(["HOUSEHOLD fox pat", "CHILD mia oak kim,fox 2027-03-04", "LEAVE mia"])
+  expect broker.send("olga", "CHILD mia oak lee") == "ERR taken"
+  broker.organize(["CHILD mia oak lee,fox 2027-03-04"])
+  expect broker.send("olga", "CAR oak 2027-03-04").contains(" riders=leo ")
+}
+
+test "a name's reservation is removed once its last noted ride is over" {
+  var broker = oak_broker()
+  expect broker.send("ann", "POST mia 2027-03-04 Cello") == "OK 1 driver=gran"
+  broker.organize(["LEAVE mia"])
+  for (today, is_kept) in [("2027-03-04", true), ("2027-03-05", false)] {
+    broker.first_open = helpers.date(today)
+    broker.sweep()
+    expect broker.state.roster.has_marks_before(helpers.date("2028-01-01")) == is_kept
+  }
+}

@@ -47,6 +47,7 @@ pub type Model {
   households: Map<Name, List<Name>> = Map(),
   turns: Map<Car, List<Name>> = Map(),  // Each ride's drivers, beginning with that week's.
   seats: Map<Name, Seat> = Map(),
+  left: Map<Name, List<Name>> = Map(),  // The households that each child had on leaving.
   holidays: Set<Int> = Set(),
   away: Set<(Int, Name)> = Set(),
   absent: Set<(Int, Name)> = Set(),
@@ -251,9 +252,17 @@ fn Model.organize(edit self, change: RosterChange) {
     :child(name, seat) => {
       check(@pools.has(seat.pool), "pool")
       check(seat.households.all(household => @households.has(household)), "household")
+      if not @seats.has(name)
+          and @notes.any(note => note.child == name and note.car.day >= @today) {
+        check(@left[name].any(household => seat.households.has(household)), "taken")
+      }
+
       @seats[name] = seat
     }
-    :leave(name) => check(@seats.swap_remove(name) is not none, "child")
+    :leave(name) => {
+      seat = @seats.swap_remove(name) else fail Refused { word: "child" }
+      @left[name] = seat.households
+    }
   }
 }
 

@@ -1,4 +1,5 @@
 // The words of the standing notes. Each is stored once, and mail refers to it by its number.
+import time { Date }
 import server/store
 import ./names { Name, NoteText }
 import ./plan { RideId }
@@ -16,10 +17,13 @@ pub const present_text: NoteText = "(is riding after all)"
 
 type NoteKey = (RideId, Int)
 
-data NoteIndexes { sender: store.Index<Name> }
+data NoteIndexes { sender: store.Index<Name>, child: store.Index<Name> }
 
 NoteIndexes is store.Indexes<NoteKey, Note> {
-  fn add_keys(edit self, _key: NoteKey, note: Note) { @sender.add(note.sender) }
+  fn add_keys(edit self, _key: NoteKey, note: Note) {
+    @sender.add(note.sender)
+    @child.add(note.child)
+  }
 }
 
 pub type Notes { rows: store.Table<NoteKey, Note, store.InMemory, NoteIndexes> = store.Table() }
@@ -43,6 +47,12 @@ pub fn Notes.get(self, ride: RideId, number: Int) -> Note? { @rows.get((ride, nu
 
 pub fn Notes.on_ride(self, ride: RideId) -> List<(Int, Note)> {
   @rows.all().under(ride).map(row => (row.key().1, row.value()))
+}
+
+// Returns the date of the last ride, in any pool, that has a note about the child.
+pub fn Notes.last_date_about(self, child: Name) -> Date? {
+  (ride, _) = try @rows.all_with_key(it => it.child, child).reversed().limit(1).keys().first()
+  ride.date
 }
 
 // Whether the ride's latest note on whether the child rides says that they don't.

@@ -32,6 +32,14 @@ ChildIndexes is store.Indexes<Name, Child> {
   fn add_keys(edit self, _name: Name, child: Child) { @pool.add(child.pool) }
 }
 
+// A child who has left, whose name is kept for these households while `last_noted` isn't over.
+data Leaver { households: RotaNames, last_noted: Date }
+data LeaverIndexes { last_noted: store.Index<Date> }
+
+LeaverIndexes is store.Indexes<Name, Leaver> {
+  fn add_keys(edit self, _name: Name, leaver: Leaver) { @last_noted.add(leaver.last_noted) }
+}
+
 pub type Roster {
   households: store.Table<Name, Household> = store.Table(),
   pools: store.Table<Name, Mark> = store.Table(),
@@ -41,6 +49,7 @@ pub type Roster {
   away: store.Table<(Date, Name), Mark> = store.Table(),
   absences: store.Table<(Date, Name), Mark> = store.Table(),
   people: store.Table<Name, Mark> = store.Table(),  // Everyone who has a token.
+  leavers: store.Table<Name, Leaver, store.InMemory, LeaverIndexes> = store.Table(),
 }
 
 pub Roster is store.Tables
@@ -129,30 +138,87 @@ pub fn Roster.set_turn(edit self, pool: Name, first: Date, drivers: RotaNames?) 
   @turns.insert(key, Turn { drivers: drivers.map(names => Rota { names, anchor: first }) })
 }
 
-pub fn Roster.set_child(edit self, name: Name, child: Child) {
+// Whether the seat is for the child who has this name, or who left with it.
+spec fn Roster.is_same_child(self, name: Name, seat: Child) -> Bool {
+  @children.row(name) is not none
+    or (@leavers.row(name) is some(leaver)
+      and any household in leaver.households { seat.households.names.has(household) })
+}
+
+pub fn Roster.set_child(edit self, name: Name, child: Child, first_open: Date) {
   claim if succeeds { @children.row(name) == child }
   claim @children.differs_only_at(old @children, name)
-  claim identical(self, Roster { ..old self, children: @children })
+  claim identical(self, Roster { ..old self, children: @children, absences: @absences })
+
+  // No other child is given a name that's reserved.
+  claim if succeeds and not (old self).is_same_child(name, child) {
+    if @leavers.row(name) is some(leaver) { leaver.last_noted < first_open }
+  }
+
+  // A new child has no absences, and everyone else keeps theirs.
+  claim if succeeds {
+    every other: Name, date: Date {
+      @is_absent(other, date)
+        == ((old self).is_absent(other, date)
+          and (other != name or (old self).is_same_child(name, child)))
+    }
+  }
 
   if not @pools.has(child.pool) { fail Rejection.pool }
   if not child.households.names.all(household => @households.has(household)) {
     fail Rejection.household
   }
 
+  leaver = @leavers.get(name)
+  is_new = not @children.has(name) and not (leaver is some(former) and former.is_back_in(child))
+  if is_new and leaver is some(former) and former.last_noted >= first_open { fail Rejection.taken }
+
   is_joining = @pool_of(name) != child.pool
   if is_joining and @children.count_by(it => it.pool, child.pool) >= max_children_per_pool {
     fail Rejection.seats
   }
 
+  // A free name can still have absences, on a day that's over but that other settings would open
+  // again, or if it left before names were reserved.
+  if is_new { remove_absences(edit @absences, name) }
   @children.put(name, child)
 }
 
-pub fn Roster.remove_child(edit self, name: Name) {
-  claim @children.row(name) is none and @children.differs_only_at(old @children, name)
-  claim identical(self, Roster { ..old self, children: @children })
+fn Leaver.is_back_in(self, seat: Child) -> Bool {
+  @households.any(household => seat.households.names.has(household))
+}
 
-  if not @children.has(name) { fail Rejection.child }
+fn remove_absences(edit absences: store.Table<(Date, Name), Mark>, child: Name) {
+  claim every key: (Date, Name) {
+    (absences.row(key) is not none) == (key.1 != child and (old absences).row(key) is not none)
+  }
+
+  for key in absences.all().keys() {
+    if key.1 == child { absences.remove(key) }
+  }
+}
+
+// `last_noted` is the date of the last ride that has a note about the child, if any has.
+pub fn Roster.remove_child(edit self, name: Name, last_noted: Date?) {
+  claim @children.row(name) is none and @children.differs_only_at(old @children, name)
+  claim @leavers.differs_only_at(old @leavers, name)
+  claim identical(self, Roster { ..old self, children: @children, leavers: @leavers })
+
+  // The name is kept for the households that the child has now.
+  claim if succeeds {
+    @leavers.row(name)?.last_noted == last_noted
+      and if @leavers.row(name) is some(leaver) {
+        leaver.households == (old @children).row(name)?.households.names
+      }
+  }
+
+  child = @children.get(name) else fail Rejection.child
   @children.remove(name)
+  if last_noted is some(date) {
+    @leavers.put(name, Leaver { households: child.households.names, last_noted: date })
+  } else {
+    @leavers.remove(name)
+  }
 }
 
 pub fn Roster.set_holiday(edit self, date: Date, is_holiday: Bool) {

@@ -143,3 +143,11 @@ test "a full roster refuses another household, pool or turn, but still lets one 
   expect roster.add_numbered(entry, limit + 1) fails :full
   expect roster.add_numbered(entry, limit) succeeds
 }
+
+test "a name that left before names were reserved is free, and its absences don't come with it" {
+  var broker = oak_broker()
+  expect broker.send("ann", "ABSENT mia 2027-03-04") == "OK driver=gran"
+  broker.state.edit_roster(broker.first_open, (roster, _) => roster.children.remove("mia"))
+  broker.organize(["HOUSEHOLD fox pat", "CHILD mia oak fox"])
+  expect broker.send("pat", "CAR oak 2027-03-04").ends_with(" riders=leo,mia audience=bob,gran,pat")
+}

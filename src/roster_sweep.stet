@@ -1,4 +1,4 @@
-// Removes the holidays and absences of days that are over.
+// Removes the holidays, absences and reserved names of days that are over.
 part of roster
 
 const removals_per_change = 3_000
@@ -7,6 +7,7 @@ pub fn Roster.has_marks_before(self, date: Date) -> Bool {
   @holidays.all().before(date).count() > 0
     or @away.all().before(date).count() > 0
     or @absences.all().before(date).count() > 0
+    or @leavers.all_by(it => it.last_noted).before(date).count() > 0
 }
 
 pub fn Roster.remove_some_marks_before(edit self, date: Date) {
@@ -19,11 +20,14 @@ pub fn Roster.remove_some_marks_before(edit self, date: Date) {
     holidays: @holidays,
     away: @away,
     absences: @absences,
+    leavers: @leavers,
   })
 
   remove_some_days(edit @holidays, date)
   remove_some_marks(edit @away, date)
   remove_some_marks(edit @absences, date)
+  expired = @leavers.all_by(it => it.last_noted).before(date).limit(removals_per_change).keys()
+  for name in expired { @leavers.remove(name) }
 }
 
 fn remove_some_days(edit marks: store.Table<Date, Mark>, date: Date) {

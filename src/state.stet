@@ -103,9 +103,13 @@ pub fn State.post(edit self, id: RideId, note: Note) -> Int {
 // ## The roster
 
 // Every ride is worked out again afterward, so no edit can leave one with the wrong audience.
-pub fn State.edit_roster<E>(edit self, first_open: Date, make_edit: fn(edit Roster) fails E) {
+pub fn State.edit_roster<E>(
+  edit self,
+  first_open: Date,
+  make_edit: fn(edit Roster, Notes) fails E,
+) {
   before = copy @roster
-  make_edit(edit @roster)
+  make_edit(edit @roster, @notes)
   @add_uncovered_rides(before, first_open)
   @settle_all(before)
 }
