@@ -55,6 +55,16 @@ test "a note can't come from a stranger, be too long or pass for another line" {
   expect broker.send("ann", " POST  mia  2027-03-04  {"x".repeat(1_000)} ") == "OK 1 driver=gran"
 }
 
+test "a Hebrew or Arabic note is delivered with its invisible marks" {
+  var broker = oak_broker()
+  text = "שלום{each("\u{200e}", "\u{200f}", "\u{61c}")} ok"
+  expect broker.send("ann", "POST mia 2027-03-04 {text}") == "OK 1 driver=gran"
+  expect broker.news("gran") == ["oak 2027-03-04 NOTE 1 mia ann {text}"]
+  for refused in ["\u{202e}", "\t", "\r"] {
+    expect broker.send("ann", "POST mia 2027-03-04 {text}{refused}ok") == "ERR text"
+  }
+}
+
 test "a sender may have 50 notes on a ride and 500 in all, whatever others have sent" {
   var broker = oak_broker()
   for day in 10..20 {
