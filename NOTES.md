@@ -58,6 +58,9 @@
 - A POST that repeats its ride's latest note, from the same sender and about the same child, is taken
   for a retry, and gets that note's number. A POST has no id of the client's, so a retry that follows
   another note is posted again. A doubled note is better than a lost one.
+- A note may have the invisible marks U+200E, U+200F and U+061C, which are delivered unchanged. It may
+  not have a control character, a line or paragraph separator, or anything else that changes the
+  direction of text.
 - Notes that were copied to someone stay in their inbox after they're released, until the ride is over.
 - Mail other than a note replaces older mail of its kind about the same ride, note or swap, so there
   can be gaps in the numbers.
