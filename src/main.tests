@@ -91,6 +91,17 @@ test "a line that isn't a command, or is too long, closes the connection" {
   })
 }
 
+test "a note in the wrong encoding is refused, and the connection stays open" {
+  with_oak(() => {
+    latin_1 = concat(["POST mia 2027-03-04 caf", [0xe9, '\n']])
+    expect write_bytes("ann", latin_1, 1s).bytes().starts_with("ERR encoding ")
+    expect send("ann", "POST mia 2027-03-04 café") == "OK 1 driver=gran"
+
+    unknown = write_bytes("ann", "GET / HTTP/1.1\n", 1s)
+    expect unknown.bytes().starts_with("ERR unknown ") and unknown.is_closed()
+  })
+}
+
 test "a change that can't be saved is reported, and works once there's room" {
   with_server(() => {
     sign_in("olga")
