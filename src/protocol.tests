@@ -18,3 +18,48 @@ test "a note may have any character but those that could break or disguise its l
     expect posted(text) == if is_refused(code) { "ERR text" } else { text }
   }
 }
+
+// One of each command in README.md.
+const requests: [Str] = [
+  "POST mia 2027-03-04 Cello",
+  "RIDE mia 2027-03-04",
+  "CAR oak 2027-03-04",
+  "LISTEN 0",
+  "ABSENT mia 2027-03-04",
+  "PRESENT mia 2027-03-04",
+  "AWAY 2027-03-04",
+  "BACK 2027-03-04",
+  "SWAP oak 2027-03-04 pat",
+  "ACCEPT 1",
+  "DECLINE 1",
+  "HOUSEHOLD lee ann",
+  "TURN oak 2027-03-04 ann",
+  "CHILD mia oak lee",
+  "LEAVE mia",
+  "HOLIDAY 2027-03-04",
+  "SCHOOLDAY 2027-03-04",
+]
+
+fn refusal(line: [u8]) -> Str? {
+  _ = parse(line) catch reason { return reason.name }
+  none
+}
+
+// Only an unknown command closes the connection.
+test "a line is an unknown command just if its first word is, whatever bytes follow" (
+  rest: List<u8>,
+) {
+  for request in requests {
+    for start in ["{request.cut(' ').0} ", " \t{request}"] {
+      line = concat([start, rest])
+      expect (line, refusal(line) == "encoding") == (line, line.utf8() is none)
+      expect refusal(line) != "unknown"
+    }
+  }
+
+  for start in ["GET ", "LOGIN ", "post ", "POSTS "] {
+    expect refusal(concat([start, rest])) == "unknown"
+  }
+
+  expect refusal(concat(["POST", [0xe9], rest])) == "unknown"
+}
