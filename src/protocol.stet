@@ -35,7 +35,11 @@ pub fn parse_login(line: [u8]) -> Str? {
 }
 
 pub fn parse(line: [u8]) -> Request {
-  text = line.utf8() else fail Rejection.unknown
+  if not (line.words().first()?.utf8() is some(word) and is_command(word)) {
+    fail Rejection.unknown
+  }
+
+  text = line.utf8() else fail Rejection.encoding
   words = text.words().list()
   match words[..] {
     ["LISTEN", after] => :listen(parse_number(after))
@@ -63,14 +67,13 @@ pub fn parse(line: [u8]) -> Request {
     ["SCHOOLDAY", ..] => organize(:set_holiday(parse_span(words[1..]), false))
     ["AWAY", ..] => :command(:set_away(parse_span(words[1..]), true))
     ["BACK", ..] => :command(:set_away(parse_span(words[1..]), false))
-    [word, ..] if is_command(word) => fail Rejection.args
-    else => fail Rejection.unknown
+    else => fail Rejection.args
   }
 }
 
 fn is_command(word: Str) -> Bool {
   word is "LISTEN" | "RIDE" | "CAR" | "POST" | "ABSENT" | "PRESENT" | "SWAP" | "ACCEPT" | "DECLINE"
-    | "HOUSEHOLD" | "TURN" | "CHILD" | "LEAVE"
+    | "HOUSEHOLD" | "TURN" | "CHILD" | "LEAVE" | "HOLIDAY" | "SCHOOLDAY" | "AWAY" | "BACK"
 }
 
 // Returns the rest of a line, with the spacing inside it as it was written.

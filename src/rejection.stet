@@ -1,6 +1,7 @@
 // Why a request was rejected. The client gets "ERR", the case's name and its message.
 pub table Rejection | message: Str {
   unknown           | "there's no such command"
+  encoding          | "that line isn't UTF-8, so set your program to send that and try again"
   args              | "that command takes other arguments"
   name              | "a name is 1 to 32 of a-z, 0-9 and -, and doesn't begin with -"
   many              | "that's too many names"

@@ -121,6 +121,9 @@ def check():
         olga.ok(f"HOUSEHOLD home-{n} {','.join(PARENTS[6 * n:6 * n + 6])}")
         olga.ok(f"CHILD child-{n} oak home-{n}")
 
+    olga.socket.sendall(f"POST child-0 {DATES[0]} café\n".encode("latin-1"))
+    assert olga.lines.readline().startswith("ERR encoding ")
+
     # This client never reads, which mustn't hold anyone else up.
     stalled = listener(PARENTS[0])
     timed("posting", post_while_driver_listens)
