@@ -18,11 +18,7 @@ NOTES_EACH = 50
 PARENTS = [f"parent-{n}" for n in range(48)]
 NEWCOMERS = [f"newcomer-{n}" for n in range(6)]
 NOTES_PER_RIDE = len(PARENTS) * NOTES_EACH
-ENVIRONMENT = os.environ | {
-    "TOKENS": ",".join(
-        f"{name}:{name}-0123456789abcdef" for name in ["olga", "gran", "pat"] + PARENTS + NEWCOMERS
-    )
-}
+PEOPLE = ["olga", "gran", "pat"] + PARENTS + NEWCOMERS
 
 
 # Today's ride has at least twelve hours to go in the first of these, and is over in the second.
@@ -38,9 +34,14 @@ def command(calendar, organizer="olga"):
     return [os.environ["PROGRAM"], *options, *calendar]
 
 
-def start(calendar=EARLY):
+def environment(missing=()):
+    tokens = [f"{name}:{name}-0123456789abcdef" for name in PEOPLE if name not in missing]
+    return os.environ | {"TOKENS": ",".join(tokens)}
+
+
+def start(calendar=EARLY, missing=()):
     global server
-    server = subprocess.Popen(command(calendar), env=ENVIRONMENT, stdout=subprocess.PIPE)
+    server = subprocess.Popen(command(calendar), env=environment(missing), stdout=subprocess.PIPE)
     assert server.stdout.readline().startswith(b"listening on ")
 
 
@@ -114,6 +115,16 @@ def end_today_and_reopen_it():
     stop()
 
 
+def lose_tokens_and_restore_them():
+    timed("a start without the drivers", lambda: start(missing=["gran", "pat"]))
+    assert Client("olga").ok(f"CAR oak {TODAY}")[2] == "no-driver=gone:pat"
+    stop()
+
+    timed("a start with them again", start)
+    assert Client("olga").ok(f"CAR oak {TODAY}")[2] == "driver=pat"
+    stop()
+
+
 def check():
     olga = Client("olga")
     olga.ok(f"TURN oak {DATES[0]} gran")
@@ -144,12 +155,14 @@ def check():
     listener("pat").expect_every_note(DATES[:1])
     timed("catching up", lambda: listener(NEWCOMERS[0]).expect_every_note(DATES))
 
+    Client("gran").ok(f"BACK {YEAR}")
     stop()
+    lose_tokens_and_restore_them()
     end_today_and_reopen_it()
 
 
 for bad in [command(EARLY, organizer="nobody"), command(["--zone", "Mars/Olympus"])]:
-    assert subprocess.run(bad, env=ENVIRONMENT, timeout=20).returncode == 2
+    assert subprocess.run(bad, env=environment(), timeout=20).returncode == 2
 
 start()
 try:
