@@ -45,7 +45,9 @@ fn save_people(school: School) {
   database.change(rules.no_caller(), (state, tx) => {
     tx.allow_when_full()
     state.set_people(school.people.keys())
-  })
+  }) catch e {
+    fail config.exit_error(1, "can't save who has a token: {e}")
+  }
 }
 
 fn serve(address: net.Address, school: School, tokens: config.Tokens) {

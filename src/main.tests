@@ -407,3 +407,18 @@ test "the name of a child who left with an absence is kept for their family, thr
     expect send("olga", "CAR oak 2027-03-04").ends_with(" riders=leo,mia-f audience=bob,gran,pat")
   })
 }
+
+test "a start that can't save who has a token answers nobody, and the next one does it" {
+  with_oak(() => {
+    send_sigterm()
+    set_disk_fault(:full)
+    since = checkpoint()
+    start([tokens_setting(["olga", "ann", "bob"])])
+    expect since.exit_codes() == [1]
+
+    set_disk_fault(:ok)
+    start([])
+    reconnect("ann")
+    expect send("ann", "CAR oak 2027-03-04").contains(" no-driver=gone:gran ")
+  })
+}
