@@ -324,7 +324,9 @@ fn State.lapse_offers(edit self, id: RideId, spared_giver: Name?) {
 
   var swaps = @swaps.on_ride(id)
   for edit (number, swap) in swaps {
-    if swap.status is :offered and swap.terms.giver(id) != spared_giver {
+    is_spared =
+      swap.terms.handovers().any(handover => handover.ride == id and handover.giver == spared_giver)
+    if swap.status is :offered and not is_spared {
       swap.lapse()
       @save_swap(number, swap)
     }

@@ -31,7 +31,7 @@ pub data Handover { ride: RideId, giver: Name, taker: Name }
 pub spec fn Terms.is_about(self, id: RideId) -> Bool { id == @ride or id == @in_return }
 
 // Who gives and who takes a ride that the terms are about.
-pub fn Terms.giver(self, id: RideId) -> Name {
+pub spec fn Terms.giver(self, id: RideId) -> Name {
   if id == @ride { @from } else { @to }
 }
 
