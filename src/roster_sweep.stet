@@ -26,7 +26,26 @@ pub fn Roster.remove_some_marks_before(edit self, date: Date) {
   remove_some_days(edit @holidays, date)
   remove_some_marks(edit @away, date)
   remove_some_marks(edit @absences, date)
-  expired = @leavers.all_by(it => it.last_noted).before(date).limit(removals_per_change).keys()
+  @remove_some_leavers(date)
+}
+
+fn Roster.remove_some_leavers(edit self, date: Date) {
+  // A name stays reserved, for the same households, until its last noted ride is before that date.
+  claim every name: Name {
+    identical(@leavers.row(name), (old @leavers).row(name))
+      or (@leavers.row(name) is none
+        and (old @leavers).row(name) is some(leaver)
+        and leaver.last_noted < date)
+  }
+
+  claim identical(self, Roster { ..old self, leavers: @leavers })
+
+  expired =
+    @leavers.all_by(it => it.last_noted).before(date_bound(date)).limit(removals_per_change).keys()
+  prove every name in expired {
+    @leavers.row(name) is some(leaver) and leaver.last_noted < date
+  }
+
   for name in expired { @leavers.remove(name) }
 }
 
