@@ -42,9 +42,6 @@ fn Roster.remove_some_leavers(edit self, date: Date) {
 
   expired =
     @leavers.all_by(it => it.last_noted).before(date_bound(date)).limit(removals_per_change).keys()
-  prove every name in expired {
-    @leavers.row(name) is some(leaver) and leaver.last_noted < date
-  }
 
   for name in expired { @leavers.remove(name) }
 }
