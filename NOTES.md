@@ -15,19 +15,24 @@
 8. No reply or new mail says that a ride is driven by someone who can't sign in.
 9. A start with a token missing loses no note and no agreed swap, and nobody gets a note twice.
 10. Once a child leaves, their absences never pass to another family's child.
+11. A ride changes hands only when its taker and whoever may give it have both agreed. One call for
+    cover gives it to one volunteer, however many answer at once.
+12. No list or new COVER mail shows a ride to a stranger, except to tell an asker how their call ended.
+13. A volunteer gets each standing note exactly once, and none before joining the audience.
 
 ## Other rules
 - A note reaches the household of every child in the car, and not only of the child that it names.
 - A note whose ride has no driver is returned and kept, so a driver who is found later still gets it.
 - A change to the roster, or to who has a token, sends mail only about saved rides, which are those
-  that have had a note, a swap offered or their driver away. Otherwise one TURN would send everyone a
-  line for each week of the year.
+  that have had a note, a swap offered, a call for cover, a volunteer or their driver away. Otherwise
+  one TURN would send everyone a line for each week of the year.
 - While a ride's driver is away, everyone in its audience has been sent `CHANGED` to say so, even if
   they joined it later, or the ride only fell to that driver later.
 - `gone` outranks `away`, and `holiday` and `no-turn` outrank `gone`. Whoever joins a saved ride whose
-  driver is gone is sent `CHANGED`. A ride's first note or offer doesn't send it, since nothing changed.
-- Someone who has no token keeps their rides, their open offers and their place in a household, but no
-  ACCEPT may hand them a ride.
+  driver is gone is sent `CHANGED`. A ride's first note, offer or call doesn't send it, since nothing
+  changed.
+- Someone who has no token keeps their rides, their open offers and calls, and their place in a
+  household, but no ACCEPT may hand them a ride. COVER mail waits in their inbox like any other.
 - A pool's members are the parents of its children, whoever's week it is, the drivers who take turns
   on that weekday, and whoever took that ride in a swap. They and the organizer may see a ride and
   post to it. A sender gets a copy of their own note only if they're in the audience.
@@ -55,6 +60,20 @@
 - Nobody can take a ride on a day when they're away. A driver who is away can still offer theirs.
 - An agreed swap outlasts a change of turns, and only another swap undoes it. It doesn't make a ride
   on a holiday or a day with no turn.
+- A call for cover lapses when its ride goes to someone else or is called off. That includes any ACCEPT,
+  even of a volunteer's offer, so `COVER taken` only follows a VOLUNTEER that takes the ride at once.
+- The organizer's call about a gone driver's ride also lapses when that driver's token comes back, or at
+  a start with another organizer. A new organizer gets `COVER wanted` for each call that's still open.
+- A gone driver's own call stands. The organizer may withdraw it, and her ASK leaves it as theirs.
+- Someone who can no longer see a ride keeps the COVER mail that they had, and isn't told how the call
+  ended unless they asked. If they come to see it again while it's open, they get `COVER wanted` again.
+- Taking a ride at once counts as an agreed swap, but uses no swap number and nobody's quota. Calls have
+  no quota.
+- A volunteer's offer lapses whenever its ride's duty changes, even from away to gone. It stands if the
+  volunteer goes away or leaves the pool. One that's made to the organizer can't be accepted while someone
+  else is the organizer, and volunteering again makes an offer to the new one.
+- A driver's offer to someone and that person's offer to take the ride are two swaps. Neither accepts the
+  other.
 - A POST that repeats its ride's latest note, from the same sender and about the same child, is taken
   for a retry, and gets that note's number. A POST has no id of the client's, so a retry that follows
   another note is posted again. A doubled note is better than a lost one.
@@ -63,7 +82,7 @@
   direction of text.
 - Notes that were copied to someone stay in their inbox after they're released, until the ride is over.
 - Mail other than a note replaces older mail of its kind about the same ride, note or swap, so there
-  can be gaps in the numbers.
+  can be gaps in the numbers. All COVER mail is of one kind.
 - If the `--over-at` time comes twice, as the clocks go back, the day's rides are over the first time.
 - A ride that's over stays stored, unseen, until its date has ended in every time zone, which is at
   noon UTC the next day. So a restart with another `--zone` or `--over-at` that opens it again finds it
@@ -78,6 +97,7 @@
 - The date in a TURN or a CHILD may be any, past or future.
 - Other requests may be about a date up to 366 days ahead. A line may have 2,048 bytes. A note may
   have 1,000. Each person may have 50 notes on a ride, and 500 notes and 500 offers on all the
-  rides that are stored. The notes that ABSENT and PRESENT leave count too.
+  rides that are stored. The notes that ABSENT and PRESENT leave count too, and a volunteer's offer
+  counts as the volunteer's.
 - There may be 200 pools of 8 children and 1,000 TURNs each, and 5,000 households of 6 parents. Up to
   12 drivers or households may take turns.
