@@ -3,8 +3,8 @@ import time { Date }
 import ./calendar { Calendar }
 import ./names { Name }
 
-// The settings that the rules depend on. `people` is everyone who has a token, which a start saves
-// in the roster.
+// The settings that the rules depend on. `people` is everyone who has a token. A start saves them
+// and the organizer in the roster.
 pub data School { organizer: Name, people: Set<Name>, calendar: Calendar }
 
 // `first_open` is the earliest date whose rides aren't over at the time of the request.

@@ -37,7 +37,8 @@ pub fn run(edit state: State, caller: Caller, command: Command) -> Text {
 
   claim caller.name == caller.school.organizer or state.roster.has_same_setup((old state).roster)
 
-  // No command gives anyone a token, or takes one away.
+  // No command changes the organizer, gives anyone a token or takes one away.
+  claim state.roster.organizer == (old state).roster.organizer
   claim every person: Name {
     state.roster.has_token(person) == (old state).roster.has_token(person)
   }
@@ -97,6 +98,7 @@ fn organize(edit roster: Roster, notes: Notes, caller: Caller, change: RosterCha
   }
 
   claim every person: Name { roster.has_token(person) == (old roster).has_token(person) }
+  claim roster.organizer == (old roster).organizer
   claim if succeeds and (old roster).is_valid() { roster.is_valid() }
 
   match change {

@@ -16,7 +16,7 @@ const people: List<Name> = ["olga", "ann", "bob", "cat", "dan", "gran", "pat", "
 
 fn first_state() -> State {
   var state = State()
-  state.set_people(people)
+  state.set_people(people, "olga")
   state
 }
 
@@ -80,11 +80,11 @@ pub fn Broker.news(edit self, name: Name) -> List<Text> {
   @mail(name).map(line => "{line.trim_prefix("MAIL ").cut(' ').1 else panic("no number")}")
 }
 
-// Starts again with tokens for just these people.
+// Starts again with tokens for just these people, and with `school`'s organizer.
 pub fn Broker.restart(edit self, names: [Name]) {
   @school.people = Set.of(names)
   var draft = copy @state
-  draft.set_people(names)
+  draft.set_people(names, @school.organizer)
   @commit(draft)
 }
 

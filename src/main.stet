@@ -39,12 +39,16 @@ fn read_school(options: Options, tokens: config.Tokens) -> School {
   School { organizer, people, calendar: Calendar { zone, over_at: options.over_at } }
 }
 
-// A start with the same tokens as the last one saves nothing.
+// A start with the same tokens and organizer as the last one saves nothing.
 fn save_people(school: School) {
-  if database.state().roster.people_with_tokens() == school.people { return }
+  roster = database.state().roster
+  if roster.people_with_tokens() == school.people and roster.organizer == school.organizer {
+    return
+  }
+
   database.change(rules.no_caller(), (state, tx) => {
     tx.allow_when_full()
-    state.set_people(school.people.keys())
+    state.set_people(school.people.keys(), school.organizer)
   }) catch e {
     fail config.exit_error(1, "can't save who has a token: {e}")
   }

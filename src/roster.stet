@@ -50,6 +50,7 @@ pub type Roster {
   absences: store.Table<(Date, Name), Mark> = store.Table(),
   people: store.Table<Name, Mark> = store.Table(),  // Everyone who has a token.
   leavers: store.Table<Name, Leaver, store.InMemory, LeaverIndexes> = store.Table(),
+  pub readonly organizer: Name? = none,  // The last start's, if that was by a build that saves it.
 }
 
 pub Roster is store.Tables
@@ -70,10 +71,11 @@ pub spec fn Roster.has_same_setup(self, before: Roster) -> Bool {
 
 // ## Changes
 
-pub fn Roster.set_people(edit self, people: [Name]) {
+pub fn Roster.set_people(edit self, people: [Name], organizer: Name) {
   claim every person: Name { @has_token(person) == people.has(person) }
-  claim identical(self, Roster { ..old self, people: @people })
+  claim identical(self, Roster { ..old self, people: @people, organizer })
 
+  @organizer = organizer
   @people.clear()
   for person in people { @people.put(person, Mark {}) }
 }
@@ -416,6 +418,25 @@ pub fn Roster.is_member(self, person: Name, ride: RideId) -> Bool {
 
   if drivers_of(@turns, ride) is some(drivers) and drivers.names.has(person) { return true }
   @children_in(ride.pool).any(((name, _)) => @is_parent(person, name))
+}
+
+pub spec fn Roster.may_see(self, person: Name, ride: RideId, substitute: Name?) -> Bool {
+  @organizer == person or @has_member(person, ride) or substitute == person
+}
+
+// Returns everyone who may see the ride.
+pub fn Roster.viewers(self, ride: RideId, substitute: Name?) -> Set<Name> {
+  claim every person: Name { result.has(person) == @may_see(person, ride, substitute) }
+
+  var people = Set<Name>()
+  for (_, child) in @children_in(ride.pool) {
+    for household in child.households.names { people.extend(@parents_in(household)) }
+  }
+
+  if drivers_of(@turns, ride) is some(drivers) { people.extend(drivers.names) }
+  if substitute is some(name) { people.add(name) }
+  if @organizer is some(name) { people.add(name) }
+  people
 }
 
 pub fn Roster.is_parent(self, person: Name, child_name: Name) -> Bool {

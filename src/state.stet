@@ -114,9 +114,11 @@ pub fn State.edit_roster<E>(
   @settle_all(before)
 }
 
-// Takes in who has a token now. Each ride stays its holder's, in case theirs comes back.
-pub fn State.set_people(edit self, people: [Name]) {
+// Takes in who has a token now, and who the organizer is. Each ride stays its holder's, in case
+// their token comes back.
+pub fn State.set_people(edit self, people: [Name], organizer: Name) {
   claim every person: Name { @roster.has_token(person) == people.has(person) }
+  claim @roster.organizer == organizer
   claim if (old @roster).is_valid() { @is_settled() }
 
   // No note and no agreed swap is lost.
@@ -124,7 +126,7 @@ pub fn State.set_people(edit self, people: [Name]) {
   claim every id: RideId { @substitute(id) == (old self).substitute(id) }
 
   before = copy @roster
-  @roster.set_people(people)
+  @roster.set_people(people, organizer)
   @settle_all(before)
 }
 
