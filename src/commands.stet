@@ -3,6 +3,7 @@
 import time { Date }
 import ./access
 import ./caller { Caller }
+import ./covering
 import ./names { Name }
 import ./notes { Note, Notes }
 import ./plan { RideId }
@@ -18,7 +19,7 @@ spec fn refusal(state: State, caller: Caller, command: Command) -> Rejection? {
   match command {
     :post(child, date, _) | :set_absent(child, date, _) =>
       access.child_refusal(state, caller, child, date)
-    :offer(ride, _, _) => access.pool_refusal(state, caller, ride)
+    :offer(ride, _, _) | :set_asking(ride, _) => access.pool_refusal(state, caller, ride)
     :accept(number) | :decline(number) => {
       terms = state.swaps.at(number)?.terms else return :swap
       if caller.name == terms.from or caller.name == terms.to { none } else { :swap }
@@ -77,6 +78,7 @@ pub fn run(edit state: State, caller: Caller, command: Command) -> Text {
       return "OK {swapping.offer(edit state, caller, ride, to, in_return)}"
     :accept(number) => swapping.accept(edit state, caller, number)
     :decline(number) => swapping.decline(edit state, caller, number)
+    :set_asking(ride, is_asking) => covering.set_asking(edit state, caller, ride, is_asking)
     :organize(change) => {
       if not caller.is_organizer() { fail Rejection.organizer }
       state.edit_roster(

@@ -1,4 +1,5 @@
 // Runs random requests on the broker and on its model, and compares each reply and everyone's mail.
+import sim
 import ./helpers { Broker }
 import ./model { Model, Request }
 import ./names { Name }
@@ -11,9 +12,10 @@ fn send_to_both(edit broker: Broker, edit plain: Model, person: Name, request: R
   expect (person, line, all_news(edit broker)) == (person, line, mail.sorted())
 }
 
-fn restart_both(edit broker: Broker, edit plain: Model, tokens: [Name]) {
+fn restart_both(edit broker: Broker, edit plain: Model, tokens: [Name], organizer: Name) {
+  broker.school.organizer = organizer
   broker.restart(tokens)
-  expect (tokens, all_news(edit broker)) == (tokens, plain.restart(tokens).sorted())
+  expect (tokens, all_news(edit broker)) == (tokens, plain.restart(tokens, organizer).sorted())
 }
 
 fn all_news(edit broker: Broker) -> List<Text> {
@@ -32,8 +34,8 @@ fn compare_everything(edit broker: Broker, edit plain: Model) {
   for pool in traffic.everyone.pools {
     for day in model.days {
       car = model.Car { pool, day }
-      send_to_both(edit broker, edit plain, "olga", :car(car))
-      expect_warned_if_driver_is_away(broker.send("olga", "CAR {car.words()}"), inboxes)
+      send_to_both(edit broker, edit plain, plain.organizer, :car(car))
+      expect_warned_if_driver_is_away(broker.send(plain.organizer, "CAR {car.words()}"), inboxes)
     }
   }
 }
@@ -59,18 +61,19 @@ test "every reply and every piece of mail agrees with a plain model" {
     for step in 1..=90 {
       if traffic.one_in(8) { car = traffic.everyone.any_car() }
       if traffic.one_in(20) {
-        tokens = if traffic.one_in(2) { model.people } else { traffic.draw_tokens() }
-        restart_both(edit broker, edit plain, tokens)
+        organizer: Name = if traffic.one_in(4) { sim.one_of(model.people) } else { "olga" }
+        tokens = if traffic.one_in(2) { model.people } else { traffic.draw_tokens(organizer) }
+        restart_both(edit broker, edit plain, tokens, organizer)
       }
 
       (person, request) = traffic.everyone.draw(plain, car)
       send_to_both(
         edit broker,
         edit plain,
-        if plain.tokens.has(person) { person } else { "olga" },
+        if plain.tokens.has(person) { person } else { plain.organizer },
         request,
       )
-      send_to_both(edit broker, edit plain, "olga", :car(car))
+      send_to_both(edit broker, edit plain, plain.organizer, :car(car))
 
       if step % 30 == 0 {
         compare_everything(edit broker, edit plain)

@@ -33,6 +33,7 @@ fn topic_of(person: Name, mail: Mail) -> Topic {
     :swap(number) => (person, mail.ride, "swap", number)
     :changed(_) => (person, mail.ride, "changed", 0)
     :released => (person, mail.ride, "released", 0)
+    :cover(_) => (person, mail.ride, "cover", 0)
   }
 }
 
@@ -52,11 +53,11 @@ pub fn Inboxes.last_number(self, person: Name) -> Int { @counters.get(person)?.l
 // The piece of mail that has this number in the person's inbox.
 pub spec fn Inboxes.at(self, person: Name, number: Int) -> Mail? { @mail.row((person, number)) }
 
-// Whether two events are the same but for the duty that they name.
+// Whether two events are the same but for the duty that they name, or how a call stands.
 pub spec fn is_same_news(one: Event, other: Event) -> Bool {
   match (one, other) {
     (:returned(number, _), :returned(other_number, _)) => number == other_number
-    (:changed(_), :changed(_)) => true
+    (:changed(_), :changed(_)) | (:cover(_), :cover(_)) => true
     else => one == other
   }
 }

@@ -422,3 +422,14 @@ test "a start that can't save who has a token answers nobody, and the next one d
     expect send("ann", "CAR oak 2027-03-04").contains(" no-driver=gone:gran ")
   })
 }
+
+test "a start that changes only the organizer ends the former one's call" {
+  with_zed_gone(() => {
+    expect send("olga", "ASK oak 2027-03-04") == "OK"
+    expect send("ann", "ASK oak 2027-03-11") == "OK"
+    start(["--listen", "127.0.0.1:8090", "--organizer", "pat", "--zone", "UTC"])
+    for person in ["olga", "pat"] { reconnect(person) }
+    expect inbox("pat") == ["oak 2027-03-04 COVER lapsed", "oak 2027-03-11 COVER wanted by=ann"]
+    expect inbox("olga").last() == "oak 2027-03-04 COVER lapsed"
+  })
+}

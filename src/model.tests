@@ -23,6 +23,7 @@ pub type Request =
   | car(Car)
   | offer(Car, to: Name, return_day: Int?)
   | answer(number: Int, accepts: Bool)
+  | ask(Car, is_asking: Bool)
   | away(first: Int, last: Int, is_away: Bool)
   | organize(RosterChange)
 
@@ -43,6 +44,8 @@ pub type Model {
   pub today: Int = 0,
   pub readonly offers: List<Offer> = [],
   pub readonly tokens: List<Name> = people,
+  pub readonly organizer: Name = "olga",
+  pub readonly calls: Map<Car, Name> = Map(),  // The asker of each open call for cover.
   pools: Set<Name> = Set(),
   households: Map<Name, List<Name>> = Map(),
   turns: Map<Car, List<Name>> = Map(),  // Each ride's drivers, beginning with that week's.
@@ -118,7 +121,7 @@ pub fn Model.parents(self, child: Name) -> List<Name> {
 }
 
 fn Model.may_see(self, person: Name, car: Car) -> Bool {
-  (person == "olga" and @pools.has(car.pool))
+  (person == @organizer and @pools.has(car.pool))
     or @swapped.get(car) == person
     or (@turns.get(car) is some(drivers) and drivers.has(person))
     or @seats.any((child, seat) => seat.pool == car.pool and @parents(child).has(person))
@@ -133,9 +136,10 @@ pub fn Model.send(edit self, person: Name, request: Request) -> (Text, List<Text
   (reply, @mail_since(before))
 }
 
-// Returns the mail that follows from a start with these tokens.
-pub fn Model.restart(edit self, tokens: [Name]) -> List<Text> {
+// Returns the mail that follows from a start with these tokens and this organizer.
+pub fn Model.restart(edit self, tokens: [Name], organizer: Name) -> List<Text> {
   before = copy self
+  @organizer = organizer
   @tokens = tokens
   @mail_since(before)
 }
@@ -177,7 +181,7 @@ fn Model.carry_out(edit self, person: Name, request: Request) -> Text {
     }
     :absent(child, day, is_absent) => {
       car = @car_of(person, child, day)
-      check(person == "olga" or @parents(child).has(person), "parent")
+      check(person == @organizer or @parents(child).has(person), "parent")
       if is_absent and not (@absent.has((day, child)) and @announced.has((car, child))) {
         _ = @post(car, person, child, "(won't be riding)")
         @absent.add((day, child))
@@ -197,6 +201,7 @@ fn Model.carry_out(edit self, person: Name, request: Request) -> Text {
     }
     :offer(car, to, return_day) => return "OK {@offer(Offer { from: person, to, car, return_day })}"
     :answer(number, accepts) => @answer(person, number, accepts)
+    :ask(car, is_asking) => @ask(person, car, is_asking)
     :away(first, last, is_away) => {
       check(first >= @today, "over")
       for day in first..=last {
@@ -204,7 +209,7 @@ fn Model.carry_out(edit self, person: Name, request: Request) -> Text {
       }
     }
     :organize(change) => {
-      check(person == "olga", "organizer")
+      check(person == @organizer, "organizer")
       @organize(change)
     }
   }
@@ -283,7 +288,7 @@ fn Model.check_possible(self, offer: Offer) {
   for (_, _, taker) in offer.legs() { check(@tokens.has(taker), "person") }
   for (car, giver, taker) in offer.legs() {
     check(car.day >= @today, "over")
-    is_rescue = giver == "olga" and @is_driver_gone(car) and offer.return_day is none
+    is_rescue = giver == @organizer and @is_driver_gone(car) and offer.return_day is none
     check(@holder(car) == giver or is_rescue, "turn")
     check(not @away.has((car.day, taker)), "away")
   }
@@ -326,6 +331,41 @@ fn Model.set_status(edit self, number: Int, status: Str) {
   for person in [offer.from, offer.to] { @tell(person, offer.first_car(), event) }
 }
 
+// ## Calls for cover
+
+fn Model.may_offer(self, person: Name, car: Car) -> Bool {
+  @holder(car) == person or (person == @organizer and @is_driver_gone(car))
+}
+
+fn Model.ask(edit self, person: Name, car: Car, is_asking: Bool) {
+  @check_car(person, car)
+  check(@may_offer(person, car), "turn")
+  if not is_asking { return @close_call(car, "withdrawn") }
+  if @calls.has(car) { return }
+  @calls[car] = person
+  @in_use.add(car)
+}
+
+fn Model.close_call(edit self, car: Car, ending: Str) {
+  asker = @calls.swap_remove(car) else return
+  for person in people {
+    if person == asker or @may_see(person, car) { @tell(person, car, "COVER {ending}") }
+  }
+}
+
+fn Model.follow_call(edit self, before: Model, car: Car) {
+  asker = copy @calls.get(car) else return
+  if @holder(car) != before.holder(car) or not @may_offer(asker, car) {
+    return @close_call(car, "lapsed")
+  }
+
+  for person in people {
+    if @may_see(person, car) and not (before.calls.has(car) and before.may_see(person, car)) {
+      @tell(person, car, "COVER wanted by={asker}")
+    }
+  }
+}
+
 // ## Mail
 
 fn Model.tell(edit self, person: Name, car: Car, event: Str) {
@@ -336,7 +376,7 @@ fn Model.tell(edit self, person: Name, car: Car, event: Str) {
 
 fn subject(event: Str) -> Text {
   match event.words().list()[..] {
-    ["CHANGED" | "RELEASED", ..] => event.cut(' ').0
+    ["CHANGED" | "RELEASED" | "COVER", ..] => event.cut(' ').0
     [_, _, "no-driver=left-pool"] => event
     [kind, number, ..] => "{kind} {number}"
     else => panic("not mail")
@@ -361,6 +401,7 @@ fn Model.copy_notes(edit self, car: Car) {
 // Works out what follows from a step.
 fn Model.follow(edit self, before: Model, car: Car) {
   @copy_notes(car)
+  @follow_call(before, car)
   if @duty(car) != before.duty(car) {
     for person in Set.of(before.audience(car) + @audience(car)) {
       @tell(person, car, "CHANGED {@duty(car)}")
@@ -386,7 +427,7 @@ fn Model.follow(edit self, before: Model, car: Car) {
   for index, offer in copy @offers {
     is_affected = @holder(car) != before.holder(car) and offer.legs().any(leg => leg.0 == car)
     is_back = before.is_driver_gone(car) and not @is_driver_gone(car)
-    is_needless = is_back and offer.from == "olga" and offer.car == car
+    is_needless = is_back and offer.from != @holder(car) and offer.car == car
     if (is_affected or is_needless) and offer.status == "offered" {
       @set_status(index + 1, "lapsed")
     }

@@ -27,6 +27,11 @@ pub fn Duty.holder(self) -> Name? {
   }
 }
 
+// A ride is its holder's to give. While they're gone, it's the organizer's too.
+pub fn Duty.may_be_given_by(self, person: Name, organizer: Name?) -> Bool {
+  @holder() == person or (self is :gone(_) and organizer == person)
+}
+
 // Whether children are waiting for a ride that nobody is going to drive.
 pub fn Duty.needs_cover(self) -> Bool { self is :away(_) | :gone(_) }
 

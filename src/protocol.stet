@@ -18,6 +18,7 @@ pub type Command =
   | offer(ride: RideId, to: Name, in_return: Date?)
   | accept(number: Int)
   | decline(number: Int)
+  | set_asking(ride: RideId, is_asking: Bool)
   | organize(RosterChange)
   | set_away(Span, is_away: Bool)
 
@@ -56,6 +57,8 @@ pub fn parse(line: [u8]) -> Request {
       :command(:offer(parse_ride(pool, date), parse_name(to), parse_date(in_return)))
     ["ACCEPT", number] => :command(:accept(parse_number(number)))
     ["DECLINE", number] => :command(:decline(parse_number(number)))
+    ["ASK", pool, date] => :command(:set_asking(parse_ride(pool, date), true))
+    ["UNASK", pool, date] => :command(:set_asking(parse_ride(pool, date), false))
     ["HOUSEHOLD", name, parents] => organize(:household(parse_name(name), parse_parents(parents)))
     ["TURN", pool, first, "-"] => organize(:turn(parse_name(pool), parse_date(first), none))
     ["TURN", pool, first, drivers] =>
@@ -73,7 +76,8 @@ pub fn parse(line: [u8]) -> Request {
 
 fn is_command(word: Str) -> Bool {
   word is "LISTEN" | "RIDE" | "CAR" | "POST" | "ABSENT" | "PRESENT" | "SWAP" | "ACCEPT" | "DECLINE"
-    | "HOUSEHOLD" | "TURN" | "CHILD" | "LEAVE" | "HOLIDAY" | "SCHOOLDAY" | "AWAY" | "BACK"
+    | "HOUSEHOLD" | "TURN" | "CHILD" | "LEAVE" | "HOLIDAY" | "SCHOOLDAY" | "AWAY" | "BACK" | "ASK"
+    | "UNASK"
 }
 
 // Returns the rest of a line, with the spacing inside it as it was written.

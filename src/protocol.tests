@@ -32,6 +32,8 @@ const requests: [Str] = [
   "SWAP oak 2027-03-04 pat",
   "ACCEPT 1",
   "DECLINE 1",
+  "ASK oak 2027-03-04",
+  "UNASK oak 2027-03-04",
   "HOUSEHOLD lee ann",
   "TURN oak 2027-03-04 ann",
   "CHILD mia oak lee",

@@ -13,14 +13,23 @@ pub type Event =
   | changed(Duty)                // The ride has another driver now, or none.
   | released                     // You're no longer its driver.
   | swap(number: Int)            // A swap of yours has been offered or closed.
+  | cover(Cover)                 // A call for cover has been opened or closed.
+
+// Mail holds this itself, so that someone who can no longer see the ride learns nothing newer.
+pub type Cover = wanted(by: Name) | withdrawn | lapsed
 
 pub data Notice { to: Name, event: Event }
+
+pub fn Cover.notices(self, people: Set<Name>) -> List<Notice> {
+  people.map(to => Notice { to, event: :cover(self) })
+}
 
 pub type Ride {
   pub readonly duty: Duty,
   pub readonly audience: Set<Name>,
   pub readonly substitute: Name? = none,  // Who took the ride in its latest swap.
   pub readonly senders: List<Name> = [],  // The sender of each note, in order.
+  pub readonly asker: Name? = none,       // Whose call for cover is open.
   // How many of the notes each person has had. Someone who leaves the audience stays in here, so
   // that if they come back they get only the notes that they missed.
   copied: Map<Name, Size> = Map(),
@@ -88,6 +97,20 @@ pub fn Ride.hand_over(edit self, id: RideId, agreed: Agreed) {
   claim @substitute == agreed.terms.taker(id)
 
   @substitute = if id == agreed.terms.ride { agreed.terms.to } else { agreed.terms.from }
+}
+
+// `viewers` is everyone who may see the ride.
+pub fn Ride.open_call(edit self, asker: Name, viewers: Set<Name>) -> List<Notice> {
+  require @asker is none
+
+  @asker = asker
+  Cover.wanted(asker).notices(viewers)
+}
+
+// Does nothing if no call is open. The asker is told even if they can no longer see the ride.
+pub fn Ride.close_call(edit self, ending: Cover, take viewers: Set<Name>) -> List<Notice> {
+  viewers.add(@asker.take() else return [])
+  ending.notices(viewers)
 }
 
 // Brings the ride into line with a plan, which may be the one that it has already.

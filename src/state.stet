@@ -1,5 +1,5 @@
 // The stored data, and the ways to change it.
-part state_rules
+part state_calls, state_rules
 
 import time { Date }
 import server/saved_state
@@ -8,7 +8,7 @@ import ./inbox { Inboxes, Mail }
 import ./names { Name }
 import ./notes { Note, Notes, absent_text, present_text }
 import ./plan { Duty, RideId }
-import ./ride { Notice, Ride }
+import ./ride { Cover, Notice, Ride }
 import ./roster { Roster }
 import ./swap { Agreed, Swap }
 import ./swaps { Swaps }
@@ -155,6 +155,7 @@ fn State.settle_all(edit self, before: Roster) {
     invariant every other: RideId { @follows_roster(other) or ids[done..].has(other) }
 
     @settle(id, @ride(id))
+    @call_newcomers(before, id)
     @return_notes_about(leavers.filter(child => before.pool_of(child) == id.pool), id)
   }
 }
@@ -311,10 +312,16 @@ fn State.settle(edit self, id: RideId, take ride: Ride) {
 
   former = copy ride.duty
   @inboxes.deliver(id, ride.follow(@roster.plan(id, ride.substitute)))
-  if ride.duty.holder() != former.holder() {
+  has_new_holder = ride.duty.holder() != former.holder()
+  if has_new_holder {
     @lapse_offers(id, spared_giver: none)
   } else if former is :gone(holder) and ride.duty != former {
     @lapse_offers(id, spared_giver: holder)  // They're back, so only they may give it away.
+  }
+
+  if ride.asker is some(asker)
+      and (has_new_holder or not ride.duty.may_be_given_by(asker, @roster.organizer)) {
+    @inboxes.deliver(id, ride.close_call(:lapsed, @roster.viewers(id, ride.substitute)))
   }
 
   if @rides.get(id) != ride { @rides.put(id, ride) }

@@ -308,6 +308,8 @@ test "a change that sends mail to the wrong person is refused" {
     Notice { to: "bob", event: :returned(1, :holiday) },
     Notice { to: "bob", event: :stranded(1) },
     Notice { to: "bob", event: :swap(1) },
+    Notice { to: "pat", event: :cover(:wanted("gran")) },
+    Notice { to: "pat", event: :cover(:lapsed) },
   )
   var after = copy broker.state
   after.inboxes.deliver(thursday, [notice])

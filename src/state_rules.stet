@@ -85,16 +85,24 @@ fn is_for(before: State, after: State, person: Name, mail: Mail) -> Bool {
     :released => before.is_driving(person, id) and not after.is_driving(person, id)
     :returned(number, _) | :stranded(number) => after.notes.get(id, number)?.sender == person
     :swap(number) => after.swaps.get(number) is some(swap) and swap.is_between(person)
+    :cover(:wanted(_)) => after.is_viewer(person, id)
+    :cover(_) => after.is_viewer(person, id) or before.ride(id).asker == person
   }
 }
 
-// These two don't copy the ride, since a change may send a great deal of mail.
+// These three don't copy the ride, since a change may send a great deal of mail.
 fn State.is_in_audience(self, person: Name, id: RideId) -> Bool {
   @rides.read(id, ride => ride.audience.has(person)) else @ride(id).audience.has(person)
 }
 
 fn State.is_driving(self, person: Name, id: RideId) -> Bool {
   (@rides.read(id, ride => copy ride.duty) else @ride(id).duty) == :driving(person)
+}
+
+fn State.is_viewer(self, person: Name, id: RideId) -> Bool {
+  @roster.organizer == person
+    or @rides.read(id, ride => ride.substitute == person) == true
+    or @roster.is_member(person, id)
 }
 
 fn was_released(before: State, after: State, id: RideId, former: Name?, duty: Duty) -> Bool {

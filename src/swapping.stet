@@ -115,14 +115,11 @@ fn check_possible(state: State, caller: Caller, terms: Terms) {
   claim succeeds == is_possible(state, caller, terms)
 
   state.roster.check_people(terms.handovers().map(handover => handover.taker))
-  is_organizers_gift = terms.from == caller.school.organizer and terms.in_return is none
+  organizer: Name? = if terms.in_return is none { caller.school.organizer } else { none }
   for handover in terms.handovers() {
     calendar.check_open(handover.ride.date, caller.first_open)
     duty = state.ride(handover.ride).duty
-    if not (duty.holder() == handover.giver or (duty is :gone(_) and is_organizers_gift)) {
-      fail Rejection.turn
-    }
-
+    if not duty.may_be_given_by(handover.giver, organizer) { fail Rejection.turn }
     if state.roster.is_away(handover.taker, handover.ride.date) { fail Rejection.away }
   }
 }

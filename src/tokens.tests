@@ -37,7 +37,7 @@ fn School.send(edit self, person: Name, request: Request) -> Text {
 
 fn School.restart(edit self, people: [Name]) {
   @broker.restart(people)
-  _ = @known.restart(people)
+  _ = @known.restart(people, "olga")
   @read_mail()
 }
 

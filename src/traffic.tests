@@ -44,6 +44,8 @@ pub fn line(request: Request) -> Text {
     :offer(car, to, some(day)) => "SWAP {car.words()} {to} {date(day)}"
     :answer(number, true) => "ACCEPT {number}"
     :answer(number, false) => "DECLINE {number}"
+    :ask(car, true) => "ASK {car.words()}"
+    :ask(car, false) => "UNASK {car.words()}"
     :away(first, last, true) => "AWAY {date(first)} {date(last)}"
     :away(first, last, false) => "BACK {date(first)} {date(last)}"
     :organize(:holiday(first, last, true)) => "HOLIDAY {date(first)} {date(last)}"
@@ -64,8 +66,8 @@ fn some_of(names: [Name], most: Int) -> List<Name> {
 }
 
 // The people who have tokens at a start. The organizer always has one.
-pub fn draw_tokens() -> List<Name> {
-  model.people.filter(person => person == "olga" or not one_in(4))
+pub fn draw_tokens(organizer: Name = "olga") -> List<Name> {
+  model.people.filter(person => person == organizer or not one_in(4))
 }
 
 // Now and then it's someone else, who may well be refused.
@@ -80,8 +82,8 @@ pub fn Cast.draw(self, known: Model, car: Car) -> (Name, Request) {
   in_car = @children.filter(child => known.pool_of(child) == car.pool)
   child = sim.one_of(if in_car.is_empty() or one_in(8) { @children } else { in_car })
   parent = @usually(known.parents(child).first())
-  holder = @usually(if known.is_driver_gone(car) { "olga" } else { known.holder(car) })
-  match Sim.below(20) {
+  holder = @usually(if known.is_driver_gone(car) { known.organizer } else { known.holder(car) })
+  match Sim.below(23) {
     0..=3 => (parent, :post(child, car.day, sim.one_of<Text>(["Cello", "Gate", "Coat"])))
     4..=5 => (parent, :absent(child, car.day, one_in(2)))
     6 => (@usually(none), if one_in(2) { :ride(child, car.day) } else { :car(car) })
@@ -92,7 +94,8 @@ pub fn Cast.draw(self, known: Model, car: Car) -> (Name, Request) {
     }
     10..=12 => @draw_answer(known)
     13..=14 => (holder, :away(car.day, car.day + sim.one_of([0, 0, 7]), one_in(2)))
-    else => (@usually("olga"), :organize(@draw_change(car)))
+    15..=17 => (holder, :ask(car, not one_in(4)))
+    else => (@usually(known.organizer), :organize(@draw_change(car)))
   }
 }
 

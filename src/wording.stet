@@ -24,6 +24,9 @@ fn event(shown: Mail, state: State) -> Text {
     :stranded(number) => "RETURNED {number} no-driver=left-pool"
     :changed(now) => "CHANGED {duty(now)}"
     :released => "RELEASED"
+    :cover(:wanted(asker)) => "COVER wanted by={asker}"
+    :cover(:withdrawn) => "COVER withdrawn"
+    :cover(:lapsed) => "COVER lapsed"
     :swap(number) => {
       offer = state.swaps.get(number) else panic("a swap is kept as long as the mail about it")
       "SWAP {number} {offer.status.name} {terms(offer.terms)}"

@@ -1,0 +1,132 @@
+import ./helpers { Broker, oak_broker }
+import ./names { Name }
+
+// The person's new COVER mail, all of which has to be about Oak's ride on 2027-03-04.
+fn Broker.cover(edit self, person: Name) -> List<Text> {
+  @news(person)
+    .filter(line => line.contains(" COVER "))
+    .map(line => "{line.strip_prefix("oak 2027-03-04 COVER ") else panic("another ride")}")
+}
+
+// Everyone has read their mail about the call.
+fn Broker.ask(edit self, asker: Name) {
+  expect @send(asker, "ASK oak 2027-03-04") == "OK"
+  for person in ["ann", "bob", "gran", "olga"] { expect @cover(person) == ["wanted by={asker}"] }
+}
+
+test "a further ASK does nothing, and nor does UNASK with no call open" {
+  var broker = oak_broker()
+  expect broker.send("gran", "UNASK oak 2027-03-04") == "OK"
+  broker.organize(["TURN oak 2027-03-04 pat", "TURN oak 2027-03-04 gran,ann"])
+  expect broker.news("bob").is_empty()
+
+  broker.ask("gran")
+  for line in ["ASK oak", "AWAY", "BACK"] {
+    expect broker.send("gran", "{line} 2027-03-04") == "OK"
+  }
+
+  expect broker.cover("bob").is_empty()
+  for expected in [["withdrawn"], List<Text>()] {
+    expect broker.send("gran", "UNASK oak 2027-03-04") == "OK"
+    expect broker.cover("bob") == expected
+  }
+}
+
+test "ASK and UNASK get SWAP's refusals" {
+  var broker = oak_broker()
+  broker.organize(["HOLIDAY 2027-03-18"])
+  for (person, ride, rejection) in [
+    ("ann", "oak 2027-03-04", "turn"),
+    ("olga", "oak 2027-03-04", "turn"),
+    ("gran", "oak 2027-03-18", "turn"),
+    ("pat", "oak 2027-03-04", "pool"),
+    ("gran", "elm 2027-03-04", "pool"),
+    ("gran", "oak 2027-02-25", "over"),
+    ("gran", "oak 2028-03-02", "far"),
+  ] {
+    for line in ["SWAP {ride} sam", "ASK {ride}", "UNASK {ride}"] {
+      expect broker.send(person, line) == "ERR {rejection}"
+    }
+  }
+}
+
+test "whoever comes to see a ride is told of its call, and one who no longer can hears no more" {
+  var broker = oak_broker()
+  broker.ask("gran")
+  (join, leave) = each(
+    ("HOUSEHOLD kim bob,cat", "HOUSEHOLD kim bob"),
+    ("TURN oak 2027-03-04 gran,ann,cat", "TURN oak 2027-03-04 gran,ann"),
+    ("CHILD leo oak kim,ray 2027-03-04", "CHILD leo oak kim"),
+  )
+  broker.organize(["HOUSEHOLD ray cat"])
+  for _ in 0..2 {
+    broker.organize([join, leave])
+    expect broker.cover("cat") == ["wanted by=gran"] and broker.cover("bob").is_empty()
+  }
+
+  expect broker.send("gran", "UNASK oak 2027-03-04") == "OK"
+  broker.positions.clear()
+  expect broker.cover("cat") == ["wanted by=gran"] and broker.cover("bob") == ["withdrawn"]
+}
+
+test "a call lapses when its ride goes to someone else, and its asker is told even as a stranger" {
+  var broker = oak_broker()
+  broker.ask("gran")
+  if each(true, false) {
+    broker.organize(["TURN oak 2027-03-04 pat"])
+    expect broker.send("gran", "CAR oak 2027-03-04") == "ERR pool"
+  } else {
+    expect broker.send("gran", "SWAP oak 2027-03-04 pat") == "OK 1"
+    expect broker.send("pat", "ACCEPT 1") == "OK"
+  }
+
+  for person in ["ann", "bob", "gran", "olga", "pat"] { expect broker.cover(person) == ["lapsed"] }
+}
+
+test "a driver's own call stands while they're gone and after, and the organizer may withdraw it" {
+  var broker = oak_broker()
+  broker.ask("gran")
+  for missing in [["gran"], List<Name>(), ["gran"]] {
+    broker.restart_without(missing)
+    if not missing.is_empty() { expect broker.send("olga", "ASK oak 2027-03-04") == "OK" }
+    expect broker.cover("bob").is_empty()
+  }
+
+  expect broker.send("olga", "UNASK oak 2027-03-04") == "OK"
+  expect broker.cover("gran") == ["withdrawn"]
+}
+
+test "the organizer's call lapses when the driver is back, or when there's another organizer" {
+  var broker = oak_broker()
+  broker.restart_without(["gran"])
+  broker.ask("olga")
+  if each(true, false) {
+    broker.restart_without([])
+  } else {
+    broker.school.organizer = "sam"
+    broker.restart_without(["gran"])
+    expect broker.cover("sam") == ["lapsed"]
+  }
+
+  for person in ["bob", "olga"] { expect broker.cover(person) == ["lapsed"] }
+}
+
+test "a new organizer is told of an open call, and the former one isn't told how it ends" {
+  var broker = oak_broker()
+  broker.ask("gran")
+  broker.school.organizer = "sam"
+  broker.restart_without([])
+  expect broker.cover("sam") == ["wanted by=gran"]
+  expect broker.send("gran", "UNASK oak 2027-03-04") == "OK"
+  expect broker.cover("olga").is_empty()
+}
+
+test "a call ends silently when its ride is over" {
+  var broker = oak_broker()
+  broker.ask("gran")
+  broker.first_open = helpers.date("2027-03-05")
+  if each(true, false) { broker.sweep() }
+  broker.organize(["HOUSEHOLD kim bob,cat", "TURN oak 2027-03-04 pat"])
+  broker.positions.clear()
+  for person in ["bob", "cat", "gran"] { expect broker.news(person).is_empty() }
+}
