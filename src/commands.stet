@@ -19,7 +19,8 @@ spec fn refusal(state: State, caller: Caller, command: Command) -> Rejection? {
   match command {
     :post(child, date, _) | :set_absent(child, date, _) =>
       access.child_refusal(state, caller, child, date)
-    :offer(ride, _, _) | :set_asking(ride, _) => access.pool_refusal(state, caller, ride)
+    :offer(ride, _, _) | :set_asking(ride, _) | :volunteer(ride) =>
+      access.pool_refusal(state, caller, ride)
     :accept(number) | :decline(number) => {
       terms = state.swaps.at(number)?.terms else return :swap
       if caller.name == terms.from or caller.name == terms.to { none } else { :swap }
@@ -56,8 +57,8 @@ pub fn run(edit state: State, caller: Caller, command: Command) -> Text {
       or (old state).roster.has_child(caller.name, child)
   }
 
-  // No command but ACCEPT hands a ride over.
-  claim command is :accept(_)
+  // No command but ACCEPT and VOLUNTEER hands a ride over.
+  claim command is :accept(_) | :volunteer(_)
     or every id: RideId { state.substitute(id) == (old state).substitute(id) }
 
   claim if succeeds and (old state).is_settled() { state.is_settled() }
@@ -79,6 +80,10 @@ pub fn run(edit state: State, caller: Caller, command: Command) -> Text {
     :accept(number) => swapping.accept(edit state, caller, number)
     :decline(number) => swapping.decline(edit state, caller, number)
     :set_asking(ride, is_asking) => covering.set_asking(edit state, caller, ride, is_asking)
+    :volunteer(ride) => {
+      covering.volunteer(edit state, caller, ride)
+      return "OK {wording.duty(state.ride(ride).duty)}"
+    }
     :organize(change) => {
       if not caller.is_organizer() { fail Rejection.organizer }
       state.edit_roster(

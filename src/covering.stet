@@ -14,3 +14,13 @@ pub fn set_asking(edit state: State, caller: Caller, ride: RideId, is_asking: Bo
 
   if is_asking { state.ask(ride, caller.name) } else { state.withdraw_call(ride) }
 }
+
+pub fn volunteer(edit state: State, caller: Caller, id: RideId) {
+  _ = access.ride_of_pool(state, caller, id)
+  if state.roster.is_away(caller.name, id.date) { fail Rejection.away }
+
+  ride = state.ride(id)
+  if ride.duty == :driving(caller.name) { return }
+  if not ride.is_free_for(caller.name, state.roster.organizer) { fail Rejection.unneeded }
+  state.take_over(id, caller.name)
+}

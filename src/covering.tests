@@ -130,3 +130,55 @@ test "a call ends silently when its ride is over" {
   broker.positions.clear()
   for person in ["bob", "cat", "gran"] { expect broker.news(person).is_empty() }
 }
+
+test "a driver who volunteers for their own ride changes nothing, even if they've asked for cover" {
+  var broker = oak_broker()
+  broker.ask("gran")
+  expect broker.send("gran", "VOLUNTEER oak 2027-03-04") == "OK driver=gran"
+  expect broker.news("bob").is_empty()
+  broker.organize(["TURN oak 2027-03-04 pat"])
+  expect broker.send("bob", "CAR oak 2027-03-04").contains(" driver=pat ")
+}
+
+test "a volunteer gets the notes that they've missed, once, and none until they take the ride" {
+  var broker = oak_broker()
+  expect broker.send("bob", "ABSENT leo 2027-03-04") == "OK driver=gran"
+  expect broker.send("ann", "POST mia 2027-03-04 Cello") == "OK 2 driver=gran"
+  expect broker.send("gran", "ASK oak 2027-03-04") == "OK"
+  expect broker.news("bob")
+    == ["oak 2027-03-04 NOTE 1 leo bob (won't be riding)", "oak 2027-03-04 COVER wanted by=gran"]
+
+  for _ in 0..2 {
+    expect broker.send("bob", "VOLUNTEER oak 2027-03-04") == "OK driver=bob"
+  }
+
+  expect broker.news("bob") == [
+    "oak 2027-03-04 COVER taken by=bob",
+    "oak 2027-03-04 CHANGED driver=bob",
+    "oak 2027-03-04 NOTE 2 mia ann Cello",
+  ]
+}
+
+test "an asker who could see the ride only as its driver is told who took it, and no more" {
+  var broker = oak_broker()
+  expect broker.send("gran", "SWAP oak 2027-03-04 pat") == "OK 1"
+  expect broker.send("pat", "ACCEPT 1") == "OK"
+  broker.ask("pat")
+  expect broker.send("bob", "VOLUNTEER oak 2027-03-04") == "OK driver=bob"
+  expect broker.send("bob", "ASK oak 2027-03-04") == "OK"
+  expect broker.cover("pat") == ["taken by=bob"]
+
+  // Taking it used no swap number.
+  expect broker.send("bob", "SWAP oak 2027-03-04 pat") == "OK 2"
+}
+
+test "the organizer takes a ride whose driver is gone, with COVER mail only if it had a call" {
+  var broker = oak_broker()
+  broker.restart_without(["gran"])
+  was_asked = each(true, false)
+  if was_asked { broker.ask("olga") }
+  expect broker.send("olga", "VOLUNTEER oak 2027-03-04") == "OK driver=olga"
+  expect broker.cover("bob") == if was_asked { ["taken by=olga"] } else { List<Text>() }
+  broker.restart_without([])
+  expect broker.send("bob", "CAR oak 2027-03-04").contains(" driver=olga ")
+}

@@ -433,3 +433,113 @@ test "a start that changes only the organizer ends the former one's call" {
     expect inbox("olga").last() == "oak 2027-03-04 COVER lapsed"
   })
 }
+
+// ## Finding cover
+
+const thursday = "oak 2027-03-04"
+
+// Pat has a household too, but no child in Oak.
+fn with_fox(scenario: fn()) {
+  with_oak(() => {
+    expect send("olga", "HOUSEHOLD fox pat") == "OK"
+    scenario()
+  })
+}
+
+// The person's mail of one kind, such as COVER.
+fn mail_of_kind(person: Str, kind: Str) -> List<Text> {
+  inbox(person).filter(line => line.words().get(2) == kind)
+}
+
+fn expect_refused(person: Str, line: Str, word: Str) {
+  reply = send(person, line)
+  expect (line, reply, reply.starts_with("ERR {word} ")) == (line, reply, true)
+}
+
+fn duty_on(date: Str) -> Text {
+  send("olga", "CAR oak {date}").words().get(3) else panic("no duty")
+}
+
+test "a call reaches everyone who may see the ride, outlasts a restart and goes to a volunteer" {
+  with_fox(() => {
+    expect send("ann", "POST mia 2027-03-04 Cello") == "OK 1 driver=gran"
+    expect send("gran", "ASK {thursday}") == "OK"
+    for person in ["ann", "bob", "gran"] {
+      expect inbox(person) == ["{thursday} NOTE 1 mia ann Cello", "{thursday} COVER wanted by=gran"]
+    }
+
+    expect inbox("olga") == ["{thursday} COVER wanted by=gran"]
+    expect inbox("pat").is_empty() and inbox("zed").is_empty()
+    expect duty_on("2027-03-04") == "driver=gran"
+    for word in ["ASK", "UNASK"] { expect_refused("bob", "{word} {thursday}", "turn") }
+    expect_refused("pat", "VOLUNTEER {thursday}", "pool")
+
+    restart_without([])
+    expect send("olga", "CHILD ivy oak fox") == "OK"
+    expect mail_of_kind("pat", "COVER") == ["{thursday} COVER wanted by=gran"]
+    expect send("olga", "VOLUNTEER {thursday}") == "OK driver=olga"
+    expect mail_of_kind("olga", "NOTE") == ["{thursday} NOTE 1 mia ann Cello"]
+    expect inbox("gran").has("{thursday} RELEASED")
+    for person in ["ann", "bob", "gran", "olga", "pat"] {
+      expect mail_of_kind(person, "COVER") == ["{thursday} COVER taken by=olga"]
+    }
+
+    mail = people.map(person => send(person, "LISTEN 0"))
+    expect send("olga", "VOLUNTEER {thursday}") == "OK driver=olga"
+    expect people.map(person => send(person, "LISTEN 0")) == mail
+  })
+}
+
+test "when three people answer a call at once, one gets the ride, and keeps it through a new turn" {
+  with_fox(() => {
+    expect send("gran", "SWAP {thursday} zed") == "OK 1"
+    expect send("gran", "ASK {thursday}") == "OK"
+    names = ["ann", "bob", "olga"]
+    replies = simulate(only: [], () => tasks.map(names, name => send(name, "VOLUNTEER {thursday}")))
+    index = replies.find_where(reply => reply.starts_with("OK")) else panic("nobody got the ride")
+    expect replies[index] == "OK driver={names[index]}"
+    expect replies.count(reply => reply.starts_with("ERR unneeded ")) == 2
+
+    expect inbox("zed") == ["{thursday} SWAP 1 lapsed from=gran to=zed date=2027-03-04"]
+    expect_refused("gran", "UNASK {thursday}", "turn")
+    expect send("olga", "TURN {thursday} pat") == "OK"
+    expect duty_on("2027-03-04") == "driver={names[index]}"
+  })
+}
+
+test "a call that's withdrawn, or lapses on a holiday, can't be answered" {
+  with_fox(() => {
+    for word in ["ASK", "UNASK"] { expect send("gran", "{word} {thursday}") == "OK" }
+    expect inbox("bob") == ["{thursday} COVER withdrawn"]
+    expect_refused("bob", "VOLUNTEER {thursday}", "unneeded")
+
+    expect send("gran", "ASK {thursday}") == "OK"
+    expect send("bob", "AWAY 2027-03-04") == "OK"
+    expect_refused("bob", "VOLUNTEER {thursday}", "away")
+
+    expect send("olga", "HOLIDAY 2027-03-04") == "OK"
+    expect mail_of_kind("ann", "COVER") == ["{thursday} COVER lapsed"]
+    expect send("olga", "SCHOOLDAY 2027-03-04") == "OK"
+    expect duty_on("2027-03-04") == "driver=gran"
+    expect_refused("ann", "VOLUNTEER {thursday}", "unneeded")
+  })
+}
+
+test "whatever fails, a call is answered whole or not at all, and a retry sends no note twice" {
+  with_fox(() => {
+    expect send("ann", "POST mia 2027-03-04 Cello") == "OK 1 driver=gran"
+    expect send("gran", "ASK {thursday}") == "OK"
+    reply = simulate(() => send("olga", "VOLUNTEER {thursday}"))
+
+    reconnect("olga")
+    was_saved = duty_on("2027-03-04") == "driver=olga"
+    expect was_saved or reply != "OK driver=olga"
+    expect inbox("olga").has("{thursday} COVER wanted by=gran") != was_saved
+    expect send("olga", "VOLUNTEER {thursday}") == "OK driver=olga"
+    expect inbox("olga") == [
+      "{thursday} COVER taken by=olga",
+      "{thursday} CHANGED driver=olga",
+      "{thursday} NOTE 1 mia ann Cello",
+    ]
+  })
+}

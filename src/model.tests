@@ -24,6 +24,7 @@ pub type Request =
   | offer(Car, to: Name, return_day: Int?)
   | answer(number: Int, accepts: Bool)
   | ask(Car, is_asking: Bool)
+  | volunteer(Car)
   | away(first: Int, last: Int, is_away: Bool)
   | organize(RosterChange)
 
@@ -202,6 +203,7 @@ fn Model.carry_out(edit self, person: Name, request: Request) -> Text {
     :offer(car, to, return_day) => return "OK {@offer(Offer { from: person, to, car, return_day })}"
     :answer(number, accepts) => @answer(person, number, accepts)
     :ask(car, is_asking) => @ask(person, car, is_asking)
+    :volunteer(car) => return @volunteer(person, car)
     :away(first, last, is_away) => {
       check(first >= @today, "over")
       for day in first..=last {
@@ -344,6 +346,18 @@ fn Model.ask(edit self, person: Name, car: Car, is_asking: Bool) {
   if @calls.has(car) { return }
   @calls[car] = person
   @in_use.add(car)
+}
+
+fn Model.volunteer(edit self, person: Name, car: Car) -> Text {
+  @check_car(person, car)
+  check(not @away.has((car.day, person)), "away")
+  if @driver(car) == person { return "OK driver={person}" }
+
+  check(@calls.has(car) or (@is_driver_gone(car) and person == @organizer), "unneeded")
+  @swapped[car] = person
+  @in_use.add(car)
+  @close_call(car, "taken by={person}")
+  "OK driver={person}"
 }
 
 fn Model.close_call(edit self, car: Car, ending: Str) {

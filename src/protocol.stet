@@ -19,6 +19,7 @@ pub type Command =
   | accept(number: Int)
   | decline(number: Int)
   | set_asking(ride: RideId, is_asking: Bool)
+  | volunteer(ride: RideId)
   | organize(RosterChange)
   | set_away(Span, is_away: Bool)
 
@@ -59,6 +60,7 @@ pub fn parse(line: [u8]) -> Request {
     ["DECLINE", number] => :command(:decline(parse_number(number)))
     ["ASK", pool, date] => :command(:set_asking(parse_ride(pool, date), true))
     ["UNASK", pool, date] => :command(:set_asking(parse_ride(pool, date), false))
+    ["VOLUNTEER", pool, date] => :command(:volunteer(parse_ride(pool, date)))
     ["HOUSEHOLD", name, parents] => organize(:household(parse_name(name), parse_parents(parents)))
     ["TURN", pool, first, "-"] => organize(:turn(parse_name(pool), parse_date(first), none))
     ["TURN", pool, first, drivers] =>
@@ -77,7 +79,7 @@ pub fn parse(line: [u8]) -> Request {
 fn is_command(word: Str) -> Bool {
   word is "LISTEN" | "RIDE" | "CAR" | "POST" | "ABSENT" | "PRESENT" | "SWAP" | "ACCEPT" | "DECLINE"
     | "HOUSEHOLD" | "TURN" | "CHILD" | "LEAVE" | "HOLIDAY" | "SCHOOLDAY" | "AWAY" | "BACK" | "ASK"
-    | "UNASK"
+    | "UNASK" | "VOLUNTEER"
 }
 
 // Returns the rest of a line, with the spacing inside it as it was written.

@@ -34,6 +34,7 @@ const requests: [Str] = [
   "DECLINE 1",
   "ASK oak 2027-03-04",
   "UNASK oak 2027-03-04",
+  "VOLUNTEER oak 2027-03-04",
   "HOUSEHOLD lee ann",
   "TURN oak 2027-03-04 ann",
   "CHILD mia oak lee",

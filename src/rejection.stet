@@ -29,6 +29,7 @@ pub table Rejection | message: Str {
   swap              | "you have no such swap"
   theirs            | "it's for the other driver to accept"
   closed            | "that swap is no longer on offer"
+  unneeded          | "that ride isn't waiting for a driver, and nobody is asking for cover"
 }
 
 pub fn Rejection.reply(self) -> Text { "ERR {@name} {@message}" }

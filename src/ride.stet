@@ -16,7 +16,7 @@ pub type Event =
   | cover(Cover)                 // A call for cover has been opened or closed.
 
 // Mail holds this itself, so that someone who can no longer see the ride learns nothing newer.
-pub type Cover = wanted(by: Name) | withdrawn | lapsed
+pub type Cover = wanted(by: Name) | taken(by: Name) | withdrawn | lapsed
 
 pub data Notice { to: Name, event: Event }
 
@@ -27,7 +27,7 @@ pub fn Cover.notices(self, people: Set<Name>) -> List<Notice> {
 pub type Ride {
   pub readonly duty: Duty,
   pub readonly audience: Set<Name>,
-  pub readonly substitute: Name? = none,  // Who took the ride in its latest swap.
+  pub readonly substitute: Name? = none,  // Who last took the ride, in a swap or as a volunteer.
   pub readonly senders: List<Name> = [],  // The sender of each note, in order.
   pub readonly asker: Name? = none,       // Whose call for cover is open.
   // How many of the notes each person has had. Someone who leaves the audience stays in here, so
@@ -111,6 +111,26 @@ pub fn Ride.open_call(edit self, asker: Name, viewers: Set<Name>) -> List<Notice
 pub fn Ride.close_call(edit self, ending: Cover, take viewers: Set<Name>) -> List<Notice> {
   viewers.add(@asker.take() else return [])
   ending.notices(viewers)
+}
+
+// Whether whoever may give the ride has agreed to this volunteer already: by a call, or because
+// the ride is the volunteer's own to give.
+pub fn Ride.is_free_for(self, volunteer: Name, organizer: Name?) -> Bool {
+  @asker is not none or (@duty is :gone(_) and organizer == volunteer)
+}
+
+// Closes any call, so that it can't be answered twice. Nobody is told of the new driver until the
+// ride follows its new plan.
+pub fn Ride.take_over(
+  edit self,
+  volunteer: Name,
+  organizer: Name?,
+  viewers: Set<Name>,
+) -> List<Notice> {
+  require @is_free_for(volunteer, organizer)
+
+  @substitute = volunteer
+  @close_call(:taken(volunteer), viewers)
 }
 
 // Brings the ride into line with a plan, which may be the one that it has already.

@@ -261,7 +261,7 @@ test "a change that leaves someone in the audience without a note is refused" {
   expect broken_rule(before, after) == "everyone in a ride's audience has all of its notes"
 }
 
-const needs_swap: Text = "a ride changes hands only as a swap for it is accepted"
+const needs_swap: Text = "a ride changes hands only by an accepted swap or as cover"
 
 test "a handover is refused unless its swap was on offer before the change" {
   var broker = broker_with_note()
@@ -275,6 +275,24 @@ test "a handover is refused unless its swap was on offer before the change" {
   after.save_swap(1, swap)
   after.hand_over(agreed)
   expect broken_rule(broker.state, after) == if was_offered { none } else { some(needs_swap) }
+}
+
+test "a volunteer's taking of a ride is refused unless they could see it, and its call is used up" {
+  var broker = broker_with_note()
+  (was_asked, is_still_asked, taker, is_refused) = each<(Bool, Bool, Name, Bool)>(
+    (true, false, "bob", false),
+    (true, false, "pat", true),
+    (true, true, "bob", true),
+    (false, false, "bob", true),
+    (false, false, "olga", true),
+  )
+  if was_asked { expect broker.send("gran", "ASK oak 2027-03-04") == "OK" }
+
+  var after = copy broker.state
+  after.ask(thursday, "gran")
+  after.take_over(thursday, taker)
+  if is_still_asked { after.ask(thursday, taker) }
+  expect broken_rule(broker.state, after) == if is_refused { some(needs_swap) } else { none }
 }
 
 test "a change that undoes an agreed swap is refused" {
@@ -319,7 +337,8 @@ test "a change that sends mail to the wrong person is refused" {
 test "a change that announces a driver who can't sign in is refused" {
   before = broker_with_note().state
   var after = copy before
-  after.inboxes.deliver(thursday, [Notice { to: "ann", event: :changed(:driving("zed")) }])
+  event: Event = each(:changed(:driving("zed")), :cover(:taken("zed")))
+  after.inboxes.deliver(thursday, [Notice { to: "ann", event }])
   expect broken_rule(before, after) == "new mail names no driver who can't sign in"
 }
 

@@ -19,6 +19,12 @@ pub fn State.withdraw_call(edit self, id: RideId) {
   @rides.put(id, ride)
 }
 
+pub fn State.take_over(edit self, id: RideId, volunteer: Name) {
+  var ride = @ride(id)
+  @inboxes.deliver(id, ride.take_over(volunteer, @roster.organizer, @roster.viewers(id, volunteer)))
+  @settle(id, ride)
+}
+
 // Tells the people who couldn't see the ride in `before` of its open call.
 fn State.call_newcomers(edit self, before: Roster, id: RideId) {
   some((some(asker), substitute)) =

@@ -14,10 +14,12 @@ pub State is saved_state.Stored {
     all_accepted = after.rides.all_changes(before.rides, (id, was, changed) => {
       ride = changed else return true
       was?.substitute == ride.substitute
-        or (ride.substitute is some(taker) and was_just_accepted(before, after, id, taker))
+        or (ride.substitute is some(taker)
+          and (was_just_accepted(before, after, id, taker)
+            or was_just_covered(before, after, id, taker)))
     })
 
-    tx.guard_rule("a ride changes hands only as a swap for it is accepted", all_accepted)
+    tx.guard_rule("a ride changes hands only by an accepted swap or as cover", all_accepted)
 
     tx.guard_rule(
       "a swap keeps its terms, and never reopens",
@@ -29,8 +31,10 @@ pub State is saved_state.Stored {
     tx.guard_rule("mail goes only to the people whom it's for", all_theirs)
 
     all_real = after.inboxes.all_added(before.inboxes, (_, mail) => {
-      :changed(:driving(driver)) = mail.event else return true
-      after.roster.has_token(driver)
+      match mail.event {
+        :changed(:driving(driver)) | :cover(:taken(driver)) => after.roster.has_token(driver)
+        else => true
+      }
     })
 
     tx.guard_rule("new mail names no driver who can't sign in", all_real)
@@ -71,6 +75,15 @@ fn was_just_accepted(before: State, after: State, id: RideId, taker: Name) -> Bo
             or (duty is :gone(_) and swap.terms.in_return is none))
       })
   })
+}
+
+// The taker could see the ride, and has used up its call, or is the organizer and its driver was
+// gone.
+fn was_just_covered(before: State, after: State, id: RideId, taker: Name) -> Bool {
+  ride = before.ride(id)
+  before.is_viewer(taker, id)
+    and after.ride(id).asker is none
+    and (ride.asker is not none or (ride.duty is :gone(_) and before.roster.organizer == taker))
 }
 
 fn is_for(before: State, after: State, person: Name, mail: Mail) -> Bool {

@@ -25,6 +25,7 @@ fn event(shown: Mail, state: State) -> Text {
     :changed(now) => "CHANGED {duty(now)}"
     :released => "RELEASED"
     :cover(:wanted(asker)) => "COVER wanted by={asker}"
+    :cover(:taken(volunteer)) => "COVER taken by={volunteer}"
     :cover(:withdrawn) => "COVER withdrawn"
     :cover(:lapsed) => "COVER lapsed"
     :swap(number) => {
