@@ -81,7 +81,7 @@ pub fn run(edit state: State, caller: Caller, command: Command) -> Text {
     :decline(number) => swapping.decline(edit state, caller, number)
     :set_asking(ride, is_asking) => covering.set_asking(edit state, caller, ride, is_asking)
     :volunteer(ride) => {
-      covering.volunteer(edit state, caller, ride)
+      if covering.volunteer(edit state, caller, ride) is some(number) { return "OK swap={number}" }
       return "OK {wording.duty(state.ride(ride).duty)}"
     }
     :organize(change) => {

@@ -182,3 +182,72 @@ test "the organizer takes a ride whose driver is gone, with COVER mail only if i
   broker.restart_without([])
   expect broker.send("bob", "CAR oak 2027-03-04").contains(" driver=olga ")
 }
+
+// Gran is away, and Bob has offered to take her ride.
+fn broker_with_volunteer() -> Broker {
+  var broker = oak_broker()
+  expect broker.send("gran", "AWAY 2027-03-04") == "OK"
+  expect broker.send("bob", "VOLUNTEER oak 2027-03-04") == "OK swap=1"
+  broker
+}
+
+test "either driver may decline a volunteer's offer, and volunteering again makes a new one" {
+  var broker = broker_with_volunteer()
+  expect broker.send(each("bob", "gran"), "DECLINE 1") == "OK"
+  expect broker.news("bob").last()
+    == "oak 2027-03-04 SWAP 1 declined from=gran to=bob date=2027-03-04"
+  expect broker.send("gran", "ACCEPT 1") == "ERR closed"
+  expect broker.send("bob", "VOLUNTEER oak 2027-03-04") == "OK swap=2"
+}
+
+test "a driver's offer and a volunteer's don't accept each other, and only the volunteer's lapses" {
+  var broker = broker_with_volunteer()
+  expect broker.send("gran", "SWAP oak 2027-03-04 bob") == "OK 2"
+  expect broker.send("bob", "VOLUNTEER oak 2027-03-04") == "OK swap=1"
+  if each(true, false) {
+    expect broker.send("gran", "BACK 2027-03-04") == "OK"
+  } else {
+    broker.restart_without(["gran"])
+  }
+
+  expect broker.send("bob", "DECLINE 1") == "ERR closed"
+  expect broker.send("bob", "ACCEPT 2") == "OK"
+}
+
+test "a volunteer can't be given the ride while they're away or have no token" {
+  var broker = broker_with_volunteer()
+  expect broker.send("bob", "AWAY 2027-03-04") == "OK"
+  expect broker.send("gran", "ACCEPT 1") == "ERR away"
+  expect broker.send("bob", "BACK 2027-03-04") == "OK"
+  broker.restart_without(["bob"])
+  expect broker.send("gran", "ACCEPT 1") == "ERR person"
+  broker.restart_without([])
+  expect broker.send("gran", "ACCEPT 1") == "OK"
+}
+
+test "a volunteer's offer to the organizer is for that organizer alone" {
+  var broker = oak_broker()
+  broker.restart_without(["gran"])
+  expect broker.send("bob", "VOLUNTEER oak 2027-03-04") == "OK swap=1"
+  broker.school.organizer = "sam"
+  broker.restart_without(["gran"])
+  expect broker.send("olga", "ACCEPT 1") == "ERR turn"
+  expect broker.send("sam", "ACCEPT 1") == "ERR swap"
+  expect broker.send("bob", "VOLUNTEER oak 2027-03-04") == "OK swap=2"
+  expect broker.send("sam", "ACCEPT 2") == "OK"
+}
+
+test "a volunteer's offers fill their own quota, which doesn't keep them from answering a call" {
+  var broker = broker_with_volunteer()
+  for number in 2..=500 {
+    expect broker.send("gran", "DECLINE {number - 1}") == "OK"
+    expect broker.send("bob", "VOLUNTEER oak 2027-03-04") == "OK swap={number}"
+  }
+
+  expect broker.send("bob", "VOLUNTEER oak 2027-03-04") == "OK swap=500"
+  expect broker.send("gran", "DECLINE 500") == "OK"
+  expect broker.send("bob", "VOLUNTEER oak 2027-03-04") == "ERR quota"
+  expect broker.send("gran", "SWAP oak 2027-03-04 pat") == "OK 501"
+  expect broker.send("gran", "ASK oak 2027-03-04") == "OK"
+  expect broker.send("bob", "VOLUNTEER oak 2027-03-04") == "OK driver=bob"
+}

@@ -543,3 +543,63 @@ test "whatever fails, a call is answered whole or not at all, and a retry sends 
     ]
   })
 }
+
+test "volunteers offer to take the ride of a driver who is away, and that driver chooses one" {
+  with_fox(() => {
+    expect send("gran", "AWAY 2027-03-04") == "OK"
+    for (person, number) in [("bob", 1), ("bob", 1), ("ann", 2)] {
+      expect send(person, "VOLUNTEER {thursday}") == "OK swap={number}"
+    }
+
+    for person in ["gran", "bob"] {
+      expect inbox(person).has("{thursday} SWAP 1 volunteered from=gran to=bob date=2027-03-04")
+    }
+
+    expect duty_on("2027-03-04") == "no-driver=away:gran"
+    expect_refused("bob", "ACCEPT 1", "theirs")
+    expect_refused("olga", "ACCEPT 1", "swap")
+
+    expect send("gran", "ACCEPT 1") == "OK"
+    expect duty_on("2027-03-04") == "driver=bob"
+    expect mail_of_kind("bob", "SWAP")
+      == ["{thursday} SWAP 1 agreed from=gran to=bob date=2027-03-04"]
+    expect mail_of_kind("ann", "SWAP")
+      == ["{thursday} SWAP 2 lapsed from=gran to=ann date=2027-03-04"]
+  })
+}
+
+test "ASK doesn't accept a volunteer's offer, and BACK ends the offer but not the call" {
+  with_fox(() => {
+    expect send("gran", "AWAY 2027-03-04") == "OK"
+    expect send("bob", "VOLUNTEER {thursday}") == "OK swap=1"
+    expect send("gran", "ASK {thursday}") == "OK"
+    expect duty_on("2027-03-04") == "no-driver=away:gran"
+
+    expect send("gran", "BACK 2027-03-04") == "OK"
+    expect mail_of_kind("bob", "SWAP")
+      == ["{thursday} SWAP 1 lapsed from=gran to=bob date=2027-03-04"]
+    expect_refused("gran", "ACCEPT 1", "closed")
+    expect send("ann", "VOLUNTEER {thursday}") == "OK driver=ann"
+  })
+}
+
+test "when a driver accepts one volunteer as another answers her call, just one gets the ride" {
+  with_fox(() => {
+    expect send("gran", "AWAY 2027-03-04") == "OK"
+    expect send("bob", "VOLUNTEER {thursday}") == "OK swap=1"
+    expect send("gran", "ASK {thursday}") == "OK"
+    requests = [("gran", "ACCEPT 1"), ("ann", "VOLUNTEER oak 2027-03-04")]
+    replies = simulate(only: [], () => tasks.map(requests, ((name, line)) => send(name, line)))
+
+    (driver, ending) = if replies[0] == "OK" {
+      expect replies[1].starts_with("ERR unneeded ")
+      ("bob", "lapsed")
+    } else {
+      expect replies[0].starts_with("ERR closed ") and replies[1] == "OK driver=ann"
+      ("ann", "taken by=ann")
+    }
+
+    expect duty_on("2027-03-04") == "driver={driver}"
+    expect inbox("olga") == ["{thursday} COVER {ending}"]
+  })
+}

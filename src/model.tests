@@ -37,6 +37,8 @@ pub type RosterChange =
 
 pub data Offer { from: Name, to: Name, car: Car, return_day: Int?, status: Text = "offered" }
 
+fn Offer.is_open(self) -> Bool { @status == "offered" or @status == "volunteered" }
+
 data Posted { car: Car, number: Int, sender: Name, child: Name, text: Text }
 
 type Refused { word: Text }
@@ -57,7 +59,8 @@ pub type Model {
   absent: Set<(Int, Name)> = Set(),
   announced: Set<(Car, Name)> = Set(),  // The absences that each ride has been told of.
   swapped: Map<Car, Name> = Map(),
-  in_use: Set<Car> = Set(),  // A change to the roster sends mail only about these rides.
+  volunteered: Set<Int> = Set(),  // The numbers of the offers that volunteers made.
+  in_use: Set<Car> = Set(),       // A change to the roster sends mail only about these rides.
   notes: List<Posted> = [],
   copies: Set<(Name, Car, Int)> = Set(),
   kept: Map<(Name, Car, Text), Text> = Map(),  // Each person's latest mail on each subject.
@@ -301,12 +304,21 @@ fn Model.offer(edit self, offer: Offer) -> Int {
   check(@tokens.has(offer.to), "person")
   check(offer.from != offer.to, "same")
   @check_possible(offer)
+  @number_of(offer)
+}
+
+fn Model.number_of(edit self, offer: Offer) -> Int {
   if @offers.find(offer) is some(index) { return index + 1 }
 
   @offers.push(offer)
   for (car, _, _) in offer.legs() { @in_use.add(car) }
-  @set_status(@offers.size, "offered")
+  @set_status(@offers.size, offer.status)
   @offers.size
+}
+
+pub fn Model.addressee(self, number: Int) -> Name {
+  offer = @offers[number - 1]
+  if @volunteered.has(number) { offer.from } else { offer.to }
 }
 
 fn Model.answer(edit self, person: Name, number: Int, accepts: Bool) {
@@ -315,8 +327,8 @@ fn Model.answer(edit self, person: Name, number: Int, accepts: Bool) {
   status = if accepts { "agreed" } else { "declined" }
   if offer.status == status { return }
 
-  check(person == offer.to or not accepts, "theirs")
-  check(offer.status == "offered", "closed")
+  check(person == @addressee(number) or not accepts, "theirs")
+  check(offer.is_open(), "closed")
   if accepts {
     @check_possible(offer)
     for (car, _, taker) in offer.legs() { @swapped[car] = taker }
@@ -353,11 +365,18 @@ fn Model.volunteer(edit self, person: Name, car: Car) -> Text {
   check(not @away.has((car.day, person)), "away")
   if @driver(car) == person { return "OK driver={person}" }
 
-  check(@calls.has(car) or (@is_driver_gone(car) and person == @organizer), "unneeded")
-  @swapped[car] = person
-  @in_use.add(car)
-  @close_call(car, "taken by={person}")
-  "OK driver={person}"
+  if @calls.has(car) or (@is_driver_gone(car) and person == @organizer) {
+    @swapped[car] = person
+    @in_use.add(car)
+    @close_call(car, "taken by={person}")
+    return "OK driver={person}"
+  }
+
+  check(@is_driver_missing(car), "unneeded")
+  from = if @is_driver_gone(car) { @organizer } else { @holder(car) else panic("no holder") }
+  number = @number_of(Offer { from, to: person, car, return_day: none, status: "volunteered" })
+  @volunteered.add(number)
+  "OK swap={number}"
 }
 
 fn Model.close_call(edit self, car: Car, ending: Str) {
@@ -442,7 +461,9 @@ fn Model.follow(edit self, before: Model, car: Car) {
     is_affected = @holder(car) != before.holder(car) and offer.legs().any(leg => leg.0 == car)
     is_back = before.is_driver_gone(car) and not @is_driver_gone(car)
     is_needless = is_back and offer.from != @holder(car) and offer.car == car
-    if (is_affected or is_needless) and offer.status == "offered" {
+    is_outdated =
+      @volunteered.has(index + 1) and offer.car == car and @duty(car) != before.duty(car)
+    if (is_affected or is_needless or is_outdated) and offer.is_open() {
       @set_status(index + 1, "lapsed")
     }
   }

@@ -264,7 +264,7 @@ pub fn State.add_offer(edit self, swap: Swap) -> Int {
   // Its rides need rows, so that it lapses if the roster changes them.
   for handover in swap.terms.handovers() { @rides.put(handover.ride, @ride(handover.ride)) }
 
-  number = @swaps.new_number(swap.terms.from)
+  number = @swaps.new_number(swap.terms.offerer())
   @save_swap(number, swap)
   number
 }
@@ -312,13 +312,9 @@ fn State.settle(edit self, id: RideId, take ride: Ride) {
 
   former = copy ride.duty
   @inboxes.deliver(id, ride.follow(@roster.plan(id, ride.substitute)))
-  has_new_holder = ride.duty.holder() != former.holder()
-  if has_new_holder {
-    @lapse_offers(id, spared_giver: none)
-  } else if former is :gone(holder) and ride.duty != former {
-    @lapse_offers(id, spared_giver: holder)  // They're back, so only they may give it away.
-  }
+  if ride.duty != former { @lapse_offers(id, former, ride.duty) }
 
+  has_new_holder = ride.duty.holder() != former.holder()
   if ride.asker is some(asker)
       and (has_new_holder or not ride.duty.may_be_given_by(asker, @roster.organizer)) {
     @inboxes.deliver(id, ride.close_call(:lapsed, @roster.viewers(id, ride.substitute)))
@@ -327,15 +323,13 @@ fn State.settle(edit self, id: RideId, take ride: Ride) {
   if @rides.get(id) != ride { @rides.put(id, ride) }
 }
 
-fn State.lapse_offers(edit self, id: RideId, spared_giver: Name?) {
+fn State.lapse_offers(edit self, id: RideId, former: Duty, duty: Duty) {
   claim @has_kept_all_notes(old self)
   claim identical(self, State { ..old self, swaps: @swaps, inboxes: @inboxes })
 
   var swaps = @swaps.on_ride(id)
   for edit (number, swap) in swaps {
-    is_spared =
-      swap.terms.handovers().any(handover => handover.ride == id and handover.giver == spared_giver)
-    if swap.status is :offered and not is_spared {
+    if swap.status is :offered and swap.terms.lapses(id, former, duty) {
       swap.lapse()
       @save_swap(number, swap)
     }

@@ -23,11 +23,15 @@ pub fn offer(edit state: State, caller: Caller, ride: RideId, to: Name, in_retur
   _ = access.ride_of_pool(state, caller, ride)
   state.roster.check_people([to])
   offered = Swap.offer(caller.name, to, ride, in_return.map(date => RideId { ..ride, date }))
+  propose(edit state, caller, offered)
+}
+
+// Returns the swap's number, which is the same for a repeat of one that's still on offer.
+pub fn propose(edit state: State, caller: Caller, offered: Swap) -> Int {
   check_possible(state, caller, offered.terms)
 
-  if state.swaps.on_ride(ride).first_where(((_, swap)) => swap == offered) is some((number, _)) {
-    return number
-  }
+  earlier = state.swaps.on_ride(offered.terms.ride)
+  if earlier.first_where(((_, swap)) => swap == offered) is some((number, _)) { return number }
 
   state.add_offer(offered)
 }
@@ -41,14 +45,15 @@ pub fn accept(edit state: State, caller: Caller, number: Int) {
     state.has_same_ride(old state, id)
       or ((old state).swaps.at(number) is some(swap)
         and swap.status is :offered
-        and swap.terms.to == caller.name
+        and swap.terms.addressee() == caller.name
         and swap.terms.is_about(id)
         and may_give(old state, caller, swap.terms, id, swap.terms.giver(id)))
   }
 
   // An offer that's still possible can always be accepted.
   claim if (old state).swaps.at(number) is some(swap) and swap.status is :offered {
-    succeeds == (swap.terms.to == caller.name and is_possible(old state, caller, swap.terms))
+    succeeds
+      == (swap.terms.addressee() == caller.name and is_possible(old state, caller, swap.terms))
   }
 
   // Each of its rides then goes to the other driver.

@@ -8,12 +8,12 @@ import ./swap { Swap }
 // Closed offers count too, or someone could fill an inbox by making them and calling them off.
 const max_offers_per_person = 500
 
-data SwapIndexes { ride: store.Index<RideId>, from: store.Index<Name> }
+data SwapIndexes { ride: store.Index<RideId>, offerer: store.Index<Name> }
 
 SwapIndexes is store.Indexes<Int, Swap> {
   fn add_keys(edit self, _number: Int, swap: Swap) {
     for handover in swap.terms.handovers() { @ride.add(handover.ride) }
-    @from.add(swap.terms.from)
+    @offerer.add(swap.terms.offerer())
   }
 }
 
@@ -35,8 +35,8 @@ pub fn Swaps.on_ride(self, ride: RideId) -> List<(Int, Swap)> {
 }
 
 // Returns the number for another of this person's offers.
-pub fn Swaps.new_number(edit self, from: Name) -> Int {
-  if @rows.count_by(it => it.from, from) >= max_offers_per_person { fail Rejection.quota }
+pub fn Swaps.new_number(edit self, offerer: Name) -> Int {
+  if @rows.count_by(it => it.offerer, offerer) >= max_offers_per_person { fail Rejection.quota }
   @last_number += 1
   @last_number
 }

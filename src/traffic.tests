@@ -105,7 +105,8 @@ pub fn Cast.draw(self, known: Model, car: Car) -> (Name, Request) {
 fn Cast.draw_answer(self, known: Model) -> (Name, Request) {
   number = max(known.offers.size - sim.one_of([0, 0, 0, 1, 2]), 1)
   offer = known.offers.get(number - 1) else return (@usually(none), :answer(number, one_in(2)))
-  (@usually(if one_in(5) { offer.from } else { offer.to }), :answer(number, not one_in(4)))
+  person = if one_in(3) { sim.one_of([offer.from, offer.to]) } else { known.addressee(number) }
+  (@usually(person), :answer(number, not one_in(4)))
 }
 
 fn Cast.draw_change(self, car: Car) -> RosterChange {

@@ -3,7 +3,7 @@ import ./inbox { Mail }
 import ./names { Name }
 import ./plan { Duty, Plan, RideId }
 import ./state { State }
-import ./swap { Terms }
+import ./swap { Swap, Terms }
 
 pub fn mail_lines(numbered: [(Int, Mail)], state: State) -> Text {
   var lines = ""
@@ -30,8 +30,16 @@ fn event(shown: Mail, state: State) -> Text {
     :cover(:lapsed) => "COVER lapsed"
     :swap(number) => {
       offer = state.swaps.get(number) else panic("a swap is kept as long as the mail about it")
-      "SWAP {number} {offer.status.name} {terms(offer.terms)}"
+      "SWAP {number} {status(offer)} {terms(offer.terms)}"
     }
+  }
+}
+
+fn status(offer: Swap) -> Str {
+  if offer.status is :offered and offer.terms.is_volunteered {
+    "volunteered"
+  } else {
+    offer.status.name
   }
 }
 
