@@ -68,7 +68,7 @@ pub fn ride_of_pool(state: State, caller: Caller, ride: RideId) -> RideId {
   ride
 }
 
-fn is_involved(state: State, caller: Caller, ride: RideId) -> Bool {
+pub fn is_involved(state: State, caller: Caller, ride: RideId) -> Bool {
   claim result == not is_stranger(state, caller, ride)
 
   caller.is_organizer()

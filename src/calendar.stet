@@ -43,6 +43,11 @@ pub fn check_open(date: Date, first_open: Date) {
 // Both ends are included.
 pub data Span { first: Date, last: Date }
 
+pub spec fn Span.refusal(self, first_open: Date) -> Rejection? {
+  if @last < @first { return :order }
+  refusal(@first, first_open) else refusal(@last, first_open)
+}
+
 pub fn Span.open_dates(self, first_open: Date) -> List<Date> {
   if @last < @first { fail Rejection.order }
   check_open(@first, first_open)

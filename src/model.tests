@@ -25,6 +25,8 @@ pub type Request =
   | answer(number: Int, accepts: Bool)
   | ask(Car, is_asking: Bool)
   | volunteer(Car)
+  | rides(first: Int, last: Int)
+  | uncovered(first: Int, last: Int)
   | away(first: Int, last: Int, is_away: Bool)
   | organize(RosterChange)
 
@@ -177,6 +179,21 @@ fn Model.describe(self, car: Car) -> Text {
   "OK {car.words()} {@duty(car)} riders={list(@riders(car))} audience={list(@audience(car))}"
 }
 
+fn Model.list_cars(self, first: Int, last: Int, is_listed: fn(Car) -> Bool) -> Text {
+  check(first >= @today, "over")
+  var lines = List<Text>()
+  for day in first..=last {
+    for pool in @pools.keys().sorted() {
+      car = Car { pool, day }
+      if not is_listed(car) { continue }
+      asker: Str = @calls.get(car) else "-"
+      lines.push("\nRIDE {car.words()} {@duty(car)} riders={list(@riders(car))} asked={asker}")
+    }
+  }
+
+  "OK {lines.size}{lines.join("")}"
+}
+
 fn Model.carry_out(edit self, person: Name, request: Request) -> Text {
   match request {
     :post(child, day, text) => {
@@ -207,6 +224,11 @@ fn Model.carry_out(edit self, person: Name, request: Request) -> Text {
     :answer(number, accepts) => @answer(person, number, accepts)
     :ask(car, is_asking) => @ask(person, car, is_asking)
     :volunteer(car) => return @volunteer(person, car)
+    :rides(first, last) =>
+      return @list_cars(first, last, car => @holder(car) == person or @audience(car).has(person))
+    :uncovered(first, last) => return @list_cars(first, last, car => {
+      @may_see(person, car) and (@is_driver_missing(car) or @calls.has(car))
+    })
     :away(first, last, is_away) => {
       check(first >= @today, "over")
       for day in first..=last {

@@ -1,6 +1,7 @@
 // Parses a line into a request. README.md lists the commands.
 import time { Date }
 import ./calendar { Span }
+import ./listing { Listing }
 import ./names { Name, NoteText }
 import ./plan { RideId }
 import ./rejection { Rejection }
@@ -9,7 +10,7 @@ import ./rota { Rota, RotaNames }
 
 pub type Request = query(Query) | command(Command) | listen(after: Int)
 
-pub type Query = ride(child: Name, date: Date) | car(RideId)
+pub type Query = ride(child: Name, date: Date) | car(RideId) | list(Listing, Span)
 
 // A request that changes something.
 pub type Command =
@@ -47,6 +48,8 @@ pub fn parse(line: [u8]) -> Request {
     ["LISTEN", after] => :listen(parse_number(after))
     ["RIDE", child, date] => :query(:ride(parse_name(child), parse_date(date)))
     ["CAR", pool, date] => :query(:car(parse_ride(pool, date)))
+    ["RIDES", ..] => :query(:list(:mine, parse_span(words[1..])))
+    ["UNCOVERED", ..] => :query(:list(:uncovered, parse_span(words[1..])))
     ["POST", child, date, _, ..] => {
       note = NoteText.of(after_words(text, 3)) else fail Rejection.text
       :command(:post(parse_name(child), parse_date(date), note))
@@ -79,7 +82,7 @@ pub fn parse(line: [u8]) -> Request {
 fn is_command(word: Str) -> Bool {
   word is "LISTEN" | "RIDE" | "CAR" | "POST" | "ABSENT" | "PRESENT" | "SWAP" | "ACCEPT" | "DECLINE"
     | "HOUSEHOLD" | "TURN" | "CHILD" | "LEAVE" | "HOLIDAY" | "SCHOOLDAY" | "AWAY" | "BACK" | "ASK"
-    | "UNASK" | "VOLUNTEER"
+    | "UNASK" | "VOLUNTEER" | "RIDES" | "UNCOVERED"
 }
 
 // Returns the rest of a line, with the spacing inside it as it was written.

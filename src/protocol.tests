@@ -35,6 +35,8 @@ const requests: [Str] = [
   "ASK oak 2027-03-04",
   "UNASK oak 2027-03-04",
   "VOLUNTEER oak 2027-03-04",
+  "RIDES 2027-03-04",
+  "UNCOVERED 2027-03-04",
   "HOUSEHOLD lee ann",
   "TURN oak 2027-03-04 ann",
   "CHILD mia oak lee",

@@ -2,6 +2,7 @@
 import ./access
 import ./caller { Caller }
 import ./inbox { Inboxes, Mail }
+import ./listing
 import ./protocol { Query }
 import ./rejection { Rejection }
 import ./state { State }
@@ -13,6 +14,7 @@ spec fn refusal(state: State, caller: Caller, query: Query) -> Rejection? {
   match query {
     :ride(child, date) => access.child_refusal(state, caller, child, date)
     :car(ride) => access.pool_refusal(state, caller, ride)
+    :list(_, span) => listing.refusal(caller, span)
   }
 }
 
@@ -28,6 +30,10 @@ pub fn run(state: State, caller: Caller, query: Query) -> Text {
   ride = match query {
     :ride(child, date) => access.ride_of_child(state, caller, child, date)
     :car(ride) => access.ride_of_pool(state, caller, ride)
+    :list(kind, span) => {
+      rides = listing.rides(state, caller, kind, span)
+      return "OK {rides.size}{wording.ride_lines(rides, state)}"
+    }
   }
 
   "OK {wording.ride(ride)} {wording.plan(state.roster.plan(ride, state.ride(ride).substitute))}"

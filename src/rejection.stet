@@ -18,6 +18,7 @@ pub table Rejection | message: Str {
   seats             | "that pool has no seat left"
   taken             | "that name is kept for a child who has left, so choose another name"
   order             | "the last date is before the first"
+  span              | "a list may cover 31 days at most"
   text              | "a note is 1 to 1000 bytes, with no control characters"
   quota             | "you have too many on rides that aren't over"
   number            | "that isn't a whole number"

@@ -47,6 +47,8 @@ pub fn line(request: Request) -> Text {
     :ask(car, true) => "ASK {car.words()}"
     :ask(car, false) => "UNASK {car.words()}"
     :volunteer(car) => "VOLUNTEER {car.words()}"
+    :rides(first, last) => "RIDES {date(first)} {date(last)}"
+    :uncovered(first, last) => "UNCOVERED {date(first)} {date(last)}"
     :away(first, last, true) => "AWAY {date(first)} {date(last)}"
     :away(first, last, false) => "BACK {date(first)} {date(last)}"
     :organize(:holiday(first, last, true)) => "HOLIDAY {date(first)} {date(last)}"
@@ -84,7 +86,7 @@ pub fn Cast.draw(self, known: Model, car: Car) -> (Name, Request) {
   child = sim.one_of(if in_car.is_empty() or one_in(8) { @children } else { in_car })
   parent = @usually(known.parents(child).first())
   holder = @usually(if known.is_driver_gone(car) { known.organizer } else { known.holder(car) })
-  match Sim.below(26) {
+  match Sim.below(28) {
     0..=3 => (parent, :post(child, car.day, sim.one_of<Text>(["Cello", "Gate", "Coat"])))
     4..=5 => (parent, :absent(child, car.day, one_in(2)))
     6 => (@usually(none), if one_in(2) { :ride(child, car.day) } else { :car(car) })
@@ -97,6 +99,8 @@ pub fn Cast.draw(self, known: Model, car: Car) -> (Name, Request) {
     13..=14 => (holder, :away(car.day, car.day + sim.one_of([0, 0, 7]), one_in(2)))
     15..=17 => (holder, :ask(car, not one_in(4)))
     18..=20 => (if one_in(2) { parent } else { @usually(none) }, :volunteer(car))
+    21 => (@usually(none), :rides(car.day, car.day + sim.one_of([0, 7])))
+    22 => (@usually(none), :uncovered(car.day, car.day + sim.one_of([0, 7])))
     else => (@usually(known.organizer), :organize(@draw_change(car)))
   }
 }

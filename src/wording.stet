@@ -50,6 +50,19 @@ fn terms(shown: Terms) -> Text {
 
 pub fn ride(id: RideId) -> Text { "{id.pool} {id.date}" }
 
+// Each line begins with the end of the one before, since a reply doesn't have its last one.
+pub fn ride_lines(ids: [RideId], state: State) -> Text {
+  var lines = ""
+  for id in ids {
+    shown = state.ride(id)
+    riders = state.roster.plan(id, shown.substitute).riders
+    asker: Str = shown.asker else "-"
+    lines.add("\nRIDE {ride(id)} {duty(shown.duty)} riders={list(riders)} asked={asker}")
+  }
+
+  lines
+}
+
 pub fn plan(shown: Plan) -> Text {
   "{duty(shown.duty)} riders={list(shown.riders)} audience={list(shown.audience().keys())}"
 }
