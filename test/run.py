@@ -1,5 +1,5 @@
 #!/usr/bin/env python3
-"""Runs the built broker over real sockets, with the fullest car, the longest notes and a kill.
+"""Runs the built broker over real sockets, with the fullest car, the longest notes and lists, and a kill.
 
 The test runner sets PROGRAM and PORT. With an argument, each of the 48 parents fills that many
 rides with notes, and 10 is the most that their quotas allow.
@@ -18,7 +18,7 @@ NOTES_EACH = 50
 PARENTS = [f"parent-{n}" for n in range(48)]
 NEWCOMERS = [f"newcomer-{n}" for n in range(6)]
 NOTES_PER_RIDE = len(PARENTS) * NOTES_EACH
-PEOPLE = ["olga", "gran", "pat"] + PARENTS + NEWCOMERS
+PEOPLE = ["olga", "gran", "pat", "zed"] + PARENTS + NEWCOMERS
 
 
 # Today's ride has at least twelve hours to go in the first of these, and is over in the second.
@@ -95,7 +95,7 @@ def post_while_driver_listens():
 
 
 def stop():
-    waiting = listener("olga")
+    waiting = listener("zed")  # He has no mail.
     server.terminate()
     assert waiting.lines.readline() == "BYE stopping\n"
     assert server.wait(timeout=60) == 0
@@ -122,6 +122,44 @@ def lose_tokens_and_restore_them():
 
     timed("a start with them again", start)
     assert Client("olga").ok(f"CAR oak {TODAY}")[2] == "driver=pat"
+    stop()
+
+
+def find_cover_for_the_fullest_car():
+    start()
+    assert Client("pat").ok(f"ASK oak {TODAY}") == []
+    stop()
+
+    start()
+    olga = Client("olga")
+    timed("a volunteer", lambda: olga.ok(f"VOLUNTEER oak {TODAY}"))
+    assert olga.ok(f"CAR oak {TODAY}")[2] == "driver=olga"
+    listener("olga").expect_every_note(DATES[:1])
+
+
+def list_every_ride_of_the_largest_school():
+    """Oak and 199 more full pools, with the longest names, ride on each of 31 days."""
+    olga = Client("olga")
+    month = [TODAY + datetime.timedelta(days=n) for n in range(31)]
+    pools = ["oak"] + [f"{n:p>32}" for n in range(199)]
+    homes = ",".join(f"home-{n % 8}" for n in range(12))
+    for pool in pools:
+        for date in month[:7]:
+            olga.ok(f"TURN {pool} {date} gran")
+    for n in range(8 * 199):
+        olga.ok(f"CHILD {n:c>32} {pools[1 + n // 8]} {homes} {TODAY}")
+
+    def expect_every_ride(name, word, skipped=0):
+        client = Client(name)
+        rides = [["RIDE", pool, str(date)] for date in month for pool in sorted(pools)][skipped:]
+        assert client.ok(f"{word} {month[0]} {month[-1]}") == [str(len(rides))]
+        assert [client.lines.readline().split()[:3] for _ in rides] == rides
+
+    # Olga drives the first of them, which is today's Oak.
+    timed("every ride", lambda: expect_every_ride("gran", "RIDES", skipped=1))
+    stop()
+    start(missing=["gran"])
+    timed("every uncovered ride", lambda: expect_every_ride(NEWCOMERS[0], "UNCOVERED", skipped=1))
     stop()
 
 
@@ -159,6 +197,8 @@ def check():
     stop()
     lose_tokens_and_restore_them()
     end_today_and_reopen_it()
+    find_cover_for_the_fullest_car()
+    list_every_ride_of_the_largest_school()
 
 
 for bad in [command(EARLY, organizer="nobody"), command(["--zone", "Mars/Olympus"])]:
