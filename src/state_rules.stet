@@ -26,8 +26,11 @@ pub State is saved_state.Stored {
       after.swaps.are_honored(before.swaps),
     )
 
-    all_theirs =
-      after.inboxes.all_added(before.inboxes, (person, mail) => is_for(before, after, person, mail))
+    var viewers = Map<RideId, Set<Name>>()
+    all_theirs = after.inboxes.all_added(before.inboxes, (person, mail) => {
+      is_for(before, after, person, mail, edit viewers)
+    })
+
     tx.guard_rule("mail goes only to the people whom it's for", all_theirs)
 
     all_real = after.inboxes.all_added(before.inboxes, (_, mail) => {
@@ -81,12 +84,19 @@ fn was_just_accepted(before: State, after: State, id: RideId, taker: Name) -> Bo
 // gone.
 fn was_just_covered(before: State, after: State, id: RideId, taker: Name) -> Bool {
   ride = before.ride(id)
-  before.is_viewer(taker, id)
+  before.roster.viewers(id, ride.substitute).has(taker)
     and after.ride(id).asker is none
     and (ride.asker is not none or (ride.duty is :gone(_) and before.roster.organizer == taker))
 }
 
-fn is_for(before: State, after: State, person: Name, mail: Mail) -> Bool {
+// `viewers` remembers who may see each ride, since hundreds of people can get the same COVER mail.
+fn is_for(
+  before: State,
+  after: State,
+  person: Name,
+  mail: Mail,
+  edit viewers: Map<RideId, Set<Name>>,
+) -> Bool {
   id = mail.ride
   match mail.event {
     :note(number) => after.is_in_audience(person, id)
@@ -98,24 +108,20 @@ fn is_for(before: State, after: State, person: Name, mail: Mail) -> Bool {
     :released => before.is_driving(person, id) and not after.is_driving(person, id)
     :returned(number, _) | :stranded(number) => after.notes.get(id, number)?.sender == person
     :swap(number) => after.swaps.get(number) is some(swap) and swap.is_between(person)
-    :cover(:wanted(_)) => after.is_viewer(person, id)
-    :cover(_) => after.is_viewer(person, id) or before.ride(id).asker == person
+    :cover(news) => viewers
+        .get_or_insert_by(id, () => after.roster.viewers(id, after.ride(id).substitute))
+        .has(person)
+      or (news is not :wanted(_) and before.ride(id).asker == person)
   }
 }
 
-// These three don't copy the ride, since a change may send a great deal of mail.
+// These two don't copy the ride, since a change may send a great deal of mail.
 fn State.is_in_audience(self, person: Name, id: RideId) -> Bool {
   @rides.read(id, ride => ride.audience.has(person)) else @ride(id).audience.has(person)
 }
 
 fn State.is_driving(self, person: Name, id: RideId) -> Bool {
   (@rides.read(id, ride => copy ride.duty) else @ride(id).duty) == :driving(person)
-}
-
-fn State.is_viewer(self, person: Name, id: RideId) -> Bool {
-  @roster.organizer == person
-    or @rides.read(id, ride => ride.substitute == person) == true
-    or @roster.is_member(person, id)
 }
 
 fn was_released(before: State, after: State, id: RideId, former: Name?, duty: Duty) -> Bool {
