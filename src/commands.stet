@@ -61,6 +61,13 @@ pub fn run(edit state: State, caller: Caller, command: Command) -> Text {
   claim command is :accept(_) | :volunteer(_)
     or every id: RideId { state.substitute(id) == (old state).substitute(id) }
 
+  // No call is opened in anyone's name but by their own ASK.
+  claim every id: RideId {
+    state.asker(id) is none
+      or state.asker(id) == (old state).asker(id)
+      or (command == :set_asking(id, true) and state.asker(id) == caller.name)
+  }
+
   claim if succeeds and (old state).is_settled() { state.is_settled() }
   claim state.has_kept_all_notes(old state)
 

@@ -21,6 +21,10 @@ pub type Cover = wanted(by: Name) | taken(by: Name) | withdrawn | lapsed
 pub data Notice { to: Name, event: Event }
 
 pub fn Cover.notices(self, people: Set<Name>) -> List<Notice> {
+  claim every notice: Notice {
+    result.has(notice) == (people.has(notice.to) and notice.event == :cover(self))
+  }
+
   people.map(to => Notice { to, event: :cover(self) })
 }
 
@@ -66,7 +70,7 @@ spec fn copies_exactly_once(before: Ride, after: Ride, notices: [Notice]) -> Boo
 pub fn Ride.new(plan: Plan) -> Ride {
   claim every person: Name { had(result.copied, person) == 0 }
   claim result.duty == plan.duty and result.audience == plan.audience()
-  claim result.substitute is none and result.senders.is_empty()
+  claim result.substitute is none and result.asker is none and result.senders.is_empty()
 
   Ride { duty: plan.duty, audience: plan.audience() }
 }
@@ -102,6 +106,10 @@ pub fn Ride.hand_over(edit self, id: RideId, agreed: Agreed) {
 // `viewers` is everyone who may see the ride.
 pub fn Ride.open_call(edit self, asker: Name, viewers: Set<Name>) -> List<Notice> {
   require @asker is none
+  claim identical(self, Ride { ..old self, asker })
+  claim every notice: Notice {
+    result.has(notice) == (viewers.has(notice.to) and notice.event == :cover(:wanted(asker)))
+  }
 
   @asker = asker
   Cover.wanted(asker).notices(viewers)
@@ -109,6 +117,14 @@ pub fn Ride.open_call(edit self, asker: Name, viewers: Set<Name>) -> List<Notice
 
 // Does nothing if no call is open. The asker is told even if they can no longer see the ride.
 pub fn Ride.close_call(edit self, ending: Cover, take viewers: Set<Name>) -> List<Notice> {
+  claim identical(self, Ride { ..old self, asker: none })
+  claim every notice: Notice {
+    result.has(notice)
+      == (old @asker is some(asker)
+        and (notice.to == asker or (old viewers).has(notice.to))
+        and notice.event == :cover(ending))
+  }
+
   viewers.add(@asker.take() else return [])
   ending.notices(viewers)
 }
@@ -128,6 +144,7 @@ pub fn Ride.take_over(
   viewers: Set<Name>,
 ) -> List<Notice> {
   require @is_free_for(volunteer, organizer)
+  claim identical(self, Ride { ..old self, substitute: volunteer, asker: none })
 
   @substitute = volunteer
   @close_call(:taken(volunteer), viewers)
@@ -136,6 +153,7 @@ pub fn Ride.take_over(
 // Brings the ride into line with a plan, which may be the one that it has already.
 pub fn Ride.follow(edit self, plan: Plan) -> List<Notice> {
   claim @duty == plan.duty and @senders == old @senders and @substitute == old @substitute
+  claim @asker == old @asker
   claim every person: Name {
     @audience.has(person) == (plan.parents.has(person) or plan.duty == :driving(person))
   }

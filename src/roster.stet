@@ -429,8 +429,13 @@ pub fn Roster.viewers(self, ride: RideId, substitute: Name?) -> Set<Name> {
   claim every person: Name { result.has(person) == @may_see(person, ride, substitute) }
 
   var people = Set<Name>()
-  for (_, child) in @children_in(ride.pool) {
-    for household in child.households.names { people.extend(@parents_in(household)) }
+  children = @children_in(ride.pool)
+  for done, (_, child) in children {
+    invariant every person: Name {
+      people.has(person) == any row in children[..done] { @has_child(person, row.0) }
+    }
+
+    people.extend(@parents_of(child))
   }
 
   if drivers_of(@turns, ride) is some(drivers) { people.extend(drivers.names) }
@@ -456,6 +461,18 @@ fn Roster.children_in(self, pool: Name) -> List<(Name, Child)> {
   }
 
   @children.all_with_key(it => it.pool, pool).to_list()
+}
+
+fn Roster.parents_of(self, child: Child) -> List<Name> {
+  claim every person: Name {
+    result.has(person) == any name in child.households.names {
+      @households.row(name) is some(household) and household.parents.has(person)
+    }
+  }
+
+  var parents = List<Name>()
+  for household in child.households.names { parents.extend(@parents_in(household)) }
+  parents
 }
 
 fn Roster.parents_in(self, household: Name) -> Parents {

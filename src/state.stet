@@ -44,11 +44,14 @@ pub spec fn State.hears(self, person: Name, id: RideId) -> Bool {
   }
 }
 
-// Whether the ride's driver and audience are what the roster and its latest swap say.
+// Whether the ride's driver and audience are what the roster and its latest swap say, and any call
+// is from someone who may give it.
 pub spec fn State.follows_roster(self, id: RideId) -> Bool {
-  @duty(id) == @roster.duty(id, @substitute(id)) and every person: Name {
-    @hears(person, id) == @roster.hears(person, id, @substitute(id))
-  }
+  @duty(id) == @roster.duty(id, @substitute(id))
+    and (if @asker(id) is some(asker) { @may_give(asker, id) })
+    and every person: Name {
+      @hears(person, id) == @roster.hears(person, id, @substitute(id))
+    }
 }
 
 // A ride's row holds its driver and audience, and this says that no row is out of date.
@@ -57,10 +60,15 @@ pub spec fn State.is_settled(self) -> Bool {
 }
 
 // Whether the ride has the driver and the audience that it had in `before`.
-pub spec fn State.has_same_ride(self, before: State, id: RideId) -> Bool {
+pub spec fn State.has_same_people(self, before: State, id: RideId) -> Bool {
   @substitute(id) == before.substitute(id)
     and @duty(id) == before.duty(id)
     and every person: Name { @hears(person, id) == before.hears(person, id) }
+}
+
+// The same, and its call is as it was too.
+pub spec fn State.has_same_ride(self, before: State, id: RideId) -> Bool {
+  @has_same_people(before, id) and @asker(id) == before.asker(id)
 }
 
 // Whether the ride's notes, and everyone's copies of them, are all still there.
@@ -74,6 +82,7 @@ pub spec fn State.has_kept_all_notes(self, before: State) -> Bool {
 
 pub fn State.ride(self, id: RideId) -> Ride {
   claim result.substitute == @substitute(id) and result.duty == @duty(id)
+  claim result.asker == @asker(id)
   claim every person: Name { result.audience.has(person) == @hears(person, id) }
   claim if @rides.row(id) is some(ride) {
     identical(result, ride)
@@ -121,6 +130,8 @@ pub fn State.set_people(edit self, people: [Name], organizer: Name) {
   claim @roster.organizer == organizer
   claim if (old @roster).is_valid() { @is_settled() }
 
+  claim @has_no_new_calls(old self)
+
   // No note and no agreed swap is lost.
   claim @has_kept_all_notes(old self)
   claim every id: RideId { @substitute(id) == (old self).substitute(id) }
@@ -133,6 +144,7 @@ pub fn State.set_people(edit self, people: [Name], organizer: Name) {
 // A ride that has fallen to someone who is away needs a row, so that its households are told.
 fn State.add_uncovered_rides(edit self, before: Roster, first_open: Date) {
   claim every id: RideId { @substitute(id) == (old self).substitute(id) }
+  claim @has_no_new_calls(old self)
   claim identical(self, State { ..old self, rides: @rides })
 
   for id in @roster.uncovered_since(before, first_open) {
@@ -141,7 +153,7 @@ fn State.add_uncovered_rides(edit self, before: Roster, first_open: Date) {
 }
 
 fn State.settle_all(edit self, before: Roster) {
-  claim @has_kept_all_notes(old self)
+  claim @has_kept_all_notes(old self) and @has_no_new_calls(old self)
   claim every id: RideId {
     @follows_roster(id) and @substitute(id) == (old self).substitute(id)
   }
@@ -174,7 +186,7 @@ fn State.return_notes_about(edit self, children: [Name], id: RideId) {
 
 // The households are told even if nobody has written about the ride yet.
 pub fn State.set_away(edit self, person: Name, date: Date, is_away: Bool) {
-  claim @has_kept_all_notes(old self)
+  claim @has_kept_all_notes(old self) and @has_no_new_calls(old self)
   claim @roster.has_same_setup(old @roster)
   claim every name: Name, day: Date {
     @roster.is_away(name, day)
@@ -213,7 +225,9 @@ fn State.rides_held_by(self, person: Name, date: Date) -> List<(RideId, Ride)> {
     }
   }
 
-  claim every (id, ride) in result { ride.substitute == @substitute(id) }
+  claim every (id, ride) in result {
+    ride.substitute == @substitute(id) and ride.asker == @asker(id)
+  }
 
   var held = List<(RideId, Ride)>()
   pools = @roster.pool_names()
@@ -236,7 +250,7 @@ fn State.rides_held_by(self, person: Name, date: Date) -> List<(RideId, Ride)> {
 // child counts as riding, so that their own household gets it.
 pub fn State.set_absent(edit self, id: RideId, sender: Name, child: Name, is_absent: Bool) {
   proved require @roster.pool_of(child) == id.pool
-  claim @has_kept_all_notes(old self)
+  claim @has_kept_all_notes(old self) and @has_no_new_calls(old self)
   claim every other: RideId { @substitute(other) == (old self).substitute(other) }
   claim if succeeds and (old self).is_settled() { @is_settled() }
 
@@ -280,7 +294,7 @@ pub fn State.save_swap(edit self, number: Int, swap: Swap) {
 }
 
 pub fn State.hand_over(edit self, agreed: Agreed) {
-  claim @has_kept_all_notes(old self)
+  claim @has_kept_all_notes(old self) and @has_no_new_calls(old self)
   claim every id: RideId {
     if agreed.terms.is_about(id) {
       @substitute(id) == agreed.terms.taker(id) and @follows_roster(id)
@@ -307,6 +321,17 @@ fn State.hand_over_ride(edit self, id: RideId, agreed: Agreed) {
 fn State.settle(edit self, id: RideId, take ride: Ride) {
   claim @has_kept_all_notes(old self)
   claim @substitute(id) == (old ride).substitute and @follows_roster(id)
+
+  // A call lasts just as long as its ride has the same holder, and is its asker's to give.
+  claim @asker(id)
+    == if (old ride).asker is some(asker)
+        and @duty(id).holder() == (old ride).duty.holder()
+        and @may_give(asker, id) {
+          some(asker)
+        } else {
+          none
+        }
+
   claim @rides.row(id) is not none and @rides.differs_only_at(old @rides, id)
   claim identical(self, State { ..old self, rides: @rides, swaps: @swaps, inboxes: @inboxes })
 

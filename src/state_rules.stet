@@ -66,6 +66,11 @@ pub proof fn every_driver_can_sign_in(state: State, id: RideId) {
   }
 }
 
+// So a volunteer never takes a ride on the word of someone who has since lost it.
+pub proof fn every_asker_may_give_the_ride(state: State, id: RideId) {
+  claim if state.is_settled() and state.asker(id) is some(asker) { state.may_give(asker, id) }
+}
+
 fn was_just_accepted(before: State, after: State, id: RideId, taker: Name) -> Bool {
   duty = before.ride(id).duty
   after.swaps.on_ride(id).any(((number, swap)) => {

@@ -28,6 +28,8 @@ pub fn offer(edit state: State, caller: Caller, ride: RideId, to: Name, in_retur
 
 // Returns the swap's number, which is the same for a repeat of one that's still on offer.
 pub fn propose(edit state: State, caller: Caller, offered: Swap) -> Int {
+  claim every id: RideId { state.has_same_ride(old state, id) }
+
   check_possible(state, caller, offered.terms)
 
   earlier = state.swaps.on_ride(offered.terms.ride)
@@ -39,6 +41,7 @@ pub fn propose(edit state: State, caller: Caller, offered: Swap) -> Int {
 pub fn accept(edit state: State, caller: Caller, number: Int) {
   claim if fails { identical(state, old state) }
   claim if (old state).is_settled() { state.is_settled() }
+  claim state.has_no_new_calls(old state)
 
   // A ride changes only by an open offer to the caller, and only if it's still the giver's to give.
   claim every id: RideId {
