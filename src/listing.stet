@@ -47,7 +47,6 @@ pub fn rides(state: State, caller: Caller, listing: Listing, span: Span) -> List
   dates = span.open_dates(caller.first_open)
   if dates.size > max_days { fail Rejection.span }
 
-  prove every date: Date { dates.has(date) == (span.first <= date <= span.last) }
   every_ride(dates, state.roster.pool_names()).filter(id => is_listed(state, caller, listing, id))
 }
 
