@@ -129,7 +129,6 @@ pub fn State.set_people(edit self, people: [Name], organizer: Name) {
   claim every person: Name { @roster.has_token(person) == people.has(person) }
   claim @roster.organizer == organizer
   claim if (old @roster).is_valid() { @is_settled() }
-
   claim @has_no_new_calls(old self)
 
   // No note and no agreed swap is lost.

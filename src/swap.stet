@@ -87,7 +87,7 @@ pub fn Swap.offer(by: Name, to: Name, ride: RideId, in_return: RideId?) -> Swap 
   Swap { terms: Terms { from: by, to, ride, in_return } }
 }
 
-// So is volunteering for one.
+// To volunteer is to accept it too, as its taker.
 pub fn Swap.volunteer(by: Name, giver: Name, ride: RideId) -> Swap {
   claim fails == (by == giver)
   claim if succeeds {

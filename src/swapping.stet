@@ -28,6 +28,9 @@ pub fn offer(edit state: State, caller: Caller, ride: RideId, to: Name, in_retur
 
 // Returns the swap's number, which is the same for a repeat of one that's still on offer.
 pub fn propose(edit state: State, caller: Caller, offered: Swap) -> Int {
+  // An offer counts as its sender's agreement, so nobody can make one in another's name.
+  proved require caller.name
+    == if offered.terms.is_volunteered { offered.terms.to } else { offered.terms.from }
   claim every id: RideId { state.has_same_ride(old state, id) }
 
   check_possible(state, caller, offered.terms)
