@@ -34,8 +34,8 @@
 - Someone who has no token keeps their rides, their open offers and calls, and their place in a
   household, but no ACCEPT may hand them a ride. COVER mail waits in their inbox like any other.
 - A pool's members are the parents of its children, whoever's week it is, the drivers who take turns
-  on that weekday, and whoever took that ride in a swap. They and the organizer may see a ride and
-  post to it. A sender gets a copy of their own note only if they're in the audience.
+  on that weekday, and whoever took that ride in a swap or as a volunteer. They and the organizer may
+  see a ride and post to it. A sender gets a copy of their own note only if they're in the audience.
 - Nobody rides on a holiday or a day with no turn, so such a ride has no audience. If its driver is
   away or gone, the households still hear.
 - A note about an absent child still goes to the car's driver. That child's household stops hearing
