@@ -1,5 +1,12 @@
 # Notes
 
+## Open question
+Should everyone who may see a ride be able to read its notes? The ticket for NOTES names only CAR's
+refusals, but CAR also answers people outside the audience: the organizer, another week's driver or
+household, an absent child's household, and a driver who is away or has handed the ride over. Rules 1, 4
+and 13 keep new notes from them, so NOTES refuses them wherever its list would show them one (see the
+first of the other rules). Opening it to them means changing those three rules.
+
 ## Rules that must always hold
 1. My note reaches whoever is driving that ride and the households of the children in the car, and
    nobody else.
@@ -19,8 +26,14 @@
     cover gives it to one volunteer, however many answer at once.
 12. No list or new COVER mail shows a ride to a stranger, except to tell an asker how their call ended.
 13. A volunteer gets each standing note exactly once, and none before joining the audience.
+14. The driver's list has each of the ride's standing notes once, word for word.
+15. Reading notes changes nothing. It saves no ride, sends no mail, and doesn't alter what LISTEN sends.
 
 ## Other rules
+- NOTES gives the whole list or none of it. Someone who may see a ride but isn't in its audience gets the
+  list only if they wrote, or have already been sent, every note on it, as when it has none. Otherwise they
+  get `ERR audience`, which does tell them that it has a note. That goes for everyone on a holiday or a
+  day with no turn.
 - A note reaches the household of every child in the car, and not only of the child that it names.
 - A note whose ride has no driver is returned and kept, so a driver who is found later still gets it.
 - A change to the roster, or to who has a token, sends mail only about saved rides, which are those
