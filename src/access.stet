@@ -1,9 +1,10 @@
-// Who may see a ride or post to it. A stranger is told the same as for a name that doesn't exist,
-// so that they can't find out which children the school has.
+// Who may see a ride, post to it or read its notes. A stranger is told the same as for a name that
+// doesn't exist, so that they can't find out which children the school has.
 import time { Date }
 import ./calendar
 import ./caller { Caller }
 import ./names { Name }
+import ./notes { Note }
 import ./plan { RideId }
 import ./rejection { Rejection }
 import ./state { State }
@@ -66,6 +67,18 @@ pub fn ride_of_pool(state: State, caller: Caller, ride: RideId) -> RideId {
   }
 
   ride
+}
+
+// Seeing a ride isn't enough, since a note reaches nobody outside its audience. Anyone else may
+// only read again what they wrote or were sent, and is refused rather than given part of the list.
+pub fn notes_of_ride(state: State, caller: Caller, ride: RideId) -> List<(Int, Note)> {
+  notes = state.notes.on_ride(ride_of_pool(state, caller, ride))
+  may_read = state.ride(ride).audience.has(caller.name) or notes.all(((number, note)) => {
+    note.sender == caller.name or state.inboxes.has_copy(caller.name, ride, number)
+  })
+
+  if not may_read { fail Rejection.audience }
+  notes
 }
 
 pub fn is_involved(state: State, caller: Caller, ride: RideId) -> Bool {

@@ -160,6 +160,10 @@ pub fn Inboxes.count_copies(self, person: Name, ride: RideId) -> Int {
   @mail.all_by(it => it.topic).under((person, ride, "note")).count()
 }
 
+pub fn Inboxes.has_copy(self, person: Name, ride: RideId, number: Int) -> Bool {
+  @mail.find(it => it.topic, topic_of(person, Mail { ride, event: :note(number) })) is not none
+}
+
 // Whether the person has been sent this mail since `before`, and still has it.
 pub fn Inboxes.was_sent_since(self, before: Inboxes, person: Name, mail: Mail) -> Bool {
   (key, found) = @mail.find(it => it.topic, topic_of(person, mail)) else return false

@@ -10,7 +10,7 @@ import ./rota { Rota, RotaNames }
 
 pub type Request = query(Query) | command(Command) | listen(after: Int)
 
-pub type Query = ride(child: Name, date: Date) | car(RideId) | list(Listing, Span)
+pub type Query = ride(child: Name, date: Date) | car(RideId) | notes(RideId) | list(Listing, Span)
 
 // A request that changes something.
 pub type Command =
@@ -48,6 +48,7 @@ pub fn parse(line: [u8]) -> Request {
     ["LISTEN", after] => :listen(parse_number(after))
     ["RIDE", child, date] => :query(:ride(parse_name(child), parse_date(date)))
     ["CAR", pool, date] => :query(:car(parse_ride(pool, date)))
+    ["NOTES", pool, date] => :query(:notes(parse_ride(pool, date)))
     ["RIDES", ..] => :query(:list(:mine, parse_span(words[1..])))
     ["UNCOVERED", ..] => :query(:list(:uncovered, parse_span(words[1..])))
     ["POST", child, date, _, ..] => {
@@ -82,7 +83,7 @@ pub fn parse(line: [u8]) -> Request {
 fn is_command(word: Str) -> Bool {
   word is "LISTEN" | "RIDE" | "CAR" | "POST" | "ABSENT" | "PRESENT" | "SWAP" | "ACCEPT" | "DECLINE"
     | "HOUSEHOLD" | "TURN" | "CHILD" | "LEAVE" | "HOLIDAY" | "SCHOOLDAY" | "AWAY" | "BACK" | "ASK"
-    | "UNASK" | "VOLUNTEER" | "RIDES" | "UNCOVERED"
+    | "UNASK" | "VOLUNTEER" | "RIDES" | "UNCOVERED" | "NOTES"
 }
 
 // Returns the rest of a line, with the spacing inside it as it was written.

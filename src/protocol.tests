@@ -24,6 +24,7 @@ const requests: [Str] = [
   "POST mia 2027-03-04 Cello",
   "RIDE mia 2027-03-04",
   "CAR oak 2027-03-04",
+  "NOTES oak 2027-03-04",
   "LISTEN 0",
   "ABSENT mia 2027-03-04",
   "PRESENT mia 2027-03-04",

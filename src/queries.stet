@@ -14,6 +14,7 @@ spec fn refusal(state: State, caller: Caller, query: Query) -> Rejection? {
   match query {
     :ride(child, date) => access.child_refusal(state, caller, child, date)
     :car(ride) => access.pool_refusal(state, caller, ride)
+    :notes(ride) => access.pool_refusal(state, caller, ride)
     :list(_, span) => listing.refusal(caller, span)
   }
 }
@@ -30,6 +31,10 @@ pub fn run(state: State, caller: Caller, query: Query) -> Text {
   ride = match query {
     :ride(child, date) => access.ride_of_child(state, caller, child, date)
     :car(ride) => access.ride_of_pool(state, caller, ride)
+    :notes(ride) => {
+      notes = access.notes_of_ride(state, caller, ride)
+      return "OK {notes.size}{wording.note_lines(notes)}"
+    }
     :list(kind, span) => {
       rides = listing.rides(state, caller, kind, span)
       return "OK {rides.size}{wording.ride_lines(rides, state)}"

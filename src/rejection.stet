@@ -13,6 +13,7 @@ pub table Rejection | message: Str {
   far               | "that's more than a year away"
   child             | "there's no such child in your pools"
   pool              | "you have no such pool"
+  audience          | "that ride's notes are for its driver and the households in the car"
   household         | "there's no such household"
   week              | "add a date in the first household's week"
   seats             | "that pool has no seat left"

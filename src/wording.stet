@@ -1,6 +1,7 @@
 // How values are written in the lines that a client gets.
 import ./inbox { Mail }
 import ./names { Name }
+import ./notes { Note }
 import ./plan { Duty, Plan, RideId }
 import ./state { State }
 import ./swap { Swap, Terms }
@@ -18,7 +19,7 @@ fn event(shown: Mail, state: State) -> Text {
   match shown.event {
     :note(number) => {
       note = state.notes.get(shown.ride, number) else panic("a note is kept as long as its copies")
-      "NOTE {number} {note.child} {note.sender} {note.text}"
+      note_line(number, note)
     }
     :returned(number, reason) => "RETURNED {number} {duty(reason)}"
     :stranded(number) => "RETURNED {number} no-driver=left-pool"
@@ -33,6 +34,10 @@ fn event(shown: Mail, state: State) -> Text {
       "SWAP {number} {status(offer)} {terms(offer.terms)}"
     }
   }
+}
+
+fn note_line(number: Int, note: Note) -> Text {
+  "NOTE {number} {note.child} {note.sender} {note.text}"
 }
 
 fn status(offer: Swap) -> Str {
@@ -59,6 +64,14 @@ pub fn ride_lines(ids: [RideId], state: State) -> Text {
     asker: Str = shown.asker else "-"
     lines.add("\nRIDE {ride(id)} {duty(shown.duty)} riders={list(riders)} asked={asker}")
   }
+
+  lines
+}
+
+// These lines begin in the same way.
+pub fn note_lines(numbered: [(Int, Note)]) -> Text {
+  var lines = ""
+  for (number, note) in numbered { lines.add("\n{note_line(number, note)}") }
 
   lines
 }
