@@ -35,7 +35,9 @@ fn compare_everything(edit broker: Broker, edit plain: Model) {
     for day in model.days {
       car = model.Car { pool, day }
       send_to_both(edit broker, edit plain, plain.organizer, :car(car))
-      expect_warned_if_driver_is_away(broker.send(plain.organizer, "CAR {car.words()}"), inboxes)
+      reply = broker.send(plain.organizer, "CAR {car.words()}")
+      expect_warned_if_driver_is_away(reply, inboxes)
+      expect_driver_lists_their_mail(edit broker, reply, inboxes)
     }
   }
 }
@@ -49,6 +51,17 @@ fn expect_warned_if_driver_is_away(reply: Str, inboxes: Map<Name, List<Text>>) {
       expect (person, reply, inbox.has("{pool} {date} CHANGED {duty}")) == (person, reply, true)
     }
   }
+}
+
+// So does this.
+fn expect_driver_lists_their_mail(edit broker: Broker, reply: Str, inboxes: Map<Name, List<Text>>) {
+  ["OK", pool, date, duty, ..] = reply.words().list()[..] else return
+  driver = Name.of(duty.strip_prefix("driver=") else return) else panic("not a name")
+  mailed = inboxes[driver]
+    .filter_map(line => line.strip_prefix("{pool} {date} "))
+    .filter(event => event.starts_with("NOTE "))
+  listed = broker.send(driver, "NOTES {pool} {date}")
+  expect listed.lines()[0] == "OK {mailed.size}" and listed.lines()[1..].sorted() == mailed
 }
 
 test "every reply and every piece of mail agrees with a plain model" {

@@ -21,6 +21,7 @@ pub type Request =
   | absent(child: Name, day: Int, is_absent: Bool)
   | ride(child: Name, day: Int)
   | car(Car)
+  | notes(Car)
   | offer(Car, to: Name, return_day: Int?)
   | answer(number: Int, accepts: Bool)
   | ask(Car, is_asking: Bool)
@@ -194,6 +195,16 @@ fn Model.list_cars(self, first: Int, last: Int, is_listed: fn(Car) -> Bool) -> T
   "OK {lines.size}{lines.join("")}"
 }
 
+fn Model.list_notes(self, person: Name, car: Car) -> Text {
+  @check_car(person, car)
+  lines = @notes.filter(note => note.car == car).map(note => {
+    check(note.sender == person or @copies.has((person, car, note.number)), "audience")
+    "\nNOTE {note.number} {note.child} {note.sender} {note.text}"
+  })
+
+  "OK {lines.size}{lines.join("")}"
+}
+
 fn Model.carry_out(edit self, person: Name, request: Request) -> Text {
   match request {
     :post(child, day, text) => {
@@ -220,6 +231,7 @@ fn Model.carry_out(edit self, person: Name, request: Request) -> Text {
       @check_car(person, car)
       return @describe(car)
     }
+    :notes(car) => return @list_notes(person, car)
     :offer(car, to, return_day) => return "OK {@offer(Offer { from: person, to, car, return_day })}"
     :answer(number, accepts) => @answer(person, number, accepts)
     :ask(car, is_asking) => @ask(person, car, is_asking)

@@ -40,6 +40,7 @@ pub fn line(request: Request) -> Text {
     :absent(child, day, false) => "PRESENT {child} {date(day)}"
     :ride(child, day) => "RIDE {child} {date(day)}"
     :car(car) => "CAR {car.words()}"
+    :notes(car) => "NOTES {car.words()}"
     :offer(car, to, none) => "SWAP {car.words()} {to}"
     :offer(car, to, some(day)) => "SWAP {car.words()} {to} {date(day)}"
     :answer(number, true) => "ACCEPT {number}"
@@ -86,7 +87,7 @@ pub fn Cast.draw(self, known: Model, car: Car) -> (Name, Request) {
   child = sim.one_of(if in_car.is_empty() or one_in(8) { @children } else { in_car })
   parent = @usually(known.parents(child).first())
   holder = @usually(if known.is_driver_gone(car) { known.organizer } else { known.holder(car) })
-  match Sim.below(28) {
+  match Sim.below(30) {
     0..=3 => (parent, :post(child, car.day, sim.one_of<Text>(["Cello", "Gate", "Coat"])))
     4..=5 => (parent, :absent(child, car.day, one_in(2)))
     6 => (@usually(none), if one_in(2) { :ride(child, car.day) } else { :car(car) })
@@ -101,6 +102,7 @@ pub fn Cast.draw(self, known: Model, car: Car) -> (Name, Request) {
     18..=20 => (if one_in(2) { parent } else { @usually(none) }, :volunteer(car))
     21 => (@usually(none), :rides(car.day, car.day + sim.one_of([0, 7])))
     22 => (@usually(none), :uncovered(car.day, car.day + sim.one_of([0, 7])))
+    23..=24 => (sim.one_of([parent, holder, @usually(none)]), :notes(car))
     else => (@usually(known.organizer), :organize(@draw_change(car)))
   }
 }
