@@ -66,6 +66,16 @@ class Client:
                 counts[date] += 1
                 assert int(rest[0]) == counts[date] and len(rest[3]) == 1000, rest[:3]
 
+    def expect_list(self, date):
+        """Asks for a ride's notes, and reads them with no mail among them."""
+        assert self.ok(f"NOTES oak {date}") == [str(NOTES_PER_RIDE)]
+        counts = {parent: 0 for parent in PARENTS}
+        for number in range(1, NOTES_PER_RIDE + 1):
+            line = self.lines.readline()
+            sender = line.split()[3]
+            assert line == f"NOTE {number} child-0 {sender} {counts[sender]:x>1000}\n", line[:60]
+            counts[sender] += 1
+
 
 def timed(label, work):
     began = time.monotonic()
@@ -92,6 +102,11 @@ def post_while_driver_listens():
         posting = pool.map(post_notes, PARENTS)
         gran.expect_every_note(DATES)
         list(posting)
+
+
+def list_notes_all_at_once():
+    with ThreadPoolExecutor(len(PARENTS)) as pool:
+        list(pool.map(lambda parent: Client(parent).expect_list(DATES[0]), PARENTS))
 
 
 def stop():
@@ -179,9 +194,15 @@ def check():
     stalled.socket.close()
 
     gran = Client("gran")
+    timed("a ride's notes", lambda: gran.expect_list(DATES[0]))
+    timed("every parent's list at once", list_notes_all_at_once)
+    olga.socket.sendall(f"NOTES oak {DATES[0]}\n".encode())
+    assert olga.lines.readline().startswith("ERR audience ")
+
     timed("a year away", lambda: gran.ok(f"AWAY {YEAR}"))
     [swap] = gran.ok(f"SWAP oak {DATES[0]} pat")
     timed("a swap", lambda: Client("pat").ok(f"ACCEPT {swap}"))
+    timed("the former driver's notes", lambda: gran.expect_list(DATES[0]))
     timed("six newcomers", lambda: olga.ok(f"HOUSEHOLD home-0 {','.join(NEWCOMERS)}"))
     timed("a year's holiday", lambda: olga.ok(f"HOLIDAY {YEAR}"))
     timed("calling it off", lambda: olga.ok(f"SCHOOLDAY {YEAR}"))
