@@ -32,6 +32,18 @@ pub spec fn child_refusal(state: State, caller: Caller, child: Name, date: Date)
   if is_stranger(state, caller, RideId { date, pool }) { :child } else { none }
 }
 
+// Why a request for a ride's notes is refused, if it is.
+pub spec fn notes_refusal(state: State, caller: Caller, ride: RideId) -> Rejection? {
+  if pool_refusal(state, caller, ride) is some(reason) { return reason }
+  has_none_new = every number: Int {
+    if state.notes.at(ride, number) is some(note) {
+      note.sender == caller.name or state.inboxes.was_sent_note(caller.name, ride, number)
+    }
+  }
+
+  if state.hears(caller.name, ride) or has_none_new { none } else { :audience }
+}
+
 pub fn ride_of_child(state: State, caller: Caller, child: Name, date: Date) -> RideId {
   claim if child_refusal(state, caller, child, date) is some(reason) {
     fails e and e == reason
@@ -72,6 +84,19 @@ pub fn ride_of_pool(state: State, caller: Caller, ride: RideId) -> RideId {
 // Seeing a ride isn't enough, since a note reaches nobody outside its audience. Anyone else may
 // only read again what they wrote or were sent, and is refused rather than given part of the list.
 pub fn notes_of_ride(state: State, caller: Caller, ride: RideId) -> List<(Int, Note)> {
+  claim if notes_refusal(state, caller, ride) is some(reason) {
+    fails e and e == reason
+  } else {
+    succeeds and state.notes.is_list_of(ride, result)
+  }
+
+  // A list tells someone outside the audience nothing that they didn't write or have in their mail.
+  claim if succeeds and not state.hears(caller.name, ride) {
+    every (number, note) in result {
+      note.sender == caller.name or state.inboxes.was_sent_note(caller.name, ride, number)
+    }
+  }
+
   notes = state.notes.on_ride(ride_of_pool(state, caller, ride))
   may_read = state.ride(ride).audience.has(caller.name) or notes.all(((number, note)) => {
     note.sender == caller.name or state.inboxes.has_copy(caller.name, ride, number)
@@ -79,6 +104,15 @@ pub fn notes_of_ride(state: State, caller: Caller, ride: RideId) -> List<(Int, N
 
   if not may_read { fail Rejection.audience }
   notes
+}
+
+// Neither the driver nor a household in the car is ever refused the notes of an open ride.
+pub proof fn audience_may_read_notes(state: State, caller: Caller, ride: RideId) {
+  claim if state.is_settled()
+      and calendar.refusal(ride.date, caller.first_open) is none
+      and (state.duty(ride) == :driving(caller.name) or state.hears(caller.name, ride)) {
+    notes_refusal(state, caller, ride) is none
+  }
 }
 
 pub fn is_involved(state: State, caller: Caller, ride: RideId) -> Bool {

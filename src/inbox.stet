@@ -160,7 +160,13 @@ pub fn Inboxes.count_copies(self, person: Name, ride: RideId) -> Int {
   @mail.all_by(it => it.topic).under((person, ride, "note")).count()
 }
 
+pub spec fn Inboxes.was_sent_note(self, person: Name, ride: RideId, number: Int) -> Bool {
+  any position: Int { @at(person, position) == Mail { ride, event: :note(number) } }
+}
+
 pub fn Inboxes.has_copy(self, person: Name, ride: RideId, number: Int) -> Bool {
+  claim result == @was_sent_note(person, ride, number)
+
   @mail.find(it => it.topic, topic_of(person, Mail { ride, event: :note(number) })) is not none
 }
 

@@ -45,8 +45,32 @@ pub fn Notes.count(self, ride: RideId) -> Int { @rows.count_under(ride) }
 
 pub fn Notes.get(self, ride: RideId, number: Int) -> Note? { @rows.get((ride, number)) }
 
+// Whether `listed` has each of the ride's notes once, word for word, in order of their numbers, and
+// nothing else.
+pub spec fn Notes.is_list_of(self, ride: RideId, listed: [(Int, Note)]) -> Bool {
+  (every i in 1..listed.size { listed[i - 1].0 < listed[i].0 })
+    and every number: Int, note: Note { listed.has((number, note)) == (@at(ride, number) == note) }
+}
+
 pub fn Notes.on_ride(self, ride: RideId) -> List<(Int, Note)> {
-  @rows.all().under(ride).map(row => (row.key().1, row.value()))
+  claim @is_list_of(ride, result)
+
+  rows = @rows.all().under(ride).to_list()
+
+  // The store matches a date by its day's number, which no other date has.
+  prove every (key, _) in rows { key.0.date.stand_in() == ride.date.stand_in() }
+  prove every (key, _) in rows { key.0.date == ride.date } by {
+    time.epoch_day_round_trip(key.0.date)
+    time.epoch_day_round_trip(ride.date)
+  }
+
+  prove every (key, note) in rows { key.0 == ride and @at(ride, key.1) == note }
+  prove every i in 1..rows.size { rows[i - 1].0.1 < rows[i].0.1 }
+  prove every number: Int {
+    if @at(ride, number) is some(note) { rows.has(((ride, number), note)) }
+  }
+
+  rows.map(((key, note)) => (key.1, note))
 }
 
 // Returns the date of the last ride, in any pool, that has a note about the child.

@@ -3,6 +3,7 @@ import ./access
 import ./caller { Caller }
 import ./inbox { Inboxes, Mail }
 import ./listing
+import ./notes { Note }
 import ./protocol { Query }
 import ./rejection { Rejection }
 import ./state { State }
@@ -14,27 +15,30 @@ spec fn refusal(state: State, caller: Caller, query: Query) -> Rejection? {
   match query {
     :ride(child, date) => access.child_refusal(state, caller, child, date)
     :car(ride) => access.pool_refusal(state, caller, ride)
-    :notes(ride) => access.pool_refusal(state, caller, ride)
+    :notes(ride) => access.notes_refusal(state, caller, ride)
     :list(_, span) => listing.refusal(caller, span)
   }
 }
 
 // Returns the reply.
 pub fn run(state: State, caller: Caller, query: Query) -> Text {
-  // A member is always answered, and a stranger learns nothing.
+  // A member is refused only notes that aren't theirs to read, and a stranger learns nothing.
   claim if refusal(state, caller, query) is some(reason) {
     fails e and e == reason
   } else {
     succeeds
   }
 
+  claim if succeeds and query is :notes(id) {
+    any listed: List<(Int, Note)> {
+      state.notes.is_list_of(id, listed) and result == wording.note_list(listed)
+    }
+  }
+
   ride = match query {
     :ride(child, date) => access.ride_of_child(state, caller, child, date)
     :car(ride) => access.ride_of_pool(state, caller, ride)
-    :notes(ride) => {
-      notes = access.notes_of_ride(state, caller, ride)
-      return "OK {notes.size}{wording.note_lines(notes)}"
-    }
+    :notes(ride) => return wording.note_list(access.notes_of_ride(state, caller, ride))
     :list(kind, span) => {
       rides = listing.rides(state, caller, kind, span)
       return "OK {rides.size}{wording.ride_lines(rides, state)}"

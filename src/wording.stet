@@ -68,9 +68,9 @@ pub fn ride_lines(ids: [RideId], state: State) -> Text {
   lines
 }
 
-// These lines begin in the same way.
-pub fn note_lines(numbered: [(Int, Note)]) -> Text {
-  var lines = ""
+// The whole reply to NOTES.
+pub fn note_list(numbered: [(Int, Note)]) -> Text {
+  var lines = "OK {numbered.size}"
   for (number, note) in numbered { lines.add("\n{note_line(number, note)}") }
 
   lines
