@@ -1,12 +1,5 @@
 # Notes
 
-## Open question
-Should everyone who may see a ride be able to read its notes? The ticket for NOTES names only CAR's
-refusals, but CAR also answers people outside the audience: the organizer, another week's driver or
-household, an absent child's household, and a driver who is away or has handed the ride over. Rules 1, 4
-and 13 keep new notes from them, so NOTES refuses them wherever its list would show them one (see the
-first of the other rules). Opening it to them means changing those three rules.
-
 ## Rules that must always hold
 1. My note reaches whoever is driving that ride and the households of the children in the car, and
    nobody else.
