@@ -39,6 +39,9 @@ pub fn run(edit state: State, caller: Caller, command: Command) -> Text {
 
   claim caller.name == caller.school.organizer or state.roster.has_same_setup((old state).roster)
 
+  // No one command passes a seated child, or a household, to a wholly different family.
+  claim if succeeds { state.roster.has_kept_families((old state).roster) }
+
   // No command changes the organizer, gives anyone a token or takes one away.
   claim state.roster.organizer == (old state).roster.organizer
   claim every person: Name {
@@ -114,6 +117,7 @@ fn organize(edit roster: Roster, notes: Notes, caller: Caller, change: RosterCha
   claim every person: Name { roster.has_token(person) == (old roster).has_token(person) }
   claim roster.organizer == (old roster).organizer
   claim if succeeds and (old roster).is_valid() { roster.is_valid() }
+  claim if succeeds { roster.has_kept_families(old roster) }
 
   match change {
     :household(name, parents) => {

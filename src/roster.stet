@@ -69,6 +69,21 @@ pub spec fn Roster.has_same_setup(self, before: Roster) -> Bool {
   identical(self, Roster { ..before, away: @away, absences: @absences })
 }
 
+// Whether each child who is still seated has one of the households that they had in `before`, and
+// each household one of its parents.
+pub spec fn Roster.has_kept_families(self, before: Roster) -> Bool {
+  (every name: Name {
+    if before.children.row(name) is some(was) and @children.row(name) is some(now) {
+      any household in was.households.names { now.households.names.has(household) }
+    }
+  })
+    and every name: Name {
+      if before.households.row(name) is some(was) {
+        @households.row(name) is some(now) and any parent in was.parents { now.parents.has(parent) }
+      }
+    }
+}
+
 // ## Changes
 
 pub fn Roster.set_people(edit self, people: [Name], organizer: Name) {
