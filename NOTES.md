@@ -21,6 +21,7 @@
 13. A volunteer gets each standing note exactly once, and none before joining the audience.
 14. The driver's list has each of the ride's standing notes once, word for word.
 15. Reading notes changes nothing. It saves no ride, sends no mail, and doesn't alter what LISTEN sends.
+16. No single request passes a seated child, or a household, to a wholly different family.
 
 ## Other rules
 - NOTES gives the whole list or none of it. Someone who may see a ride but isn't in its audience gets the
@@ -54,6 +55,8 @@
 - A child who is seated under a name that isn't reserved has no absences, though any notes about an
   earlier child of that name stay on their rides. Names that left before the broker began to reserve
   them aren't reserved.
+- A household none of whose parents has a token can't be changed, since HOUSEHOLD has to keep one of them
+  and may name only people who have one. Its children can still move to another household, in two steps.
 - Offering a swap counts as accepting it, so the other driver's acceptance completes it.
 - Swaps are numbered across the school, so the gaps between your own numbers count everyone else's
   offers. That's no secret, and nor is what an offer's refusal reveals: that the other person is away,

@@ -84,7 +84,8 @@ test "any note reserves a name until its ride is over, even one that was left in
 test "a child who comes back to one of their last households is the same child" {
   var broker = oak_broker()
   expect broker.send("ann", "ABSENT mia 2027-03-04") == "OK driver=gran"
-  broker.organize(["HOUSEHOLD fox pat", "CHILD mia oak kim,fox 2027-03-04", "LEAVE mia"])
+  broker.organize(["HOUSEHOLD fox pat", "CHILD mia oak lee,kim 2027-03-04"])
+  broker.organize(["CHILD mia oak kim,fox 2027-03-04", "LEAVE mia"])
   expect broker.send("olga", "CHILD mia oak lee") == "ERR taken"
   broker.organize(["CHILD mia oak lee,fox 2027-03-04"])
   expect broker.send("olga", "CAR oak 2027-03-04").contains(" riders=leo ")

@@ -408,6 +408,15 @@ test "the name of a child who left with an absence is kept for their family, thr
   })
 }
 
+test "a name that another family has is refused with advice" {
+  with_oak(() => {
+    for line in ["CHILD mia oak kim", "HOUSEHOLD lee bob"] {
+      expect send("olga", line)
+        == "ERR taken that name is kept for another family, so choose another name"
+    }
+  })
+}
+
 test "a start that can't save who has a token answers nobody, and the next one does it" {
   with_oak(() => {
     send_sigterm()

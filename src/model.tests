@@ -52,8 +52,8 @@ pub type Model {
   pub readonly tokens: List<Name> = people,
   pub readonly organizer: Name = "olga",
   pub readonly calls: Map<Car, Name> = Map(),  // The asker of each open call for cover.
+  pub readonly households: Map<Name, List<Name>> = Map(),
   pools: Set<Name> = Set(),
-  households: Map<Name, List<Name>> = Map(),
   turns: Map<Car, List<Name>> = Map(),  // Each ride's drivers, beginning with that week's.
   seats: Map<Name, Seat> = Map(),
   left: Map<Name, List<Name>> = Map(),  // The households that each child had on leaving.
@@ -291,13 +291,15 @@ fn Model.organize(edit self, change: RosterChange) {
     }
     :household(name, parents) => {
       check(parents.all(parent => @tokens.has(parent)), "person")
+      if @households.get(name) is some(had) { check(had.any(one => parents.has(one)), "taken") }
       @households[name] = parents
     }
     :child(name, seat) => {
       check(@pools.has(seat.pool), "pool")
       check(seat.households.all(household => @households.has(household)), "household")
-      if not @seats.has(name)
-          and @notes.any(note => note.child == name and note.car.day >= @today) {
+      if @seats.get(name) is some(had) {
+        check(had.households.any(household => seat.households.has(household)), "taken")
+      } else if @notes.any(note => note.child == name and note.car.day >= @today) {
         check(@left[name].any(household => seat.households.has(household)), "taken")
       }
 

@@ -17,7 +17,7 @@ pub table Rejection | message: Str {
   household         | "there's no such household"
   week              | "add a date in the first household's week"
   seats             | "that pool has no seat left"
-  taken             | "that name is kept for a child who has left, so choose another name"
+  taken             | "that name is kept for another family, so choose another name"
   order             | "the last date is before the first"
   span              | "a list may cover 31 days at most"
   text              | "a note is 1 to 1000 bytes, with no control characters"

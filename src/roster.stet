@@ -100,6 +100,10 @@ pub fn Roster.set_household(edit self, name: Name, parents: Parents) {
   claim @households.differs_only_at(old @households, name)
   claim identical(self, Roster { ..old self, households: @households })
 
+  if @households.get(name) is some(was) and not share_any(was.parents, parents) {
+    fail Rejection.taken
+  }
+
   if not @households.has(name) and @households.size() >= max_households { fail Rejection.full }
   @households.put(name, Household { parents })
 }
@@ -157,9 +161,9 @@ pub fn Roster.set_turn(edit self, pool: Name, first: Date, drivers: RotaNames?) 
 
 // Whether the seat is for the child who has this name, or who left with it.
 spec fn Roster.is_same_child(self, name: Name, seat: Child) -> Bool {
-  @children.row(name) is not none
-    or (@leavers.row(name) is some(leaver)
-      and any household in leaver.households { seat.households.names.has(household) })
+  former = @children.row(name)?.households.names else @leavers.row(name)?.households
+  households = former else return false
+  any household in households { seat.households.names.has(household) }
 }
 
 pub fn Roster.set_child(edit self, name: Name, child: Child, first_open: Date) {
@@ -167,9 +171,10 @@ pub fn Roster.set_child(edit self, name: Name, child: Child, first_open: Date) {
   claim @children.differs_only_at(old @children, name)
   claim identical(self, Roster { ..old self, children: @children, absences: @absences })
 
-  // No other child is given a name that's reserved.
+  // No other child is given a name that's in use or reserved.
   claim if succeeds and not (old self).is_same_child(name, child) {
-    if @leavers.row(name) is some(leaver) { leaver.last_noted < first_open }
+    (old @children).row(name) is none
+      and if @leavers.row(name) is some(leaver) { leaver.last_noted < first_open }
   }
 
   // A new child has no absences, and everyone else keeps theirs.
@@ -186,8 +191,14 @@ pub fn Roster.set_child(edit self, name: Name, child: Child, first_open: Date) {
     fail Rejection.household
   }
 
+  if @children.get(name) is some(was)
+      and not share_any(was.households.names, child.households.names) {
+    fail Rejection.taken
+  }
+
   leaver = @leavers.get(name)
-  is_new = not @children.has(name) and not (leaver is some(former) and former.is_back_in(child))
+  is_new = not @children.has(name)
+    and not (leaver is some(former) and share_any(former.households, child.households.names))
   if is_new and leaver is some(former) and former.last_noted >= first_open { fail Rejection.taken }
 
   is_joining = @pool_of(name) != child.pool
@@ -201,9 +212,7 @@ pub fn Roster.set_child(edit self, name: Name, child: Child, first_open: Date) {
   @children.put(name, child)
 }
 
-fn Leaver.is_back_in(self, seat: Child) -> Bool {
-  @households.any(household => seat.households.names.has(household))
-}
+fn share_any(names: [Name], others: [Name]) -> Bool { names.any(name => others.has(name)) }
 
 fn remove_absences(edit absences: store.Table<(Date, Name), Mark>, child: Name) {
   claim every key: (Date, Name) {

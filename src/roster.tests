@@ -112,7 +112,7 @@ test "a pool has eight seats" {
   var broker = oak_broker()
   for number in 3..=8 { broker.organize(["CHILD child-{number} oak lee"]) }
   expect broker.send("olga", "CHILD zoe oak lee") == "ERR seats"
-  expect broker.send("olga", "CHILD mia oak kim") == "OK"
+  expect broker.send("olga", "CHILD mia oak kim,lee 2027-03-04") == "OK"
 }
 
 test "twelve names may take turns" {

@@ -24,7 +24,7 @@ test "when the turns change, the new driver gets the notes and the former one is
 
 test "a parent who joins a household gets the standing notes, and one who leaves gets no more" {
   var broker = broker_with_note()
-  broker.organize(["HOUSEHOLD kim cat"])
+  broker.organize(["HOUSEHOLD kim bob,cat", "HOUSEHOLD kim cat"])
   expect broker.send("cat", "POST leo 2027-03-04 Gate") == "OK 2 driver=gran"
   expect broker.events("cat") == ["NOTE 1 mia ann Cello", "NOTE 2 leo cat Gate"]
   expect broker.events("bob").is_empty()

@@ -116,6 +116,6 @@ test "a household that joins a saved ride hears that its driver is gone" {
   var broker = oak_broker()
   expect broker.send("ann", "POST mia 2027-03-04 Cello") == "OK 1 driver=gran"
   broker.restart_without(["gran"])
-  broker.organize(["HOUSEHOLD kim cat"])
+  broker.organize(["HOUSEHOLD kim bob,cat", "HOUSEHOLD kim cat"])
   expect broker.news("cat").first() == "oak 2027-03-04 CHANGED no-driver=gone:gran"
 }

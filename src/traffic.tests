@@ -103,7 +103,7 @@ pub fn Cast.draw(self, known: Model, car: Car) -> (Name, Request) {
     21 => (@usually(none), :rides(car.day, car.day + sim.one_of([0, 7])))
     22 => (@usually(none), :uncovered(car.day, car.day + sim.one_of([0, 7])))
     23..=24 => (sim.one_of([parent, holder, @usually(none)]), :notes(car))
-    else => (@usually(known.organizer), :organize(@draw_change(car)))
+    else => (@usually(known.organizer), :organize(@draw_change(known, car)))
   }
 }
 
@@ -115,13 +115,20 @@ fn Cast.draw_answer(self, known: Model) -> (Name, Request) {
   (@usually(person), :answer(number, not one_in(4)))
 }
 
-fn Cast.draw_change(self, car: Car) -> RosterChange {
+fn Cast.draw_change(self, known: Model, car: Car) -> RosterChange {
   child = sim.one_of(@children)
   match Sim.below(12) {
     0..=2 => :holiday(car.day, car.day + sim.one_of([0, 0, 7]), one_in(3))
     3..=5 => :turn(car, some_of(@people, 3))
     6 => :turn(car, [])
-    7 => :household(sim.one_of(@households), some_of(@people, 2))
+    7 => {
+      name = sim.one_of(@households)
+      var parents = some_of(@people, 2)
+
+      // It usually keeps a parent, since it's refused otherwise.
+      if known.households.get(name) is some(had) and not one_in(4) { parents[0] = sim.one_of(had) }
+      :household(name, parents)
+    }
     8 => :leave(child)
     else =>
       :child(child, Seat { pool: car.pool, households: some_of(@households, 3), day: car.day })

@@ -203,7 +203,9 @@ def check():
     [swap] = gran.ok(f"SWAP oak {DATES[0]} pat")
     timed("a swap", lambda: Client("pat").ok(f"ACCEPT {swap}"))
     timed("the former driver's notes", lambda: gran.expect_list(DATES[0]))
-    timed("six newcomers", lambda: olga.ok(f"HOUSEHOLD home-0 {','.join(NEWCOMERS)}"))
+    # A household has to keep one of its parents at each step.
+    timed("five newcomers", lambda: olga.ok(f"HOUSEHOLD home-0 {','.join(PARENTS[:1] + NEWCOMERS[:5])}"))
+    olga.ok(f"HOUSEHOLD home-0 {','.join(NEWCOMERS)}")
     timed("a year's holiday", lambda: olga.ok(f"HOLIDAY {YEAR}"))
     timed("calling it off", lambda: olga.ok(f"SCHOOLDAY {YEAR}"))
 
