@@ -1,4 +1,5 @@
 // The notes that say whether a child is riding, and that they stay true.
+import sim
 import ./helpers { Broker, oak_broker }
 import ./names { Name }
 
@@ -80,4 +81,47 @@ test "a correction counts toward the organizer's quotas, and is never refused fo
   broker.organize(["CHILD mia oak lee"])
   expect broker.send("gran", "NOTES oak 2027-03-04").ends_with(" mia olga {present}")
   expect broker.send("olga", "POST leo 2027-03-04 more") == "ERR quota"
+}
+
+// This goes only by what the ride's driver is told.
+fn Broker.expect_true_notes(edit self, child: Str, date: Str) {
+  car = @send("olga", "RIDE {child} {date}")
+  ["OK", pool, _, duty, riders, _] = car.words().list()[..] else return
+  driver = Name.of(duty.strip_prefix("driver=") else return) else panic("not a name")
+  listed = @send(driver, "NOTES {pool} {date}")
+  for line in reverse listed.lines()[1..] {
+    words = line.words().list()
+    text = words[4..].join(" ")
+    if words[2] == child and (text == absent or text == present) {
+      expect (car, line, text == present) == (car, line, riders.contains(child))
+      return
+    }
+  }
+}
+
+test "whatever is sent, a driver's latest note on whether a child rides is true" {
+  simulate(() => {
+    var broker = two_pools()
+    (children, dates) = (["mia", "leo"], ["2027-03-04", "2027-03-11"])
+    for step in 1..=50 {
+      (child, date) = (sim.one_of(children), sim.one_of(dates))
+      (person, line): (Name, Text) = match Sim.below(12) {
+        0..=4 => ("ann", "{sim.one_of(["ABSENT", "PRESENT"])} {child} {date}")
+        5..=7 => ("olga", "CHILD {child} {sim.one_of(["oak", "elm"])} lee,kim {date}")
+        8 => ("olga", "LEAVE {child}")
+        9 => ("olga", "{sim.one_of(["HOLIDAY", "SCHOOLDAY", "SCHOOLDAY"])} {date}")
+        else => ("bob", "POST {child} {date} Cello")
+      }
+
+      _ = broker.send(person, line)
+      if step == 40 {
+        broker.first_open = helpers.date("2027-03-05")
+        broker.sweep()
+      }
+
+      for name in children {
+        for day in dates { broker.expect_true_notes(name, day) }
+      }
+    }
+  })
 }
