@@ -22,6 +22,7 @@
 14. The driver's list has each of the ride's standing notes once, word for word.
 15. Reading notes changes nothing. It saves no ride, sends no mail, and doesn't alter what LISTEN sends.
 16. No single request passes a seated child, or a household, to a wholly different family.
+17. No request makes an open ride's latest absence note untrue of a child in its pool.
 
 ## Other rules
 - NOTES gives the whole list or none of it. Someone who may see a ride but isn't in its audience gets the
@@ -50,8 +51,10 @@
 - Weeks run from Monday to Sunday, and go on alternating through holidays.
 - A TURN replaces any later ones for its pool and weekday. The first TURN creates its pool.
 - A child is in one pool, on all of its days. If they move, their notes stay with the old pool's
-  rides, and are reported back to their senders. Their absences go with them, and the new driver
-  gets a note of one when ABSENT is sent again.
+  rides, and are reported back to their senders. Their absences go with them. If the new ride has no
+  absence note about them, its driver gets one when ABSENT is sent again.
+- A CHILD corrects absence notes only if the child wasn't in that pool already. A correction goes to the ride's
+  audience with the child seated, so one that says they won't be riding misses their own household.
 - A child who is seated under a name that isn't reserved has no absences, though any notes about an
   earlier child of that name stay on their rides. Names that left before the broker began to reserve
   them aren't reserved.
@@ -107,6 +110,6 @@
 - Other requests may be about a date up to 366 days ahead. A line may have 2,048 bytes. A note may
   have 1,000. Each person may have 50 notes on a ride, and 500 notes and 500 offers on all the
   rides that are stored. The notes that ABSENT and PRESENT leave count too, and a volunteer's offer
-  counts as the volunteer's.
+  counts as the volunteer's. The corrections that CHILD leaves can take the organizer over her quotas.
 - There may be 200 pools of 8 children and 1,000 TURNs each, and 5,000 households of 6 parents. Up to
   12 drivers or households may take turns.

@@ -97,6 +97,7 @@ pub fn run(edit state: State, caller: Caller, command: Command) -> Text {
     :organize(change) => {
       if not caller.is_organizer() { fail Rejection.organizer }
       state.edit_roster(
+        caller.name,
         caller.first_open,
         (roster, notes) => organize(edit roster, notes, caller, change),
       )

@@ -60,7 +60,8 @@ pub type Model {
   holidays: Set<Int> = Set(),
   away: Set<(Int, Name)> = Set(),
   absent: Set<(Int, Name)> = Set(),
-  announced: Set<(Car, Name)> = Set(),  // The absences that each ride has been told of.
+  // Whether each ride last heard that a child is absent.
+  announced: Map<(Car, Name), Bool> = Map(),
   swapped: Map<Car, Name> = Map(),
   volunteered: Set<Int> = Set(),  // The numbers of the offers that volunteers made.
   in_use: Set<Car> = Set(),       // A change to the roster sends mail only about these rides.
@@ -214,14 +215,13 @@ fn Model.carry_out(edit self, person: Name, request: Request) -> Text {
     :absent(child, day, is_absent) => {
       car = @car_of(person, child, day)
       check(person == @organizer or @parents(child).has(person), "parent")
-      if is_absent and not (@absent.has((day, child)) and @announced.has((car, child))) {
-        _ = @post(car, person, child, "(won't be riding)")
+      was_announced = @announced.get((car, child)) == true
+      if is_absent and not (@absent.has((day, child)) and was_announced) {
+        @announce(car, person, child, true)
         @absent.add((day, child))
-        @announced.add((car, child))
-      } else if not is_absent and (@absent.has((day, child)) or @announced.has((car, child))) {
+      } else if not is_absent and (@absent.has((day, child)) or was_announced) {
         @absent.swap_remove((day, child))
-        @announced.swap_remove((car, child))
-        _ = @post(car, person, child, "(is riding after all)")
+        @announce(car, person, child, false)
       }
 
       return "OK {@duty(car)}"
@@ -268,6 +268,16 @@ fn Model.post(edit self, car: Car, sender: Name, child: Name, text: Str) -> Int 
   note.number
 }
 
+fn Model.announce(edit self, car: Car, sender: Name, child: Name, is_absent: Bool) {
+  _ = @post(
+    car,
+    sender,
+    child,
+    if is_absent { "(won't be riding)" } else { "(is riding after all)" },
+  )
+  @announced[(car, child)] = is_absent
+}
+
 fn Model.organize(edit self, change: RosterChange) {
   match change {
     :holiday(first, last, is_holiday) => {
@@ -304,6 +314,12 @@ fn Model.organize(edit self, change: RosterChange) {
       }
 
       @seats[name] = seat
+      for day in days.filter(day => day >= @today) {
+        (car, is_absent) = (Car { pool: seat.pool, day }, @absent.has((day, name)))
+        if @announced.get((car, name)) == (not is_absent) {
+          @announce(car, @organizer, name, is_absent)
+        }
+      }
     }
     :leave(name) => {
       seat = @seats.swap_remove(name) else fail Refused { word: "child" }

@@ -79,26 +79,26 @@ pub fn Notes.last_date_about(self, child: Name) -> Date? {
   ride.date
 }
 
-// Whether the ride's latest note on whether the child rides says that they don't.
-pub fn Notes.says_absent(self, ride: RideId, child: Name) -> Bool {
-  for row in @rows.all().under(ride).reversed() {
+// Whether the ride's latest note on whether the child rides says that they don't, if it has one.
+pub fn Notes.says_absent(self, ride: RideId, child: Name) -> Bool? {
+  for row in @rows.all_with_key(it => it.child, child).under(ride).reversed() {
     note = row.value()
-    if note.child == child and (note.text == absent_text or note.text == present_text) {
-      return note.text == absent_text
-    }
+    if note.text == absent_text or note.text == present_text { return note.text == absent_text }
   }
 
-  false
+  none
+}
+
+pub fn Notes.check_quota(self, ride: RideId, sender: Name) {
+  on_this_ride = @rows.all_with_key(it => it.sender, sender).under(ride).count()
+  if on_this_ride >= max_per_ride or @rows.count_by(it => it.sender, sender) >= max_standing {
+    fail Rejection.quota
+  }
 }
 
 pub fn Notes.add(edit self, ride: RideId, note: Note) {
-  claim if succeeds { @at(ride, (old self).count(ride) + 1) == note }
+  claim @at(ride, (old self).count(ride) + 1) == note
   claim every id: RideId { @has_kept(old self, id) }
-
-  on_this_ride = @rows.all_with_key(it => it.sender, note.sender).under(ride).count()
-  if on_this_ride >= max_per_ride or @rows.count_by(it => it.sender, note.sender) >= max_standing {
-    fail Rejection.quota
-  }
 
   @rows.insert((ride, @count(ride) + 1), note)
 }

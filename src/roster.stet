@@ -290,6 +290,17 @@ pub fn Roster.leavers_since(self, before: Roster) -> List<Name> {
   before.children.all().keys().filter(child => @pool_of(child) != before.pool_of(child))
 }
 
+// Returns each child who is in a pool that they weren't in, and that pool.
+pub fn Roster.joiners_since(self, before: Roster) -> List<(Name, Name)> {
+  var joiners = List<(Name, Name)>()
+  _ = @children.all_changes(before.children, (name, was, now) => {
+    if now is some(child) and was?.pool != child.pool { joiners.push((name, child.pool)) }
+    true
+  })
+
+  joiners
+}
+
 // Returns the open rides that a change of turns or holidays may have given to someone who is away.
 pub fn Roster.uncovered_since(self, before: Roster, first_open: Date) -> List<RideId> {
   var with_new_turns = Set<Name>()

@@ -147,7 +147,8 @@ test "a full roster refuses another household, pool or turn, but still lets one 
 test "a name that left before names were reserved is free, and its absences don't come with it" {
   var broker = oak_broker()
   expect broker.send("ann", "ABSENT mia 2027-03-04") == "OK driver=gran"
-  broker.state.edit_roster(broker.first_open, (roster, _) => roster.children.remove("mia"))
+  broker.state.edit_roster("olga", broker.first_open, (roster, _) => roster.children.remove("mia"))
   broker.organize(["HOUSEHOLD fox pat", "CHILD mia oak fox"])
   expect broker.send("pat", "CAR oak 2027-03-04").ends_with(" riders=leo,mia audience=bob,gran,pat")
+  expect broker.news("gran").last() == "oak 2027-03-04 NOTE 2 mia olga (is riding after all)"
 }

@@ -99,14 +99,23 @@ pub fn State.post(edit self, id: RideId, note: Note) -> Int {
   claim every other: RideId { @has_same_ride(old self, other) }
   claim identical(self, State { ..old self, rides: @rides, notes: @notes, inboxes: @inboxes })
 
-  var ride = @ride(id)
-  if @notes.get(id, ride.senders.size) != note {
-    @notes.add(id, note)
-    @inboxes.deliver(id, ride.post(note.sender))
-    @rides.put(id, ride)
+  if @notes.get(id, @notes.count(id)) != note {
+    @notes.check_quota(id, note.sender)
+    @add_note(id, note)
   }
 
-  ride.senders.size
+  @notes.count(id)
+}
+
+fn State.add_note(edit self, id: RideId, note: Note) {
+  claim @has_kept_all_notes(old self)
+  claim every other: RideId { @has_same_ride(old self, other) }
+  claim identical(self, State { ..old self, rides: @rides, notes: @notes, inboxes: @inboxes })
+
+  var ride = @ride(id)
+  @notes.add(id, note)
+  @inboxes.deliver(id, ride.post(note.sender))
+  @rides.put(id, ride)
 }
 
 // ## The roster
@@ -114,6 +123,7 @@ pub fn State.post(edit self, id: RideId, note: Note) -> Int {
 // Every ride is worked out again afterward, so no edit can leave one with the wrong audience.
 pub fn State.edit_roster<E>(
   edit self,
+  organizer: Name,
   first_open: Date,
   make_edit: fn(edit Roster, Notes) fails E,
 ) {
@@ -121,6 +131,7 @@ pub fn State.edit_roster<E>(
   make_edit(edit @roster, @notes)
   @add_uncovered_rides(before, first_open)
   @settle_all(before)
+  @correct_absence_notes(before, organizer, first_open)
 }
 
 // Takes in who has a token now, and who the organizer is. Each ride stays its holder's, in case
@@ -168,6 +179,24 @@ fn State.settle_all(edit self, before: Roster) {
     @settle(id, @ride(id))
     @call_newcomers(before, id)
     @return_notes_about(leavers.filter(child => before.pool_of(child) == id.pool), id)
+  }
+}
+
+// An absence follows its child and a note doesn't, so a pool that a child comes back to may have
+// notes that are untrue by now. No quota holds up the true ones.
+fn State.correct_absence_notes(edit self, before: Roster, sender: Name, first_open: Date) {
+  claim @has_kept_all_notes(old self)
+  claim every id: RideId { @has_same_ride(old self, id) }
+  claim identical(self, State { ..old self, rides: @rides, notes: @notes, inboxes: @inboxes })
+
+  for (child, pool) in @roster.joiners_since(before) {
+    for id in @rides.all().keys().filter(ride => ride.pool == pool and ride.date >= first_open) {
+      is_absent = @roster.is_absent(child, id.date)
+      if @notes.says_absent(id, child) is some(said) and said != is_absent {
+        text = if is_absent { absent_text } else { present_text }
+        @add_note(id, Note { sender, child, text })
+      }
+    }
   }
 }
 
@@ -254,9 +283,8 @@ pub fn State.set_absent(edit self, id: RideId, sender: Name, child: Name, is_abs
   claim if succeeds and (old self).is_settled() { @is_settled() }
 
   // The two can differ, since an absence follows its child to another pool and its note doesn't.
-  if @roster.is_absent(child, id.date) == is_absent and @notes.says_absent(id, child) == is_absent {
-    return
-  }
+  says_absent = @notes.says_absent(id, child) else false
+  if @roster.is_absent(child, id.date) == is_absent and says_absent == is_absent { return }
 
   if is_absent { _ = @post(id, Note { sender, child, text: absent_text }) }
 

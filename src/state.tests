@@ -134,8 +134,9 @@ test "after ABSENT or PRESENT, the last that the driver has heard of the child i
     expect broker.send(person, line).starts_with("OK")
 
     for news in broker.news(driver) {
-      if news.ends_with("mia ann (won't be riding)") { heard_absent.add(driver) }
-      if news.ends_with("mia ann (is riding after all)") { heard_absent.swap_remove(driver) }
+      if not news.contains(" mia ") { continue }
+      if news.ends_with(" (won't be riding)") { heard_absent.add(driver) }
+      if news.ends_with(" (is riding after all)") { heard_absent.swap_remove(driver) }
     }
 
     if errand is :absent | :present { expect heard_absent.has(driver) == (errand is :absent) }
