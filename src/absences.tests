@@ -83,6 +83,15 @@ test "a correction counts toward the organizer's quotas, and is never refused fo
   expect broker.send("olga", "POST leo 2027-03-04 more") == "ERR quota"
 }
 
+test "nobody can post the words of an absence note, though a longer note may have them" {
+  var broker = oak_broker()
+  person: Name = each("bob", "ann", "olga", "pat")
+  text = "{each(absent, present)}{each("", "  ")}"
+  expect broker.send(person, "POST mia 2027-03-04 {text}") == "ERR reserved"
+  for name in broker.school.people.keys() { expect broker.news(name).is_empty() }
+  expect broker.send("ann", "POST mia 2027-03-04 Her cello {text}") == "OK 1 driver=gran"
+}
+
 // This goes only by what the ride's driver is told.
 fn Broker.expect_true_notes(edit self, child: Str, date: Str) {
   car = @send("olga", "RIDE {child} {date}")

@@ -102,6 +102,14 @@ test "a note in the wrong encoding is refused, and the connection stays open" {
   })
 }
 
+test "the words of an absence note are refused with advice, and the connection stays open" {
+  with_oak(() => {
+    expect send("ann", "POST mia 2027-03-04 (is riding after all)")
+      == "ERR reserved use ABSENT or PRESENT to say whether a child is riding"
+    expect send("ann", "POST mia 2027-03-04 Her cello (won't be riding)") == "OK 1 driver=gran"
+  })
+}
+
 test "a change that can't be saved is reported, and works once there's room" {
   with_server(() => {
     sign_in("olga")
