@@ -108,6 +108,8 @@ fn Broker.expect_true_notes(edit self, child: Str, date: Str) {
   }
 }
 
+fn padding() -> Str { sim.one_of(["", "", " ", "\t", "\r"]) }
+
 test "whatever is sent, a driver's latest note on whether a child rides is true" {
   simulate(() => {
     var broker = two_pools()
@@ -119,7 +121,10 @@ test "whatever is sent, a driver's latest note on whether a child rides is true"
         5..=7 => ("olga", "CHILD {child} {sim.one_of(["oak", "elm"])} lee,kim {date}")
         8 => ("olga", "LEAVE {child}")
         9 => ("olga", "{sim.one_of(["HOLIDAY", "SCHOOLDAY", "SCHOOLDAY"])} {date}")
-        else => ("bob", "POST {child} {date} Cello")
+        else => {
+          text = "{padding()}{sim.one_of(["Cello", absent, present])}{padding()}"
+          (sim.one_of<Name>(["ann", "bob", "olga"]), "POST {child} {date} {text}")
+        }
       }
 
       _ = broker.send(person, line)
