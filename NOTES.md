@@ -89,6 +89,8 @@
 - A POST that repeats its ride's latest note, from the same sender and about the same child, is taken
   for a retry, and gets that note's number. A POST has no id of the client's, so a retry that follows
   another note is posted again. A doubled note is better than a lost one.
+- `ERR reserved` goes by the line alone, so a stranger gets it too, whether or not there's such a child. A note
+  that an older build saved with those words counts as an absence note, whoever sent it.
 - A note may have the invisible marks U+200E, U+200F and U+061C, which are delivered unchanged. It may
   not have a control character, a line or paragraph separator, or anything else that changes the
   direction of text.

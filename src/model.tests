@@ -209,6 +209,7 @@ fn Model.list_notes(self, person: Name, car: Car) -> Text {
 fn Model.carry_out(edit self, person: Name, request: Request) -> Text {
   match request {
     :post(child, day, text) => {
+      check(text != "(won't be riding)" and text != "(is riding after all)", "reserved")
       car = @car_of(person, child, day)
       return "OK {@post(car, person, child, text)} {@duty(car)}"
     }

@@ -15,6 +15,11 @@ pub data Note { sender: Name, child: Name, text: NoteText }
 pub const absent_text: NoteText = "(won't be riding)"
 pub const present_text: NoteText = "(is riding after all)"
 
+fn is_absence_text(text: Str) -> Bool { text == absent_text or text == present_text }
+
+// What a POST may say. A stored note is any NoteText, since older builds took those words too.
+pub type PostText = NoteText where not is_absence_text(it)
+
 type NoteKey = (RideId, Int)
 
 data NoteIndexes { sender: store.Index<Name>, child: store.Index<Name> }
@@ -83,7 +88,7 @@ pub fn Notes.last_date_about(self, child: Name) -> Date? {
 pub fn Notes.says_absent(self, ride: RideId, child: Name) -> Bool? {
   for row in @rows.all_with_key(it => it.child, child).under(ride).reversed() {
     note = row.value()
-    if note.text == absent_text or note.text == present_text { return note.text == absent_text }
+    if is_absence_text(note.text) { return note.text == absent_text }
   }
 
   none

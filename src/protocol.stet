@@ -3,6 +3,7 @@ import time { Date }
 import ./calendar { Span }
 import ./listing { Listing }
 import ./names { Name, NoteText }
+import ./notes { PostText }
 import ./plan { RideId }
 import ./rejection { Rejection }
 import ./roster { Child, Parents }
@@ -14,7 +15,7 @@ pub type Query = ride(child: Name, date: Date) | car(RideId) | notes(RideId) | l
 
 // A request that changes something.
 pub type Command =
-  | post(child: Name, date: Date, text: NoteText)
+  | post(child: Name, date: Date, text: PostText)
   | set_absent(child: Name, date: Date, is_absent: Bool)
   | offer(ride: RideId, to: Name, in_return: Date?)
   | accept(number: Int)
@@ -53,7 +54,8 @@ pub fn parse(line: [u8]) -> Request {
     ["UNCOVERED", ..] => :query(:list(:uncovered, parse_span(words[1..])))
     ["POST", child, date, _, ..] => {
       note = NoteText.of(after_words(text, 3)) else fail Rejection.text
-      :command(:post(parse_name(child), parse_date(date), note))
+      posted = PostText.of(note) else fail Rejection.reserved
+      :command(:post(parse_name(child), parse_date(date), posted))
     }
     ["ABSENT", child, date] => :command(:set_absent(parse_name(child), parse_date(date), true))
     ["PRESENT", child, date] => :command(:set_absent(parse_name(child), parse_date(date), false))

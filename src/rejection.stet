@@ -21,6 +21,7 @@ pub table Rejection | message: Str {
   order             | "the last date is before the first"
   span              | "a list may cover 31 days at most"
   text              | "a note is 1 to 1000 bytes, with no control characters"
+  reserved          | "use ABSENT or PRESENT to say whether a child is riding"
   quota             | "you have too many on rides that aren't over"
   number            | "that isn't a whole number"
   ahead             | "you haven't been sent that much mail"

@@ -69,6 +69,14 @@ fn some_of(names: [Name], most: Int) -> List<Name> {
   List.filled_by(1 + Sim.below(most), _ => sim.one_of(names))
 }
 
+fn draw_text() -> Text {
+  if one_in(10) {
+    return sim.one_of<Text>(["(won't be riding)", "(is riding after all)"])
+  }
+
+  sim.one_of<Text>(["Cello", "Gate", "Coat"])
+}
+
 // The people who have tokens at a start. The organizer always has one.
 pub fn draw_tokens(organizer: Name = "olga") -> List<Name> {
   model.people.filter(person => person == organizer or not one_in(4))
@@ -88,7 +96,7 @@ pub fn Cast.draw(self, known: Model, car: Car) -> (Name, Request) {
   parent = @usually(known.parents(child).first())
   holder = @usually(if known.is_driver_gone(car) { known.organizer } else { known.holder(car) })
   match Sim.below(30) {
-    0..=3 => (parent, :post(child, car.day, sim.one_of<Text>(["Cello", "Gate", "Coat"])))
+    0..=3 => (parent, :post(child, car.day, draw_text()))
     4..=5 => (parent, :absent(child, car.day, one_in(2)))
     6 => (@usually(none), if one_in(2) { :ride(child, car.day) } else { :car(car) })
     7..=8 => (holder, :offer(car, @usually(none), none))
