@@ -2,7 +2,7 @@
 import tasks
 import server/scenarios {
   checkpoint, close, count_files_containing, day, move_clock, power_loss, send_sigterm,
-  set_disk_fault, start, wait, write_bytes,
+  set_disk_fault, start, stored_rows, wait, write_bytes,
 }
 import ./helpers
 
@@ -437,6 +437,38 @@ test "a start that can't save who has a token answers nobody, and the next one d
     start([])
     reconnect("ann")
     expect send("ann", "CAR oak 2027-03-04").contains(" no-driver=gone:gran ")
+  })
+}
+
+// Starts the server with this TOKENS, and returns its log if it exits as for a bad setting.
+fn refusal_of(setting: Str) -> Text? {
+  send_sigterm()
+  since = checkpoint()
+  start(["TOKENS={setting}"])
+  if since.exit_codes().is_empty() { return none }
+  expect since.exit_codes() == [2]
+  since.log_lines().join("\n")
+}
+
+fn with_grans_token(token: Str) -> Text { "olga:{token_of("olga")},gran:{token}" }
+
+test "a start with a token that has a space or is over 2,000 bytes names its owner, and saves nothing" {
+  with_oak(() => {
+    expect send("ann", "POST mia 2027-03-04 Cello") == "OK 1 driver=gran"
+    rows = stored_rows()
+    for token in ["purple cello garden gate", "purple".pad_end(2_001, 'x')] {
+      log = refusal_of(with_grans_token(token)) else panic("it started")
+      expect log.contains("gran") and not log.contains("purple")
+    }
+
+    restart_without([])
+    expect stored_rows() == rows
+
+    longest = "purple".pad_end(2_000, 'x')
+    expect refusal_of(with_grans_token(longest)) is none
+    close("gran")
+    expect send("gran", "LOGIN {longest}") == "OK gran"
+    expect send("gran", "LISTEN 0") == "OK\nMAIL 1 oak 2027-03-04 NOTE 1 mia ann Cello"
   })
 }
 
