@@ -18,6 +18,7 @@ import ./names { Name }
 import ./state { database }
 import ./sweeper
 import ./talk
+import ./tokens_setting
 
 data Options is cli.Cli {
   listen: net.Address,       // where clients connect
@@ -73,7 +74,7 @@ fn serve(address: net.Address, school: School, tokens: config.Tokens) {
 fn main() {
   system.private_file_modes()  // so that this machine's other users can't read what it saves
   options = cli.read<Options>("carpool")
-  tokens = config.tokens_from_env("TOKENS")
+  tokens = tokens_setting.read()
   school = read_school(options, tokens)
   folder: Path = options.data?.path() else "data"
   with saved_state.Store = database.open_in(folder) {

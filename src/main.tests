@@ -2,8 +2,8 @@
 import json
 import tasks
 import server/scenarios {
-  checkpoint, close, count_files_containing, day, move_clock, power_loss, send_sigterm,
-  set_disk_fault, start, stored_rows, wait, write_bytes,
+  checkpoint, close, count_files_containing, day, move_clock, power_loss, program_is_running,
+  send_sigterm, set_disk_fault, start, stored_rows, wait, write_bytes,
 }
 import ./helpers
 
@@ -443,7 +443,7 @@ test "a start that can't save who has a token answers nobody, and the next one d
 
 // Starts the server with this TOKENS, and returns its log if it exits as for a bad setting.
 fn refusal_of(setting: Str) -> Text? {
-  send_sigterm()
+  if program_is_running() { send_sigterm() }
   since = checkpoint()
   start(["TOKENS={setting}"])
   if since.exit_codes().is_empty() { return none }
