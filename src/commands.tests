@@ -36,19 +36,20 @@ fn compare_everything(edit broker: Broker, edit plain: Model) {
       car = model.Car { pool, day }
       send_to_both(edit broker, edit plain, plain.organizer, :car(car))
       reply = broker.send(plain.organizer, "CAR {car.words()}")
-      expect_warned_if_driver_is_away(reply, inboxes)
+      expect_audience_knows_duty(reply, inboxes)
       expect_driver_lists_their_mail(edit broker, reply, inboxes)
     }
   }
 }
 
 // This goes by the broker's own reply to CAR, so it can't share a mistake with the model.
-fn expect_warned_if_driver_is_away(reply: Str, inboxes: Map<Name, List<Text>>) {
+fn expect_audience_knows_duty(reply: Str, inboxes: Map<Name, List<Text>>) {
   ["OK", pool, date, duty, _, audience] = reply.words().list()[..] else return
-  if not duty.starts_with("no-driver=away:") { return }
   for person, inbox in inboxes {
-    if audience.trim_prefix("audience=").split(',').has(person) {
-      expect (person, reply, inbox.has("{pool} {date} CHANGED {duty}")) == (person, reply, true)
+    if not audience.trim_prefix("audience=").split(',').has(person) { continue }
+    heard = inbox.filter_map(line => line.strip_prefix("{pool} {date} CHANGED "))
+    if duty.starts_with("no-driver=away:") or not heard.is_empty() {
+      expect (person, reply, heard) == (person, reply, [duty])
     }
   }
 }

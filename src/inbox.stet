@@ -2,7 +2,7 @@
 // client that remembers its last one misses nothing and gets nothing twice.
 import server/store
 import ./names { Name }
-import ./plan { RideId }
+import ./plan { Duty, RideId }
 import ./ride { Event, Notice }
 
 const removals_per_change = 2_000
@@ -168,6 +168,12 @@ pub fn Inboxes.has_copy(self, person: Name, ride: RideId, number: Int) -> Bool {
   claim result == @was_sent_note(person, ride, number)
 
   @mail.find(it => it.topic, topic_of(person, Mail { ride, event: :note(number) })) is not none
+}
+
+// Returns the duty that the person's latest CHANGED about the ride names, if they've had one.
+pub fn Inboxes.last_heard(self, person: Name, ride: RideId) -> Duty? {
+  (_, mail) = try @mail.find(it => it.topic, (person, ride, "changed", 0))
+  if mail.event is :changed(duty) { duty } else { panic("only a CHANGED has that topic") }
 }
 
 // Whether the person has been sent this mail since `before`, and still has it.

@@ -343,6 +343,27 @@ test "a change that announces a driver who can't sign in is refused" {
   expect broken_rule(before, after) == "new mail names no driver who can't sign in"
 }
 
+const needs_true_news: Text = "an audience's latest CHANGED is true"
+
+test "a change that announces a duty that the ride doesn't have is refused" {
+  before = broker_with_note().state
+  var after = copy before
+  after.inboxes.deliver(thursday, [Notice { to: "ann", event: :changed(:driving("pat")) }])
+  expect broken_rule(before, after) == needs_true_news
+}
+
+test "a change that leaves old news with a ride's audience, or with a newcomer, is refused" {
+  var broker = broker_with_note()
+  broker.organize(["TURN oak 2027-03-04 pat"])
+  if each(false, true) { broker.organize(["LEAVE leo", "TURN oak 2027-03-04 gran"]) }
+
+  var after = copy broker.state, ride = after.ride(thursday)
+  notices = ride.follow(plan.Plan { duty: :driving("gran"), parents: Set.of<Name>(["ann", "bob"]) })
+  after.inboxes.deliver(thursday, notices.filter(notice => notice.event is not :changed(_)))
+  after.rides.put(thursday, ride)
+  expect broken_rule(broker.state, after) == needs_true_news
+}
+
 const needs_telling: Text = "a former driver is released, and a note with no driver is returned"
 
 test "a change that takes a ride's driver is refused if its release or a returned note is missing" {

@@ -51,6 +51,8 @@ pub State is saved_state.Stored {
 
     tx.guard_rule("a former driver is released, and a note with no driver is returned", all_told)
 
+    tx.guard_rule("an audience's latest CHANGED is true", leaves_news_true(before, after))
+
     // This one is proved for every change, and never runs.
     if not tx.skips_proof {
       proved require if before.is_settled() { after.is_settled() }
@@ -120,14 +122,32 @@ fn is_for(
   }
 }
 
-// These two don't copy the ride, since a change may send a great deal of mail.
+// News can become untrue only as it's sent, as its ride's duty changes or as its reader joins. What
+// an older build left untrue is put right by a start.
+fn leaves_news_true(before: State, after: State) -> Bool {
+  all_new_true = after.inboxes.all_added(before.inboxes, (_, mail) => {
+    mail.event is not :changed(_) or mail.event == :changed(after.duty_of(mail.ride))
+  })
+
+  all_new_true and after.rides.all_changes(before.rides, (id, was, changed) => {
+    ride = changed else return true
+    ride.audience.all(person => {
+      (was is some(former) and former.duty == ride.duty and former.audience.has(person))
+        or (after.inboxes.last_heard(person, id) else ride.duty) == ride.duty
+    })
+  })
+}
+
+// These don't copy the ride, since a change may send a great deal of mail.
 fn State.is_in_audience(self, person: Name, id: RideId) -> Bool {
   @rides.read(id, ride => ride.audience.has(person)) else @ride(id).audience.has(person)
 }
 
-fn State.is_driving(self, person: Name, id: RideId) -> Bool {
-  (@rides.read(id, ride => copy ride.duty) else @ride(id).duty) == :driving(person)
+fn State.duty_of(self, id: RideId) -> Duty {
+  @rides.read(id, ride => copy ride.duty) else @ride(id).duty
 }
+
+fn State.is_driving(self, person: Name, id: RideId) -> Bool { @duty_of(id) == :driving(person) }
 
 fn was_released(before: State, after: State, id: RideId, former: Name?, duty: Duty) -> Bool {
   driver = former else return true
