@@ -23,6 +23,7 @@
 15. Reading notes changes nothing. It saves no ride, sends no mail, and doesn't alter what LISTEN sends.
 16. No single request passes a seated child, or a household, to a wholly different family.
 17. No request makes an open ride's latest absence note untrue of a child in its pool.
+18. While I'm in a ride's audience, my latest CHANGED about it is true.
 
 ## Other rules
 - NOTES gives the whole list or none of it. Someone who may see a ride but isn't in its audience gets the

@@ -492,9 +492,11 @@ fn Model.follow(edit self, before: Model, car: Car) {
     for person in Set.of(before.audience(car) + @audience(car)) {
       @tell(person, car, "CHANGED {@duty(car)}")
     }
-  } else if @is_driver_missing(car) {
+  } else {
     for person in Set.of(@audience(car)).difference(Set.of(before.audience(car))) {
-      @tell(person, car, "CHANGED {@duty(car)}")
+      is_misinformed =
+        @kept.get((person, car, "CHANGED")) is some(line) and not line.ends_with(" {@duty(car)}")
+      if is_misinformed or @is_driver_missing(car) { @tell(person, car, "CHANGED {@duty(car)}") }
     }
   }
 

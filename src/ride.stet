@@ -150,8 +150,9 @@ pub fn Ride.take_over(
   @close_call(:taken(volunteer), viewers)
 }
 
-// Brings the ride into line with a plan, which may be the one that it has already.
-pub fn Ride.follow(edit self, plan: Plan) -> List<Notice> {
+// Brings the ride into line with a plan, which may be the one that it has already. `misinformed` is
+// those who are joining its audience, and whose latest CHANGED names another duty than the plan's.
+pub fn Ride.follow(edit self, plan: Plan, misinformed: Set<Name>) -> List<Notice> {
   claim @duty == plan.duty and @senders == old @senders and @substitute == old @substitute
   claim @asker == old @asker
   claim every person: Name {
@@ -182,8 +183,15 @@ pub fn Ride.follow(edit self, plan: Plan) -> List<Notice> {
     }
   }
 
+  // Nor is anyone who joins left with old news.
+  claim every person in misinformed {
+    if @audience.has(person) and not (old @audience).has(person) {
+      result.has(Notice { to: person, event: :changed(@duty) })
+    }
+  }
+
   audience = plan.audience()
-  var notices = @announce(plan.duty, audience)
+  var notices = @announce(plan.duty, audience, misinformed)
   if @duty.driver() is some(former) and plan.duty.driver() != former {
     notices.push(Notice { to: former, event: :released })
     if plan.duty.driver() is none { notices.append(return_notes(@senders, plan.duty)) }
@@ -194,11 +202,13 @@ pub fn Ride.follow(edit self, plan: Plan) -> List<Notice> {
   notices + catch_up(edit @copied, @audience, @senders.size)
 }
 
-// Everyone hears of a new duty, and a newcomer also hears of one that needs cover.
-fn Ride.announce(self, duty: Duty, audience: Set<Name>) -> List<Notice> {
+// Everyone hears of a new duty. A newcomer also hears of one that needs cover, or that isn't the
+// last that they heard of.
+fn Ride.announce(self, duty: Duty, audience: Set<Name>, misinformed: Set<Name>) -> List<Notice> {
   claim every notice in result { notice.event == :changed(duty) }
   claim every person in audience {
-    if duty != @duty or (duty.needs_cover() and not @audience.has(person)) {
+    if duty != @duty
+        or (not @audience.has(person) and (duty.needs_cover() or misinformed.has(person))) {
       result.has(Notice { to: person, event: :changed(duty) })
     }
   }
@@ -208,7 +218,7 @@ fn Ride.announce(self, duty: Duty, audience: Set<Name>) -> List<Notice> {
   } else if duty.needs_cover() {
     (copy audience).difference(@audience)
   } else {
-    return []
+    copy misinformed
   }
 
   told.map(to => Notice { to, event: :changed(duty) })

@@ -363,7 +363,12 @@ fn State.settle(edit self, id: RideId, take ride: Ride) {
   claim identical(self, State { ..old self, rides: @rides, swaps: @swaps, inboxes: @inboxes })
 
   former = copy ride.duty
-  @inboxes.deliver(id, ride.follow(@roster.plan(id, ride.substitute)))
+  plan = @roster.plan(id, ride.substitute)
+  misinformed = plan.parents.filter(person => {
+    not ride.audience.has(person) and (@inboxes.last_heard(person, id) else plan.duty) != plan.duty
+  })
+
+  @inboxes.deliver(id, ride.follow(plan, misinformed))
   if ride.duty != former { @lapse_offers(id, former, ride.duty) }
 
   has_new_holder = ride.duty.holder() != former.holder()

@@ -257,7 +257,7 @@ fn broken_rule(before: State, after: State) -> Text? {
 test "a change that leaves someone in the audience without a note is refused" {
   before = broker_with_note().state
   var after = copy before, ride = before.ride(thursday)
-  _ = ride.follow(plan.Plan { duty: :driving("pat") })
+  _ = ride.follow(plan.Plan { duty: :driving("pat") }, Set())
   after.rides.put(thursday, ride)
   expect broken_rule(before, after) == "everyone in a ride's audience has all of its notes"
 }
@@ -358,7 +358,8 @@ test "a change that leaves old news with a ride's audience, or with a newcomer, 
   if each(false, true) { broker.organize(["LEAVE leo", "TURN oak 2027-03-04 gran"]) }
 
   var after = copy broker.state, ride = after.ride(thursday)
-  notices = ride.follow(plan.Plan { duty: :driving("gran"), parents: Set.of<Name>(["ann", "bob"]) })
+  notices =
+    ride.follow(plan.Plan { duty: :driving("gran"), parents: Set.of<Name>(["ann", "bob"]) }, Set())
   after.inboxes.deliver(thursday, notices.filter(notice => notice.event is not :changed(_)))
   after.rides.put(thursday, ride)
   expect broken_rule(broker.state, after) == needs_true_news
@@ -374,7 +375,7 @@ test "a change that takes a ride's driver is refused if its release or a returne
   var after = copy broker.state, ride = after.ride(thursday)
   after.roster.set_away("gran", thursday.date, true)
   lost: Event = each(:released, :returned(1, :away("gran")))
-  notices = ride.follow(after.roster.plan(thursday, none))
+  notices = ride.follow(after.roster.plan(thursday, none), Set())
   after.inboxes.deliver(thursday, notices.filter(notice => notice.event != lost))
   after.rides.put(thursday, ride)
   expect broken_rule(broker.state, after) == needs_telling
