@@ -37,6 +37,9 @@
   one TURN would send everyone a line for each week of the year.
 - While a ride's driver is away, everyone in its audience has been sent `CHANGED` to say so, even if
   they joined it later, or the ride only fell to that driver later.
+- Every start sends the `CHANGED` mail that open rides' audiences lack for the rule above, or for rule 18. They
+  lack any only on an older build's data, or on a ride that other settings have opened again. If the driver who
+  is away has no token by then, it says `gone`.
 - `gone` outranks `away`, and `holiday` and `no-turn` outrank `gone`. Whoever joins a saved ride whose
   driver is gone is sent `CHANGED`. A ride's first note, offer or call doesn't send it, since nothing
   changed.

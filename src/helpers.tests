@@ -85,6 +85,7 @@ pub fn Broker.restart(edit self, names: [Name]) {
   @school.people = Set.of(names)
   var draft = copy @state
   draft.set_people(names, @school.organizer)
+  for id in draft.rides_missing_news(@first_open) { draft.send_missing_news(id) }
   @commit(draft)
 }
 

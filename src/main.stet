@@ -20,6 +20,8 @@ import ./sweeper
 import ./talk
 import ./tokens_setting
 
+const rides_per_change = 200
+
 data Options is cli.Cli {
   listen: net.Address,       // where clients connect
   organizer: Text,           // the person who keeps the roster
@@ -55,8 +57,22 @@ fn save_people(school: School) {
   }
 }
 
+// This takes several changes, since one that was too large to save would stop every start.
+fn send_missing_news(school: School) {
+  missing = database.state().rides_missing_news(school.calendar.first_open_date(Clock.now()))
+  for rides in missing.chunks(rides_per_change) {
+    database.change(rules.no_caller(), (state, tx) => {
+      tx.allow_when_full()
+      for id in rides { state.send_missing_news(id) }
+    }) catch e {
+      fail config.exit_error(1, "can't save the mail that an older build didn't send: {e}")
+    }
+  }
+}
+
 fn serve(address: net.Address, school: School, tokens: config.Tokens) {
   save_people(school)  // This comes first, so that no reply names a driver whose token is gone.
+  send_missing_news(school)
   has_listened = listener.serve(
     address.host,
     address.port,

@@ -555,6 +555,18 @@ test "a start on the first build's data tells the households that their driver i
   })
 }
 
+test "a start that opens a ride again warns of a driver who is away, once, whatever fails" {
+  with_oak(() => {
+    expect send("pat", "AWAY 2027-03-01") == "OK"
+    restart_with(["--zone", "UTC", "--over-at", "06:00"])
+    expect send("olga", "TURN oak 2027-03-01 pat") == "OK"
+
+    simulate(() => start(["--listen", "127.0.0.1:8090", "--organizer", "olga", "--zone", "UTC"]))
+    reconnect("bob")
+    expect send("bob", "LISTEN 0") == "OK\nMAIL 1 oak 2027-03-01 CHANGED no-driver=away:pat"
+  })
+}
+
 // ## Finding cover
 
 const thursday = "oak 2027-03-04"

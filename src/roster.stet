@@ -311,11 +311,19 @@ pub fn Roster.uncovered_since(self, before: Roster, first_open: Date) -> List<Ri
 
   @dates_with_anyone_away(first_open).flat_map(date => {
     is_reopened = before.holidays.has(date) and not @holidays.has(date)
-    pools = if is_reopened { @pool_names() } else { with_new_turns.keys() }
-    pools
-      .map(pool => RideId { date, pool })
-      .filter(ride => @plan(ride, none).duty.holder() is some(holder) and @is_away(holder, date))
+    @uncovered_on(date, if is_reopened { @pool_names() } else { with_new_turns.keys() })
   })
+}
+
+// Returns every open ride whose turn belongs to someone who is away.
+pub fn Roster.uncovered_from(self, first_open: Date) -> List<RideId> {
+  @dates_with_anyone_away(first_open).flat_map(date => @uncovered_on(date, @pool_names()))
+}
+
+fn Roster.uncovered_on(self, date: Date, pools: [Name]) -> List<RideId> {
+  pools
+    .map(pool => RideId { date, pool })
+    .filter(ride => @plan(ride, none).duty.holder() is some(holder) and @is_away(holder, date))
 }
 
 fn Roster.dates_with_anyone_away(self, first: Date) -> List<Date> {

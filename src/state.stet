@@ -1,5 +1,5 @@
 // The stored data, and the ways to change it.
-part state_calls, state_rules
+part state_calls, state_news, state_rules
 
 import time { Date }
 import server/saved_state

@@ -312,6 +312,14 @@ test "whatever the first build saved, a start sends each CHANGED that's missing,
   })
 }
 
+test "households that never heard that their driver was away hear if his token has gone too" {
+  var broker = oak_broker()
+  expect broker.send("pat", "AWAY 2027-03-04") == "OK"
+  broker.state.roster.set_turn("oak", thursday.date, ["pat"])
+  broker.restart_without(["pat"])
+  expect broker.events("bob") == ["CHANGED no-driver=gone:pat"]
+}
+
 // These tests break each rule in `State.rules` on purpose, which the commands never do.
 
 const thursday: RideId = RideId { date: helpers.date("2027-03-04"), pool: "oak" }
