@@ -92,6 +92,40 @@ test "nobody can post the words of an absence note, though a longer note may hav
   expect broker.send("ann", "POST mia 2027-03-04 Her cello {text}") == "OK 1 driver=gran"
 }
 
+test "a POST about an absent child says so, since their household may not get it" {
+  var broker = oak_broker()
+  broker.expect_ok("ann", "ABSENT mia 2027-03-04")
+  for _ in 0..2 {
+    expect broker.send("gran", "POST mia 2027-03-04 Mia left her inhaler in my car")
+      == "OK 2 driver=gran absent"
+  }
+
+  for (person, count) in [("gran", 1), ("bob", 1), ("ann", 0)] {
+    expect broker.news(person).count(line => line.contains(" NOTE 2 ")) == count
+  }
+
+  expect broker.send("gran", "POST leo 2027-03-04 Booster") == "OK 3 driver=gran"
+  expect broker.send("gran", "POST mia 2027-03-11 Coat") == "OK 1 driver=ann"
+  expect broker.send("ann", "PRESENT mia 2027-03-04") == "OK driver=gran"
+  broker.positions.clear()
+  expect broker.news("ann").filter_map(line => line.strip_prefix("oak 2027-03-04 NOTE ")) == [
+    "1 mia ann {absent}",
+    "2 mia gran Mia left her inhaler in my car",
+    "3 leo gran Booster",
+    "4 mia ann {present}",
+  ]
+  expect broker.send("gran", "POST mia 2027-03-04 Cello") == "OK 5 driver=gran"
+}
+
+test "a POST says that its child is absent even if the ride has no driver" {
+  var broker = oak_broker()
+  broker.expect_ok("ann", "ABSENT mia 2027-03-04")
+  (person, word, reason) =
+    each<(Name, Str, Str)>(("gran", "AWAY", "away:gran"), ("olga", "HOLIDAY", "holiday"))
+  broker.expect_ok(person, "{word} 2027-03-04")
+  expect broker.send("bob", "POST mia 2027-03-04 Coat") == "OK 2 no-driver={reason} absent"
+}
+
 // This goes only by what the ride's driver is told.
 fn Broker.expect_true_notes(edit self, child: Str, date: Str) {
   car = @send("olga", "RIDE {child} {date}")
