@@ -142,34 +142,63 @@ fn Broker.expect_true_notes(edit self, child: Str, date: Str) {
   }
 }
 
+table Child | household: Str | parent: Name {
+  mia       | "lee"          | "ann"
+  leo       | "kim"          | "bob"
+}
+
+const dates: [Str] = ["2027-03-04", "2027-03-11"]
+
 fn padding() -> Str { sim.one_of(["", "", " ", "\t", "\r"]) }
+
+// Returns a sender and a request about one of the children and dates.
+fn draw_request() -> (Name, Text) {
+  (child, date) = (sim.one_of(Child.all), sim.one_of(dates))
+  match Sim.below(12) {
+    0..=4 => (child.parent, "{sim.one_of(["ABSENT", "PRESENT"])} {child} {date}")
+    5..=7 => ("olga", "CHILD {child} {sim.one_of(["oak", "elm"])} {child.household}")
+    8 => ("olga", "LEAVE {child}")
+    9 => ("olga", "{sim.one_of(["HOLIDAY", "SCHOOLDAY", "SCHOOLDAY"])} {date}")
+    else => {
+      text = "{padding()}{sim.one_of(["Cello", absent, present])}{padding()}"
+      (sim.one_of<Name>(["ann", "bob", "olga"]), "POST {child} {date} {text}")
+    }
+  }
+}
 
 test "whatever is sent, a driver's latest note on whether a child rides is true" {
   simulate(() => {
     var broker = two_pools()
-    (children, dates) = (["mia", "leo"], ["2027-03-04", "2027-03-11"])
     for step in 1..=50 {
-      (child, date) = (sim.one_of(children), sim.one_of(dates))
-      (person, line): (Name, Text) = match Sim.below(12) {
-        0..=4 => ("ann", "{sim.one_of(["ABSENT", "PRESENT"])} {child} {date}")
-        5..=7 => ("olga", "CHILD {child} {sim.one_of(["oak", "elm"])} lee,kim {date}")
-        8 => ("olga", "LEAVE {child}")
-        9 => ("olga", "{sim.one_of(["HOLIDAY", "SCHOOLDAY", "SCHOOLDAY"])} {date}")
-        else => {
-          text = "{padding()}{sim.one_of(["Cello", absent, present])}{padding()}"
-          (sim.one_of<Name>(["ann", "bob", "olga"]), "POST {child} {date} {text}")
-        }
-      }
-
+      (person, line) = draw_request()
       _ = broker.send(person, line)
       if step == 40 {
         broker.first_open = helpers.date("2027-03-05")
         broker.sweep()
       }
 
-      for name in children {
-        for day in dates { broker.expect_true_notes(name, day) }
+      for child in Child.all {
+        for date in dates { broker.expect_true_notes(child.name, date) }
       }
+    }
+  })
+}
+
+test "whatever was sent before, a plain OK to a POST means that the child's household has the note" {
+  simulate(() => {
+    var broker = two_pools()
+    for step in 1..=30 {
+      (person, line) = draw_request()
+      _ = broker.send(person, line)
+
+      (child, date) = (sim.one_of(Child.all), sim.one_of(dates))
+      reply = broker.send("olga", "POST {child} {date} Inhaler {step}")
+      if not reply.contains(" driver=") { continue }
+
+      car = broker.send("olga", "RIDE {child} {date}")
+      expect (car, reply, reply.ends_with(" absent")) == (car, reply, not car.contains(child.name))
+      mail = broker.news(child.parent)
+      expect reply.ends_with(" absent") or mail.any(news => news.ends_with(" Inhaler {step}"))
     }
   })
 }
