@@ -78,7 +78,8 @@ pub fn run(edit state: State, caller: Caller, command: Command) -> Text {
     :post(child, date, text) => {
       ride = access.ride_of_child(state, caller, child, date)
       number = state.post(ride, Note { sender: caller.name, child, text })
-      return "OK {number} {wording.duty(state.ride(ride).duty)}"
+      absence = if state.roster.is_absent(child, date) { " absent" } else { "" }
+      return "OK {number} {wording.duty(state.ride(ride).duty)}{absence}"
     }
     :set_absent(child, date, is_absent) => {
       ride = access.ride_of_own_child(state, caller, child, date)

@@ -211,7 +211,8 @@ fn Model.carry_out(edit self, person: Name, request: Request) -> Text {
     :post(child, day, text) => {
       check(text != "(won't be riding)" and text != "(is riding after all)", "reserved")
       car = @car_of(person, child, day)
-      return "OK {@post(car, person, child, text)} {@duty(car)}"
+      reply = "OK {@post(car, person, child, text)} {@duty(car)}"
+      return if @absent.has((day, child)) { "{reply} absent" } else { reply }
     }
     :absent(child, day, is_absent) => {
       car = @car_of(person, child, day)
