@@ -74,6 +74,9 @@ pub fn run(edit state: State, caller: Caller, command: Command) -> Text {
   claim if succeeds and (old state).is_settled() { state.is_settled() }
   claim state.has_kept_all_notes(old state)
 
+  // Most commands leave the families as they were, and none of those is empty.
+  proof roster.unchanged_families_are_kept(state.roster)
+
   match command {
     :post(child, date, text) => {
       ride = access.ride_of_child(state, caller, child, date)

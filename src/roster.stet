@@ -84,6 +84,8 @@ pub spec fn Roster.has_kept_families(self, before: Roster) -> Bool {
     }
 }
 
+pub proof fn unchanged_families_are_kept(roster: Roster) { claim roster.has_kept_families(roster) }
+
 // ## Changes
 
 pub fn Roster.set_people(edit self, people: [Name], organizer: Name) {

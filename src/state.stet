@@ -280,6 +280,7 @@ pub fn State.set_absent(edit self, id: RideId, sender: Name, child: Name, is_abs
   proved require @roster.pool_of(child) == id.pool
   claim @has_kept_all_notes(old self) and @has_no_new_calls(old self)
   claim every other: RideId { @substitute(other) == (old self).substitute(other) }
+  claim @roster.has_same_setup(old @roster)
   claim if succeeds and (old self).is_settled() { @is_settled() }
 
   // The two can differ, since an absence follows its child to another pool and its note doesn't.
