@@ -178,6 +178,26 @@ def list_every_ride_of_the_largest_school():
     stop()
 
 
+def correct_a_year_of_notes():
+    """A child comes back to the fullest car, whose every ride says that they won't be riding."""
+    start()
+    olga, dates = Client("olga"), [TODAY + datetime.timedelta(days=n) for n in range(366)]
+    olga.ok(f"LEAVE {0:c>32}")
+    for parent, pool, word in [(NEWCOMERS[0], "oak", "ABSENT"), (NEWCOMERS[1], f"{0:p>32}", "PRESENT")]:
+        olga.ok(f"CHILD child-0 {pool} home-0")
+        client = Client(parent)
+        for date in dates:
+            client.ok(f"{word} child-0 {date}")
+
+    timed("a year of corrections", lambda: olga.ok("CHILD child-0 oak home-0"))
+    parent = Client(PARENTS[-1])
+    for date in dates:
+        [count] = parent.ok(f"NOTES oak {date}")
+        notes = [parent.lines.readline() for _ in range(int(count))]
+        assert notes[-1] == f"NOTE {count} child-0 olga (is riding after all)\n", notes[-1][:60]
+    stop()
+
+
 def check():
     olga = Client("olga")
     olga.ok(f"TURN oak {DATES[0]} gran")
@@ -222,6 +242,7 @@ def check():
     end_today_and_reopen_it()
     find_cover_for_the_fullest_car()
     list_every_ride_of_the_largest_school()
+    correct_a_year_of_notes()
 
 
 for bad in [command(EARLY, organizer="nobody"), command(["--zone", "Mars/Olympus"])]:
