@@ -126,6 +126,31 @@ test "a POST says that its child is absent even if the ride has no driver" {
   expect broker.send("bob", "POST mia 2027-03-04 Coat") == "OK 2 no-driver={reason} absent"
 }
 
+test "an absent child's household still gets the notes if it has another child in the car" {
+  var broker = oak_broker()
+  broker.organize(["CHILD ivy oak lee"])
+  broker.expect_ok("ann", "ABSENT mia 2027-03-04")
+  expect broker.send("gran", "POST mia 2027-03-04 Coat") == "OK 2 driver=gran absent"
+  expect broker.news("ann")
+    == ["oak 2027-03-04 NOTE 1 mia ann {absent}", "oak 2027-03-04 NOTE 2 mia gran Coat"]
+  expect broker.send("ann", "CAR oak 2027-03-04")
+    == "OK oak 2027-03-04 driver=gran riders=ivy,leo audience=ann,bob,gran"
+}
+
+test "a full quota refuses a parent's PRESENT, and the organizer can send it for them" {
+  var broker = oak_broker()
+  broker.expect_ok("ann", "ABSENT mia 2027-03-04")
+  for n in 2..=50 { broker.expect_ok("ann", "POST leo 2027-03-04 {n}") }
+  expect broker.send("ann", "PRESENT mia 2027-03-04") == "ERR quota"
+  expect broker.send("ann", "CAR oak 2027-03-04")
+    == "OK oak 2027-03-04 driver=gran riders=leo audience=bob,gran"
+
+  expect broker.send("olga", "PRESENT mia 2027-03-04") == "OK driver=gran"
+  expect broker.news("gran").last() == "oak 2027-03-04 NOTE 51 mia olga {present}"
+  expect broker.news("ann").map(line => line.words().list()[2..4].join(" "))
+    == List.filled_by(51, i => "NOTE {i + 1}")
+}
+
 // This goes only by what the ride's driver is told.
 fn Broker.expect_true_notes(edit self, child: Str, date: Str) {
   car = @send("olga", "RIDE {child} {date}")

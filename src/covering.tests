@@ -69,6 +69,18 @@ test "whoever comes to see a ride is told of its call, and one who no longer can
   expect broker.cover("cat") == ["wanted by=gran"] and broker.cover("bob") == ["withdrawn"]
 }
 
+test "someone who was out of the pool when a call closed comes back to its old mail, and no call" {
+  var broker = oak_broker()
+  expect broker.send("gran", "ASK oak 2027-03-04") == "OK"
+  broker.organize(["LEAVE leo"])
+  expect broker.send("gran", "UNASK oak 2027-03-04") == "OK"
+  broker.organize(["CHILD leo oak kim"])
+  expect broker.news("bob") == ["oak 2027-03-04 COVER wanted by=gran"]
+  expect broker.news("ann") == ["oak 2027-03-04 COVER withdrawn"]
+  expect broker.send("bob", "UNCOVERED 2027-03-04") == "OK 0"
+  expect broker.send("bob", "VOLUNTEER oak 2027-03-04") == "ERR unneeded"
+}
+
 test "a call lapses when its ride goes to someone else, and its asker is told even as a stranger" {
   var broker = oak_broker()
   broker.ask("gran")

@@ -101,3 +101,15 @@ test "a name's reservation is removed once its last noted ride is over" {
     expect broker.state.roster.has_marks_before(helpers.date("2028-01-01")) == is_kept
   }
 }
+
+test "CHILD moves a child at once, whatever its date, and their notes stay behind" {
+  var broker = oak_broker()
+  expect broker.send("ann", "POST mia 2027-03-04 Cello") == "OK 1 driver=gran"
+  broker.organize(["TURN elm 2027-03-04 pat", "CHILD mia elm lee 2027-05-13"])
+  expect broker.send("ann", "RIDE mia 2027-03-04")
+    == "OK elm 2027-03-04 driver=pat riders=mia audience=ann,pat"
+  expect broker.news("ann")
+    == ["oak 2027-03-04 NOTE 1 mia ann Cello", "oak 2027-03-04 RETURNED 1 no-driver=left-pool"]
+  expect broker.news("gran") == ["oak 2027-03-04 NOTE 1 mia ann Cello"]
+  expect broker.news("pat").is_empty()
+}

@@ -9,7 +9,7 @@ import ./helpers
 
 with scenarios
 
-const people: [Str] = ["olga", "ann", "bob", "gran", "pat", "zed"]
+const people: [Str] = ["olga", "ann", "bob", "cy", "gran", "pat", "zed"]
 
 fn token_of(person: Str) -> Text { "{person}-0123456789abcdef" }
 
@@ -527,6 +527,23 @@ test "a start that changes only the organizer ends the former one's call" {
     for person in ["olga", "pat"] { reconnect(person) }
     expect inbox("pat") == ["oak 2027-03-04 COVER lapsed", "oak 2027-03-11 COVER wanted by=ann"]
     expect inbox("olga").last() == "oak 2027-03-04 COVER lapsed"
+  })
+}
+
+test "after a start with another organizer, the new one has all of her rights and she has none" {
+  with_oak(() => {
+    expect_ok("ann", "ABSENT mia 2027-03-04")
+    for line in ["TURN elm 2027-03-04 zed", "CHILD mia elm lee"] { expect_ok("olga", line) }
+    start(["--listen", "127.0.0.1:8090", "--organizer", "cy", "--zone", "UTC"])
+    for person in people { reconnect(person) }
+
+    expect_refused("olga", "CHILD mia oak lee", "organizer")
+    expect_refused("olga", "CAR oak 2027-03-04", "pool")
+    expect_refused("olga", "PRESENT mia 2027-03-04", "child")
+    expect send("cy", "PRESENT mia 2027-03-04") == "OK driver=zed"
+    expect send("cy", "CHILD mia oak lee") == "OK"
+    expect lines_of("gran", "NOTES oak 2027-03-04")
+      == ["OK 2", "NOTE 1 mia ann (won't be riding)", "NOTE 2 mia cy (is riding after all)"]
   })
 }
 

@@ -129,6 +129,19 @@ test "an agreed swap outlasts a change of turns, but doesn't make a ride where t
   }
 }
 
+test "a swap outlasts its taker's leaving the pool, and the organizer can't give the ride away" {
+  var broker = oak_broker()
+  expect broker.send("gran", "SWAP oak 2027-03-04 bob") == "OK 1"
+  expect broker.send("bob", "ACCEPT 1") == "OK"
+  broker.organize(["LEAVE leo", "TURN oak 2027-03-04 ann"])
+  expect broker.send("ann", "POST mia 2027-03-04 Cello") == "OK 1 driver=bob"
+  expect broker.send("bob", "NOTES oak 2027-03-04") == "OK 1\nNOTE 1 mia ann Cello"
+  expect broker.send("bob", "CAR oak 2027-03-11") == "ERR pool"
+  expect broker.send("olga", "SWAP oak 2027-03-04 pat") == "ERR turn"
+  expect broker.send("olga", "ASK oak 2027-03-04") == "ERR turn"
+  expect broker.send("olga", "VOLUNTEER oak 2027-03-04") == "ERR unneeded"
+}
+
 test "only a ride's own driver can offer it, for a ride of the other driver's" {
   var broker = oak_broker()
   for (person, rest, rejection) in [

@@ -6,6 +6,7 @@ rides with notes, and 10 is the most that their quotas allow.
 """
 import datetime
 import os
+import shutil
 import socket
 import subprocess
 import sys
@@ -29,8 +30,8 @@ DATES = [TODAY + datetime.timedelta(weeks=week) for week in range(RIDES)]
 YEAR = f"{TODAY} {TODAY + datetime.timedelta(days=365)}"
 
 
-def command(calendar, organizer="olga"):
-    options = ["--listen", f"127.0.0.1:{PORT}", "--organizer", organizer]
+def command(calendar, organizer="olga", port=PORT):
+    options = ["--listen", f"127.0.0.1:{port}", "--organizer", organizer]
     return [os.environ["PROGRAM"], *options, *calendar]
 
 
@@ -198,6 +199,25 @@ def correct_a_year_of_notes():
     stop()
 
 
+def refuse_second_brokers():
+    """None of them starts, and the first carries on."""
+    start()
+    olga = Client("olga")
+    for line in [f"HOUSEHOLD lee {PARENTS[0]}", f"TURN oak {TODAY} gran", "CHILD child-0 oak lee"]:
+        olga.ok(line)
+
+    capital = environment() | {"TOKENS": environment()["TOKENS"] + ",Sam:sam-0123456789abcdef"}
+    for line, env, code in [
+        (command(EARLY, port=PORT + 1), environment(), 3),
+        (command(EARLY) + ["--data", "other"], environment(), 1),
+        (command(EARLY, port=PORT + 1) + ["--data", "other"], capital, 2),
+    ]:
+        assert subprocess.run(line, env=env, timeout=60).returncode == code, line
+    assert Client(PARENTS[0]).ok(f"POST child-0 {TODAY} Cello") == ["1", "driver=gran"]
+    stop()
+    shutil.rmtree("data")
+
+
 def check():
     olga = Client("olga")
     olga.ok(f"TURN oak {DATES[0]} gran")
@@ -248,8 +268,9 @@ def check():
 for bad in [command(EARLY, organizer="nobody"), command(["--zone", "Mars/Olympus"])]:
     assert subprocess.run(bad, env=environment(), timeout=20).returncode == 2
 
-start()
 try:
+    refuse_second_brokers()
+    start()
     check()
 finally:
     server.kill()
