@@ -88,7 +88,7 @@ test "nobody can post the words of an absence note, though a longer note may hav
   person: Name = each("bob", "ann", "olga", "pat")
   text = "{each(absent, present)}{each("", "  ")}"
   expect broker.send(person, "POST mia 2027-03-04 {text}") == "ERR reserved"
-  for name in broker.school.people.keys() { expect broker.news(name).is_empty() }
+  for name in helpers.people { expect broker.news(name).is_empty() }
   expect broker.send("ann", "POST mia 2027-03-04 Her cello {text}") == "OK 1 driver=gran"
 }
 

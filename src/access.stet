@@ -9,27 +9,17 @@ import ./plan { RideId }
 import ./rejection { Rejection }
 import ./state { State }
 
-pub spec fn is_stranger(state: State, caller: Caller, ride: RideId) -> Bool {
-  caller.name != caller.school.organizer
-    and not state.roster.has_member(caller.name, ride)
-    and state.substitute(ride) != caller.name
-}
-
 // Why a request about a pool's ride is refused, if it is.
 pub spec fn pool_refusal(state: State, caller: Caller, ride: RideId) -> Rejection? {
   if calendar.refusal(ride.date, caller.first_open) is some(reason) { return reason }
-  if state.roster.has_pool(ride.pool) and not is_stranger(state, caller, ride) {
-    none
-  } else {
-    :pool
-  }
+  if state.roster.has_pool(ride.pool) and state.may_see(caller.name, ride) { none } else { :pool }
 }
 
 // Why a request about a child's ride is refused, if it is.
 pub spec fn child_refusal(state: State, caller: Caller, child: Name, date: Date) -> Rejection? {
   if calendar.refusal(date, caller.first_open) is some(reason) { return reason }
   pool = state.roster.pool_of(child) else return :child
-  if is_stranger(state, caller, RideId { date, pool }) { :child } else { none }
+  if state.may_see(caller.name, RideId { date, pool }) { none } else { :child }
 }
 
 // Why a request for a ride's notes is refused, if it is.
@@ -59,7 +49,7 @@ pub fn ride_of_child(state: State, caller: Caller, child: Name, date: Date) -> R
 
 pub fn ride_of_own_child(state: State, caller: Caller, child: Name, date: Date) -> RideId {
   ride = ride_of_child(state, caller, child, date)
-  if not (caller.is_organizer() or state.roster.is_parent(caller.name, child)) {
+  if not (state.roster.is_organizer(caller.name) or state.roster.is_parent(caller.name, child)) {
     fail Rejection.parent
   }
 
@@ -116,9 +106,9 @@ pub proof fn audience_may_read_notes(state: State, caller: Caller, ride: RideId)
 }
 
 pub fn is_involved(state: State, caller: Caller, ride: RideId) -> Bool {
-  claim result == not is_stranger(state, caller, ride)
+  claim result == state.may_see(caller.name, ride)
 
-  caller.is_organizer()
+  state.roster.is_organizer(caller.name)
     or state.roster.is_member(caller.name, ride)
     or state.ride(ride).substitute == caller.name
 }

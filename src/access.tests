@@ -110,11 +110,9 @@ test "a ride's viewers are the people whose CAR is answered, whoever the organiz
   broker.organize(["HOUSEHOLD ray cat", "CHILD leo oak kim,ray 2027-03-04"])
   expect broker.send("gran", "SWAP oak 2027-03-04 pat") == "OK 1"
   expect broker.send("pat", "ACCEPT 1") == "OK"
-  broker.school.organizer = each("olga", "dan")
-  broker.restart_without([])
+  broker.restart_without([], organizer: each("olga", "dan"))
 
   ride = RideId { pool: "oak", date: helpers.date(each("2027-03-04", "2027-03-05", "2027-03-11")) }
-  answered = broker.school.people.keys()
-    .filter(name => broker.send(name, "CAR oak {ride.date}") != "ERR pool")
+  answered = helpers.people.filter(name => broker.send(name, "CAR oak {ride.date}") != "ERR pool")
   expect broker.state.roster.viewers(ride, broker.state.ride(ride).substitute) == Set.of(answered)
 }

@@ -25,7 +25,7 @@ spec fn refusal(state: State, caller: Caller, command: Command) -> Rejection? {
       terms = state.swaps.at(number)?.terms else return :swap
       if caller.name == terms.from or caller.name == terms.to { none } else { :swap }
     }
-    :organize(_) => if caller.name == caller.school.organizer { none } else { :organizer }
+    :organize(_) => if state.roster.organizer == caller.name { none } else { :organizer }
     :set_away(_, _) => none
   }
 }
@@ -37,7 +37,8 @@ pub fn run(edit state: State, caller: Caller, command: Command) -> Text {
     fails e and e == reason and identical(state, old state)
   }
 
-  claim caller.name == caller.school.organizer or state.roster.has_same_setup((old state).roster)
+  claim (old state).roster.organizer == caller.name
+    or state.roster.has_same_setup((old state).roster)
 
   // No one command passes a seated child, or a household, to a wholly different family.
   claim if succeeds { state.roster.has_kept_families((old state).roster) }
@@ -56,7 +57,7 @@ pub fn run(edit state: State, caller: Caller, command: Command) -> Text {
 
   claim every child: Name, date: Date {
     state.roster.is_absent(child, date) == (old state).roster.is_absent(child, date)
-      or caller.name == caller.school.organizer
+      or (old state).roster.organizer == caller.name
       or (old state).roster.has_child(caller.name, child)
   }
 
@@ -99,7 +100,7 @@ pub fn run(edit state: State, caller: Caller, command: Command) -> Text {
       return "OK {wording.duty(state.ride(ride).duty)}"
     }
     :organize(change) => {
-      if not caller.is_organizer() { fail Rejection.organizer }
+      if not state.roster.is_organizer(caller.name) { fail Rejection.organizer }
       state.edit_roster(
         caller.name,
         caller.first_open,

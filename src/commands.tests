@@ -13,8 +13,7 @@ fn send_to_both(edit broker: Broker, edit plain: Model, person: Name, request: R
 }
 
 fn restart_both(edit broker: Broker, edit plain: Model, tokens: [Name], organizer: Name) {
-  broker.school.organizer = organizer
-  broker.restart(tokens)
+  broker.restart(tokens, organizer)
   expect (tokens, all_news(edit broker)) == (tokens, plain.restart(tokens, organizer).sorted())
 }
 

@@ -68,7 +68,7 @@ pub fn volunteer(edit state: State, caller: Caller, id: RideId) -> Int? {
 
   giver = match ride.duty {
     :away(holder) => holder
-    :gone(_) => caller.school.organizer
+    :gone(_) => state.roster.organizer else panic("a start saves the organizer")
     :driving(_) | :holiday | :no_turn => fail Rejection.unneeded
   }
 

@@ -115,8 +115,7 @@ test "the organizer's call lapses when the driver is back, or when there's anoth
   if each(true, false) {
     broker.restart_without([])
   } else {
-    broker.school.organizer = "sam"
-    broker.restart_without(["gran"])
+    broker.restart_without(["gran"], organizer: "sam")
     expect broker.cover("sam") == ["lapsed"]
   }
 
@@ -126,8 +125,7 @@ test "the organizer's call lapses when the driver is back, or when there's anoth
 test "a new organizer is told of an open call, and the former one isn't told how it ends" {
   var broker = oak_broker()
   broker.ask("gran")
-  broker.school.organizer = "sam"
-  broker.restart_without([])
+  broker.restart_without([], organizer: "sam")
   expect broker.cover("sam") == ["wanted by=gran"]
   expect broker.send("gran", "UNASK oak 2027-03-04") == "OK"
   expect broker.cover("olga").is_empty()
@@ -241,8 +239,7 @@ test "a volunteer's offer to the organizer is for that organizer alone" {
   var broker = oak_broker()
   broker.restart_without(["gran"])
   expect broker.send("bob", "VOLUNTEER oak 2027-03-04") == "OK swap=1"
-  broker.school.organizer = "sam"
-  broker.restart_without(["gran"])
+  broker.restart_without(["gran"], organizer: "sam")
   expect broker.send("olga", "ACCEPT 1") == "ERR turn"
   expect broker.send("sam", "ACCEPT 1") == "ERR swap"
   expect broker.send("bob", "VOLUNTEER oak 2027-03-04") == "OK swap=2"

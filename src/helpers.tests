@@ -1,9 +1,7 @@
 // A broker with no network or disk, for tests of what requests do.
 import time { Date }
-import zone
 import server/saved_state
-import ./calendar { Calendar }
-import ./caller { Caller, School }
+import ./caller { Caller }
 import ./commands
 import ./names { Name }
 import ./protocol
@@ -12,7 +10,7 @@ import ./state { State }
 
 pub fn date(text: Str) -> Date { Date.parse(text) else panic("not a date") }
 
-const people: List<Name> = ["olga", "ann", "bob", "cat", "dan", "gran", "pat", "sam"]
+pub const people: List<Name> = ["olga", "ann", "bob", "cat", "dan", "gran", "pat", "sam"]
 
 fn first_state() -> State {
   var state = State()
@@ -24,17 +22,13 @@ fn first_state() -> State {
 pub data Broker {
   state: State = first_state(),
   first_open: Date = date("2027-03-01"),
-  school: School = School {
-    organizer: "olga",
-    people: Set.of(people),
-    calendar: Calendar { zone: zone.Zone.new_utc(), over_at: none },
-  },
+  tokens: List<Name> = people,        // Who was given a token at the last start.
   positions: Map<Name, Int> = Map(),  // How far each person has read.
 }
 
 // Handles a request as talk.stet does. Returns the reply, without the message if it's an ERR.
 pub fn Broker.send(edit self, name: Name, line: Str) -> Text {
-  caller = Caller { name, school: @school, first_open: @first_open }
+  caller = Caller { name, first_open: @first_open }
   var draft = copy @state
   reply = match protocol.parse(line) {
     :query(query) => queries.run(draft, caller, query)
@@ -57,7 +51,7 @@ fn Broker.commit(edit self, take draft: State) {
 
 // Returns the person's mail since the last call, as a listener gets it.
 pub fn Broker.mail(edit self, name: Name) -> List<Text> {
-  caller = Caller { name, school: @school, first_open: @first_open }
+  caller = Caller { name, first_open: @first_open }
   var position = @positions.get(name) else 0, text = ""
   while position < @state.inboxes.last_number(name) {
     text.add(queries.next_mail(@state, caller, edit position))
@@ -80,17 +74,17 @@ pub fn Broker.news(edit self, name: Name) -> List<Text> {
   @mail(name).map(line => "{line.trim_prefix("MAIL ").cut(' ').1 else panic("no number")}")
 }
 
-// Starts again with tokens for just these people, and with `school`'s organizer.
-pub fn Broker.restart(edit self, names: [Name]) {
-  @school.people = Set.of(names)
+// Starts again with tokens for just these people.
+pub fn Broker.restart(edit self, names: [Name], organizer: Name = "olga") {
+  @tokens = names
   var draft = copy @state
-  draft.set_people(names, @school.organizer)
+  draft.set_people(names, organizer)
   for id in draft.rides_missing_news(@first_open) { draft.send_missing_news(id) }
   @commit(draft)
 }
 
-pub fn Broker.restart_without(edit self, missing: [Name]) {
-  @restart(people.filter(person => not missing.has(person)))
+pub fn Broker.restart_without(edit self, missing: [Name], organizer: Name = "olga") {
+  @restart(people.filter(person => not missing.has(person)), organizer)
 }
 
 // Does all that the sweeper would.

@@ -20,7 +20,7 @@ pub spec fn refusal(caller: Caller, span: Span) -> Rejection? {
 spec fn belongs(state: State, caller: Caller, listing: Listing, id: RideId) -> Bool {
   match listing {
     :mine => state.duty(id).holder() == caller.name or state.hears(caller.name, id)
-    :uncovered => not access.is_stranger(state, caller, id)
+    :uncovered => state.may_see(caller.name, id)
       and (state.duty(id) is :away(_) | :gone(_) or state.asker(id) is not none)
   }
 }
@@ -28,7 +28,7 @@ spec fn belongs(state: State, caller: Caller, listing: Listing, id: RideId) -> B
 // No list shows a ride to a stranger.
 pub proof fn shows_only_own_pools(state: State, caller: Caller, listing: Listing, id: RideId) {
   claim if state.is_settled() and belongs(state, caller, listing, id) {
-    not access.is_stranger(state, caller, id)
+    state.may_see(caller.name, id)
   }
 }
 

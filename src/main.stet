@@ -13,7 +13,6 @@ import server/listener
 import server/rules
 import server/saved_state
 import ./calendar { Calendar }
-import ./caller { School }
 import ./names { Name }
 import ./state { database }
 import ./sweeper
@@ -29,6 +28,10 @@ data Options is cli.Cli {
   over_at: time.TimeOfDay?,  // when each day's rides are over (midnight by default)
   data: cli.File?,           // the folder that holds the broker's data (data by default)
 }
+
+// What the settings say about the school. A start saves the organizer, and `people`, who are
+// everyone with a token, in the roster. Requests go by what it saved.
+data School { organizer: Name, people: Set<Name>, calendar: Calendar }
 
 fn read_school(options: Options, tokens: config.Tokens) -> School {
   var people = Set<Name>()
@@ -78,7 +81,7 @@ fn serve(address: net.Address, school: School, tokens: config.Tokens) {
     address.port,
     talk.options,
     port => Console.line("listening on {address.line_with_port(port)}"),
-    connection => talk.handle_connection(edit connection, school, tokens),
+    connection => talk.handle_connection(edit connection, school.calendar, tokens),
     talk.send_goodbye,
     background: sweeper.run,
   )

@@ -30,8 +30,7 @@ test "a household that rejoins a ride hears who drives now, if it last heard of 
     expect broker.all_changed(parent) == ["oak 2027-03-04 CHANGED driver=sam"]
   }
 
-  people = broker.school.people.keys()
-  for person in people { _ = broker.news(person) }
+  for person in helpers.people { _ = broker.news(person) }
   broker.send_all([
     ("ann", "ABSENT mia 2027-03-04"),
     ("ann", "PRESENT mia 2027-03-04"),
@@ -43,7 +42,7 @@ test "a household that rejoins a ride hears who drives now, if it last heard of 
     "oak 2027-03-04 NOTE 3 mia ann (won't be riding)",
     "oak 2027-03-04 NOTE 4 mia ann (is riding after all)",
   ]
-  for person in people {
+  for person in helpers.people {
     expect not broker.news(person).any(line => line.contains("CHANGED"))
   }
 }

@@ -50,7 +50,7 @@ pub type Roster {
   absences: store.Table<(Date, Name), Mark> = store.Table(),
   people: store.Table<Name, Mark> = store.Table(),  // Everyone who has a token.
   leavers: store.Table<Name, Leaver, store.InMemory, LeaverIndexes> = store.Table(),
-  pub readonly organizer: Name? = none,  // The last start's, if that was by a build that saves it.
+  pub readonly organizer: Name? = none,  // Each start saves one before it answers anyone.
 }
 
 pub Roster is store.Tables
@@ -346,6 +346,8 @@ pub fn Roster.pool_names(self) -> List<Name> {
 
 pub fn Roster.has_pool(self, pool: Name) -> Bool { @pools.has(pool) }
 
+pub fn Roster.is_organizer(self, person: Name) -> Bool { @organizer == person }
+
 pub fn Roster.has_token(self, person: Name) -> Bool { @people.has(person) }
 
 pub fn Roster.people_with_tokens(self) -> Set<Name> { Set.of(@people.all().keys()) }
@@ -465,6 +467,7 @@ pub fn Roster.is_member(self, person: Name, ride: RideId) -> Bool {
   @children_in(ride.pool).any(((name, _)) => @is_parent(person, name))
 }
 
+// Whoever may not is a stranger to the ride.
 pub spec fn Roster.may_see(self, person: Name, ride: RideId, substitute: Name?) -> Bool {
   @organizer == person or @has_member(person, ride) or substitute == person
 }

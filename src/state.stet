@@ -44,6 +44,15 @@ pub spec fn State.hears(self, person: Name, id: RideId) -> Bool {
   }
 }
 
+pub spec fn State.may_see(self, person: Name, id: RideId) -> Bool {
+  @roster.may_see(person, id, @substitute(id))
+}
+
+// A ride is its holder's to give, and the organizer's while they're gone.
+pub spec fn State.may_give(self, person: Name, id: RideId) -> Bool {
+  @duty(id).holder() == person or (@duty(id) is :gone(_) and @roster.organizer == person)
+}
+
 // Whether the ride's driver and audience are what the roster and its latest swap say, and any call
 // is from someone who may give it.
 pub spec fn State.follows_roster(self, id: RideId) -> Bool {
@@ -120,10 +129,11 @@ fn State.add_note(edit self, id: RideId, note: Note) {
 
 // ## The roster
 
-// Every ride is worked out again afterward, so no edit can leave one with the wrong audience.
+// Every ride is worked out again afterward, so no edit can leave one with the wrong audience. Any
+// notes that the edit calls for are from `editor`.
 pub fn State.edit_roster<E>(
   edit self,
-  organizer: Name,
+  editor: Name,
   first_open: Date,
   make_edit: fn(edit Roster, Notes) fails E,
 ) {
@@ -131,7 +141,7 @@ pub fn State.edit_roster<E>(
   make_edit(edit @roster, @notes)
   @add_uncovered_rides(before, first_open)
   @settle_all(before)
-  @correct_absence_notes(before, organizer, first_open)
+  @correct_absence_notes(before, editor, first_open)
 }
 
 // Takes in who has a token now, and who the organizer is. Each ride stays its holder's, in case

@@ -1,5 +1,5 @@
 import sim
-import ./helpers { Broker, oak_broker }
+import ./helpers { Broker, oak_broker, people }
 import ./ride { Event }
 
 // Ann has left a note on Gran's ride, and everyone has read their mail.
@@ -272,7 +272,6 @@ fn State.change_as_first_build(edit self) {
 
 // Starts again, and expects just the CHANGED mail that's missing, going by CAR and LISTEN 0.
 fn Broker.expect_start_sends_missing_news(edit self) {
-  people = @school.people.keys()
   @positions.clear()
   var missing = List<(Name, Text)>()
   for person in people {

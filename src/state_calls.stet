@@ -3,11 +3,6 @@ part of state
 
 pub spec fn State.asker(self, id: RideId) -> Name? { @rides.row(id)?.asker }
 
-// A ride is its holder's to give, and the organizer's while they're gone.
-pub spec fn State.may_give(self, person: Name, id: RideId) -> Bool {
-  @duty(id).holder() == person or (@duty(id) is :gone(_) and @roster.organizer == person)
-}
-
 // Whether each open call was open in `before`, with the same asker.
 pub spec fn State.has_no_new_calls(self, before: State) -> Bool {
   every id: RideId { @asker(id) is none or @asker(id) == before.asker(id) }
@@ -27,8 +22,7 @@ spec fn State.has_announced(self, before: State, id: RideId, news: Cover, asker:
   any notices: List<Notice> {
     (every notice: Notice {
       notices.has(notice)
-        == (notice.event == :cover(news)
-          and (notice.to == asker or @roster.may_see(notice.to, id, @substitute(id))))
+        == (notice.event == :cover(news) and (notice.to == asker or @may_see(notice.to, id)))
     })
       and @inboxes.has_only(before.inboxes, id, notices)
       and every notice in notices { @inboxes.has_new(before.inboxes, id, notice) }

@@ -15,7 +15,7 @@ pub fn offer(edit state: State, caller: Caller, ride: RideId, to: Name, in_retur
 
   // Nobody can offer a ride that isn't theirs, but for the organizer when its driver is gone.
   claim if succeeds and (old state).duty(ride).holder() != caller.name {
-    caller.name == caller.school.organizer
+    (old state).roster.organizer == caller.name
       and (old state).duty(ride) is :gone(_)
       and in_return is none
   }
@@ -53,7 +53,7 @@ pub fn accept(edit state: State, caller: Caller, number: Int) {
         and swap.status is :offered
         and swap.terms.addressee() == caller.name
         and swap.terms.is_about(id)
-        and may_give(old state, caller, swap.terms, id, swap.terms.giver(id)))
+        and may_swap(old state, swap.terms, id, swap.terms.giver(id)))
   }
 
   // An offer that's still possible can always be accepted.
@@ -97,10 +97,9 @@ fn own_swap(state: State, caller: Caller, number: Int) -> Swap {
   swap
 }
 
-// A ride is its holder's to give. While they're gone, it's the organizer's too, but not in a trade.
-spec fn may_give(state: State, caller: Caller, terms: Terms, id: RideId, giver: Name) -> Bool {
-  state.duty(id).holder() == giver
-    or (state.duty(id) is :gone(_) and giver == caller.school.organizer and terms.in_return is none)
+// Whoever may give a ride may do so by a swap, but only its holder may trade it.
+spec fn may_swap(state: State, terms: Terms, id: RideId, giver: Name) -> Bool {
+  state.may_give(giver, id) and (terms.in_return is none or state.duty(id).holder() == giver)
 }
 
 spec fn can_pass(
@@ -112,7 +111,7 @@ spec fn can_pass(
   taker: Name,
 ) -> Bool {
   calendar.refusal(id.date, caller.first_open) is none
-    and may_give(state, caller, terms, id, giver)
+    and may_swap(state, terms, id, giver)
     and state.roster.has_token(taker)
     and not state.roster.is_away(taker, id.date)
 }
@@ -126,7 +125,7 @@ fn check_possible(state: State, caller: Caller, terms: Terms) {
   claim succeeds == is_possible(state, caller, terms)
 
   state.roster.check_people(terms.handovers().map(handover => handover.taker))
-  organizer: Name? = if terms.in_return is none { caller.school.organizer } else { none }
+  organizer: Name? = if terms.in_return is none { state.roster.organizer } else { none }
   for handover in terms.handovers() {
     calendar.check_open(handover.ride.date, caller.first_open)
     duty = state.ride(handover.ride).duty

@@ -203,6 +203,6 @@ test "an organizer's offer of someone else's ride can't be accepted once there's
   var broker = oak_broker()
   broker.restart_without(["gran"])
   expect broker.send("olga", "SWAP oak 2027-03-04 pat") == "OK 1"
-  broker.school.organizer = "ann"
+  broker.restart_without(["gran"], organizer: "ann")
   expect broker.send("pat", "ACCEPT 1") == "ERR turn"
 }

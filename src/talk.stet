@@ -6,7 +6,8 @@ import server/auth_throttle
 import server/config
 import server/listener
 import server/rules
-import ./caller { School }
+import ./calendar { Calendar }
+import ./caller { Caller }
 import ./commands
 import ./names { Name }
 import ./protocol
@@ -26,15 +27,15 @@ pub const options: listener.Options = listener.Options {
 
 // A signed-in client. Once it has sent LISTEN, `position` is the number of the last mail that it
 // has been sent.
-type Session { person: Name, school: read School, position: Int? = none }
+type Session { person: Name, calendar: read Calendar, position: Int? = none }
 
 pub fn handle_connection(
   edit connection: listener.Connection,
-  school: School,
+  calendar: Calendar,
   tokens: config.Tokens,
 ) {
   person = sign_in(edit connection, tokens) else return
-  var session = Session { person, school }
+  var session = Session { person, calendar }
   loop {
     line = session.next_line(edit connection) else continue
     if line.trim().is_empty() { continue }
@@ -83,7 +84,7 @@ fn Session.next_line(edit self, edit connection: listener.Connection) -> List<u8
   // Mail that arrives meanwhile waits for the next call, so that it can't hold up requests.
   last_waiting = database.state().inboxes.last_number(@person)
   while position < last_waiting {
-    caller = @school.caller(@person, Clock.now())
+    caller = Caller(@person, @calendar, Clock.now())
     lines = queries.next_mail(database.state(), caller, edit position)
     connection.send(lines)
   }
@@ -105,10 +106,10 @@ fn Session.respond(edit self, line: [u8]) -> Text {
       @position = after
       "OK"
     }
-    :query(query) => queries.run(database.state(), @school.caller(@person, Clock.now()), query)
+    :query(query) => queries.run(database.state(), Caller(@person, @calendar, Clock.now()), query)
     :command(command) => database.change(
       rules.no_caller(),
-      (state, tx) => commands.run(edit state, @school.caller(@person, tx.now), command),
+      (state, tx) => commands.run(edit state, Caller(@person, @calendar, tx.now), command),
     )
   }
 }

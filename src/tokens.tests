@@ -14,7 +14,7 @@ type School {
 
 fn School.expect_driver_has_token(self, line: Str) {
   driver = line.words().filter_map(word => word.strip_prefix("driver=")).first() else return
-  expect (line, @broker.school.people.any(person => person == driver)) == (line, true)
+  expect (line, @broker.tokens.any(person => person == driver)) == (line, true)
 }
 
 fn School.read_mail(edit self) {
@@ -55,12 +55,12 @@ test "whichever tokens a start has, nobody drives without one, and nothing is lo
     for step in 1..=60 {
       if traffic.one_in(8) { car = traffic.everyone.any_car() }
       (person, request) = traffic.everyone.draw(school.known, car)
-      if school.broker.school.people.has(person) { _ = school.send(person, request) }
+      if school.broker.tokens.has(person) { _ = school.send(person, request) }
       school.read_mail()
 
       if step % 15 == 0 {
         // A start with mistaken tokens is put right, and every ride is as it was.
-        (people, rides) = (school.broker.school.people.keys(), school.rides())
+        (people, rides) = (copy school.broker.tokens, school.rides())
         school.restart(traffic.draw_tokens())
         _ = school.rides()
         school.restart(people)
