@@ -157,7 +157,8 @@ fn Inboxes.add(edit self, to: Name, mail: Mail) {
 }
 
 pub fn Inboxes.count_copies(self, person: Name, ride: RideId) -> Int {
-  @mail.all_by(it => it.topic).under((person, ride, "note")).count()
+  topic = topic_of(person, Mail { ride, event: :note(1) })
+  @mail.all_by(it => it.topic).under((topic.0, topic.1, topic.2)).count()  // whatever the number
 }
 
 pub spec fn Inboxes.was_sent_note(self, person: Name, ride: RideId, number: Int) -> Bool {
@@ -172,7 +173,8 @@ pub fn Inboxes.has_copy(self, person: Name, ride: RideId, number: Int) -> Bool {
 
 // Returns the duty that the person's latest CHANGED about the ride names, if they've had one.
 pub fn Inboxes.last_heard(self, person: Name, ride: RideId) -> Duty? {
-  (_, mail) = try @mail.find(it => it.topic, (person, ride, "changed", 0))
+  any_changed = Mail { ride, event: :changed(:holiday) }  // Its duty is no part of its topic.
+  (_, mail) = try @mail.find(it => it.topic, topic_of(person, any_changed))
   if mail.event is :changed(duty) { duty } else { panic("only a CHANGED has that topic") }
 }
 

@@ -2,6 +2,7 @@
 // told what. Other modules can't write its fields.
 import server/store
 import ./names { Name }
+import ./news { Standing }
 import ./plan { Duty, Plan, RideId }
 import ./swap { Agreed }
 
@@ -74,6 +75,8 @@ pub fn Ride.new(plan: Plan) -> Ride {
 
   Ride { duty: plan.duty, audience: plan.audience() }
 }
+
+pub fn Ride.standing(self) -> Standing { Standing { duty: @duty, audience: @audience } }
 
 pub fn Ride.post(edit self, sender: Name) -> List<Notice> {
   claim @senders == old @senders + [sender]
@@ -150,9 +153,9 @@ pub fn Ride.take_over(
   @close_call(:taken(volunteer), viewers)
 }
 
-// Brings the ride into line with a plan, which may be the one that it has already. `misinformed` is
-// those who are joining its audience, and whose latest CHANGED names another duty than the plan's.
-pub fn Ride.follow(edit self, plan: Plan, misinformed: Set<Name>) -> List<Notice> {
+// Brings the ride into line with a plan, which may be the one that it has already. `last_heard`
+// gives the duty that a person's latest CHANGED about it names.
+pub fn Ride.follow(edit self, plan: Plan, last_heard: fn(Name) -> Duty?) -> List<Notice> {
   claim @duty == plan.duty and @senders == old @senders and @substitute == old @substitute
   claim @asker == old @asker
   claim every person: Name {
@@ -184,14 +187,15 @@ pub fn Ride.follow(edit self, plan: Plan, misinformed: Set<Name>) -> List<Notice
   }
 
   // Nor is anyone who joins left with old news.
-  claim every person in misinformed {
-    if @audience.has(person) and not (old @audience).has(person) {
+  claim every person in @audience {
+    if not (old @audience).has(person) and last_heard(person) is some(heard) and heard != @duty {
       result.has(Notice { to: person, event: :changed(@duty) })
     }
   }
 
   audience = plan.audience()
-  var notices = @announce(plan.duty, audience, misinformed)
+  told = news.told_of_change(@standing(), Standing { duty: plan.duty, audience }, last_heard)
+  var notices = told.map(to => Notice { to, event: :changed(plan.duty) })
   if @duty.driver() is some(former) and plan.duty.driver() != former {
     notices.push(Notice { to: former, event: :released })
     if plan.duty.driver() is none { notices.append(return_notes(@senders, plan.duty)) }
@@ -200,28 +204,6 @@ pub fn Ride.follow(edit self, plan: Plan, misinformed: Set<Name>) -> List<Notice
   @duty = plan.duty
   @audience = audience
   notices + catch_up(edit @copied, @audience, @senders.size)
-}
-
-// Everyone hears of a new duty. A newcomer also hears of one that needs cover, or that isn't the
-// last that they heard of.
-fn Ride.announce(self, duty: Duty, audience: Set<Name>, misinformed: Set<Name>) -> List<Notice> {
-  claim every notice in result { notice.event == :changed(duty) }
-  claim every person in audience {
-    if duty != @duty
-        or (not @audience.has(person) and (duty.needs_cover() or misinformed.has(person))) {
-      result.has(Notice { to: person, event: :changed(duty) })
-    }
-  }
-
-  told = if duty != @duty {
-    (copy @audience).union(audience)
-  } else if duty.needs_cover() {
-    (copy audience).difference(@audience)
-  } else {
-    copy misinformed
-  }
-
-  told.map(to => Notice { to, event: :changed(duty) })
 }
 
 fn return_notes(senders: [Name], reason: Duty) -> List<Notice> {

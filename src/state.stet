@@ -1,11 +1,12 @@
 // The stored data, and the ways to change it.
-part state_calls, state_news, state_rules
+part state_calls, state_news, state_rules, state_swaps
 
 import time { Date }
 import server/saved_state
 import server/store
 import ./inbox { Inboxes, Mail }
 import ./names { Name }
+import ./news
 import ./notes { Note, Notes, absent_text, present_text }
 import ./plan { Duty, RideId }
 import ./ride { Cover, Notice, Ride }
@@ -305,57 +306,10 @@ pub fn State.set_absent(edit self, id: RideId, sender: Name, child: Name, is_abs
   if not is_absent { _ = @post(id, Note { sender, child, text: present_text }) }
 }
 
-// ## Swaps
+// ## Keeping a ride up to date
 
-// Returns the swap's number.
-pub fn State.add_offer(edit self, swap: Swap) -> Int {
-  claim @has_kept_all_notes(old self)
-  claim every id: RideId { @has_same_ride(old self, id) }
-  claim identical(self, State { ..old self, rides: @rides, swaps: @swaps, inboxes: @inboxes })
-
-  // Its rides need rows, so that it lapses if the roster changes them.
-  for handover in swap.terms.handovers() { @rides.put(handover.ride, @ride(handover.ride)) }
-
-  number = @swaps.new_number(swap.terms.offerer())
-  @save_swap(number, swap)
-  number
-}
-
-// Tells both drivers too.
-pub fn State.save_swap(edit self, number: Int, swap: Swap) {
-  claim @has_kept_all_notes(old self)
-  claim identical(self, State { ..old self, swaps: @swaps, inboxes: @inboxes })
-
-  @swaps.put(number, swap)
-  notices = [swap.terms.from, swap.terms.to].map(to => Notice { to, event: :swap(number) })
-  @inboxes.deliver(swap.terms.first_ride(), notices)
-}
-
-pub fn State.hand_over(edit self, agreed: Agreed) {
-  claim @has_kept_all_notes(old self) and @has_no_new_calls(old self)
-  claim every id: RideId {
-    if agreed.terms.is_about(id) {
-      @substitute(id) == agreed.terms.taker(id) and @follows_roster(id)
-    } else {
-      identical(@rides.row(id), (old @rides).row(id))
-    }
-  }
-
-  claim identical(self, State { ..old self, rides: @rides, swaps: @swaps, inboxes: @inboxes })
-
-  @hand_over_ride(agreed.terms.ride, agreed)
-  if agreed.terms.in_return is some(id) { @hand_over_ride(id, agreed) }
-}
-
-fn State.hand_over_ride(edit self, id: RideId, agreed: Agreed) {
-  var ride = @ride(id)
-  ride.hand_over(id, agreed)
-  @settle(id, ride)
-}
-
-// ## Telling people
-
-// Saves a ride as the roster now has it, and tells the people whom that affects.
+// Saves a ride as the roster now has it. Every change to a ride's driver or audience goes through
+// here, so that none can skip its mail, or leave an offer or a call open that should have lapsed.
 fn State.settle(edit self, id: RideId, take ride: Ride) {
   claim @has_kept_all_notes(old self)
   claim @substitute(id) == (old ride).substitute and @follows_roster(id)
@@ -374,34 +328,12 @@ fn State.settle(edit self, id: RideId, take ride: Ride) {
   claim identical(self, State { ..old self, rides: @rides, swaps: @swaps, inboxes: @inboxes })
 
   former = copy ride.duty
-  plan = @roster.plan(id, ride.substitute)
-  misinformed = plan.parents.filter(person => {
-    not ride.audience.has(person) and (@inboxes.last_heard(person, id) else plan.duty) != plan.duty
-  })
-
-  @inboxes.deliver(id, ride.follow(plan, misinformed))
-  if ride.duty != former { @lapse_offers(id, former, ride.duty) }
-
-  has_new_holder = ride.duty.holder() != former.holder()
-  if ride.asker is some(asker)
-      and (has_new_holder or not ride.duty.may_be_given_by(asker, @roster.organizer)) {
-    @inboxes.deliver(id, ride.close_call(:lapsed, @roster.viewers(id, ride.substitute)))
-  }
-
+  notices =
+    ride.follow(@roster.plan(id, ride.substitute), person => @inboxes.last_heard(person, id))
+  @inboxes.deliver(id, notices)
+  @lapse_offers(id, former, ride.duty)
+  @lapse_call(id, former, edit ride)
   if @rides.get(id) != ride { @rides.put(id, ride) }
-}
-
-fn State.lapse_offers(edit self, id: RideId, former: Duty, duty: Duty) {
-  claim @has_kept_all_notes(old self)
-  claim identical(self, State { ..old self, swaps: @swaps, inboxes: @inboxes })
-
-  var swaps = @swaps.on_ride(id)
-  for edit (number, swap) in swaps {
-    if swap.status is :offered and swap.terms.lapses(id, former, duty) {
-      swap.lapse()
-      @save_swap(number, swap)
-    }
-  }
 }
 
 // ## Rides that are over

@@ -263,7 +263,8 @@ fn State.change_as_first_build(edit self) {
   for saved in @rides.all().keys() {
     var ride = @ride(saved)
     former = copy ride.duty
-    notices = ride.follow(@roster.plan(saved, none), Set())
+    notices = ride
+      .follow(@roster.plan(saved, none), _ => none)
       .filter(notice => notice.event is not :changed(_) or ride.duty != former)
     @inboxes.deliver(saved, notices)
     @rides.put(saved, ride)
@@ -332,7 +333,7 @@ fn broken_rule(before: State, after: State) -> Text? {
 test "a change that leaves someone in the audience without a note is refused" {
   before = broker_with_note().state
   var after = copy before, ride = before.ride(thursday)
-  _ = ride.follow(plan.Plan { duty: :driving("pat") }, Set())
+  _ = ride.follow(plan.Plan { duty: :driving("pat") }, _ => none)
   after.rides.put(thursday, ride)
   expect broken_rule(before, after) == "everyone in a ride's audience has all of its notes"
 }
@@ -433,8 +434,10 @@ test "a change that leaves old news with a ride's audience, or with a newcomer, 
   if each(false, true) { broker.organize(["LEAVE leo", "TURN oak 2027-03-04 gran"]) }
 
   var after = copy broker.state, ride = after.ride(thursday)
-  notices =
-    ride.follow(plan.Plan { duty: :driving("gran"), parents: Set.of<Name>(["ann", "bob"]) }, Set())
+  notices = ride.follow(
+    plan.Plan { duty: :driving("gran"), parents: Set.of<Name>(["ann", "bob"]) },
+    _ => none,
+  )
   after.inboxes.deliver(thursday, notices.filter(notice => notice.event is not :changed(_)))
   after.rides.put(thursday, ride)
   expect broken_rule(broker.state, after) == needs_true_news
@@ -450,7 +453,7 @@ test "a change that takes a ride's driver is refused if its release or a returne
   var after = copy broker.state, ride = after.ride(thursday)
   after.roster.set_away("gran", thursday.date, true)
   lost: Event = each(:released, :returned(1, :away("gran")))
-  notices = ride.follow(after.roster.plan(thursday, none), Set())
+  notices = ride.follow(after.roster.plan(thursday, none), _ => none)
   after.inboxes.deliver(thursday, notices.filter(notice => notice.event != lost))
   after.rides.put(thursday, ride)
   expect broken_rule(broker.state, after) == needs_telling

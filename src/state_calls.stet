@@ -70,6 +70,19 @@ pub fn State.take_over(edit self, id: RideId, volunteer: Name) {
   @settle(id, ride)
 }
 
+// Ends the ride's call if the ride had another holder under the duty `former`, or is no longer its
+// asker's to give.
+fn State.lapse_call(edit self, id: RideId, former: Duty, edit ride: Ride) {
+  claim @has_kept_all_notes(old self)
+  claim identical(self, State { ..old self, inboxes: @inboxes })
+
+  has_new_holder = ride.duty.holder() != former.holder()
+  if ride.asker is some(asker)
+      and (has_new_holder or not ride.duty.may_be_given_by(asker, @roster.organizer)) {
+    @inboxes.deliver(id, ride.close_call(:lapsed, @roster.viewers(id, ride.substitute)))
+  }
+}
+
 // Tells the people who couldn't see the ride in `before` of its open call.
 fn State.call_newcomers(edit self, before: Roster, id: RideId) {
   claim @has_kept_all_notes(old self)

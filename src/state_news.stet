@@ -22,11 +22,7 @@ pub fn State.send_missing_news(edit self, id: RideId) {
   if not @rides.has(id) { @rides.insert(id, ride) }
 }
 
-// Returns those of the audience who last heard of another duty, or of none though its holder is
-// away.
 fn State.uninformed(self, id: RideId, ride: Ride) -> Set<Name> {
-  is_away = ride.duty.holder() is some(holder) and @roster.is_away(holder, id.date)
-  ride.audience.filter(person => {
-    if @inboxes.last_heard(person, id) is some(heard) { heard != ride.duty } else { is_away }
-  })
+  is_holder_away = ride.duty.holder() is some(holder) and @roster.is_away(holder, id.date)
+  news.told_at_start(ride.standing(), is_holder_away, person => @inboxes.last_heard(person, id))
 }
