@@ -1,5 +1,59 @@
-// Finds a pool's turns by their dates.
+// Sets a pool's turns, and finds them by their dates.
 part of roster
+
+const max_pools = 200
+const max_turns_per_pool = 1_000
+
+// Sets the drivers for `first`'s weekday from that date on, and creates the pool if it's new.
+pub fn Roster.set_turn(edit self, pool: Name, first: Date, drivers: RotaNames?) {
+  // It's the only turn from that date on, and no earlier one, other weekday or other pool changes.
+  claim if succeeds {
+    every key: TurnKey {
+      if key == (pool, first.weekday(), first) {
+        @turns.row(key) is some(turn)
+          and if drivers is some(names) {
+            turn.drivers == Rota { names, anchor: first }
+          } else {
+            turn.drivers is none
+          }
+      } else if key.0 == pool and key.1 == first.weekday() and key.2 > first {
+        @turns.row(key) is none
+      } else {
+        identical(@turns.row(key), (old @turns).row(key))
+      }
+    }
+  }
+
+  claim if succeeds {
+    every name: Name {
+      @has_pool(name) == (name == pool or (old self).has_pool(name))
+    }
+  }
+
+  claim identical(self, Roster { ..old self, pools: @pools, turns: @turns })
+
+  if not @pools.has(pool) {
+    if drivers is none { fail Rejection.pool }
+    if @pools.size() >= max_pools { fail Rejection.full }
+    @pools.insert(pool, Mark {})
+  }
+
+  key: TurnKey = (pool, first.weekday(), first)
+  replaced = turns_from(@turns, pool, first)
+  for done, later in replaced {
+    invariant every other: TurnKey {
+      identical(
+        @turns.row(other),
+        if replaced[..done].has(other) { none } else { (old @turns).row(other) },
+      )
+    }
+
+    @turns.remove(later)
+  }
+
+  if @turns.count_under(pool) >= max_turns_per_pool { fail Rejection.full }
+  @turns.insert(key, Turn { drivers: drivers.map(names => Rota { names, anchor: first }) })
+}
 
 // Whether the ride's pool has a turn for its weekday that began on `first`, and not after the ride.
 spec fn has_begun(turns: Turns, first: Date, ride: RideId) -> Bool {
