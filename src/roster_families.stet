@@ -66,15 +66,8 @@ pub fn Roster.set_child(edit self, name: Name, child: Child, first_open: Date) {
     fail Rejection.household
   }
 
-  if @children.get(name) is some(was)
-      and not share_any(was.households.names, child.households.names) {
-    fail Rejection.taken
-  }
-
-  leaver = @leavers.get(name)
-  is_new = not @children.has(name)
-    and not (leaver is some(former) and share_any(former.households, child.households.names))
-  if is_new and leaver is some(former) and former.last_noted >= first_open { fail Rejection.taken }
+  use = @use_of_name(name, child.households.names, first_open)
+  if use is :taken { fail Rejection.taken }
 
   is_joining = @pool_of(name) != child.pool
   if is_joining and @children.count_by(it => it.pool, child.pool) >= max_children_per_pool {
@@ -83,8 +76,23 @@ pub fn Roster.set_child(edit self, name: Name, child: Child, first_open: Date) {
 
   // A free name can still have absences, on a day that's over but that other settings would open
   // again, or if it left before names were reserved.
-  if is_new { remove_absences(edit @absences, name) }
+  if use is :free { remove_absences(edit @absences, name) }
   @children.put(name, child)
+}
+
+// What a child's name means to the households that want a seat under it.
+type NameUse = same_child | free | taken
+
+// A name is a child's while they're seated. Once they've left, it's kept from other families until
+// their last noted ride is over.
+fn Roster.use_of_name(self, name: Name, households: [Name], first_open: Date) -> NameUse {
+  if @children.get(name) is some(seated) {
+    return if share_any(seated.households.names, households) { :same_child } else { :taken }
+  }
+
+  leaver = @leavers.get(name) else return :free
+  if share_any(leaver.households, households) { return :same_child }
+  if leaver.last_noted >= first_open { :taken } else { :free }
 }
 
 fn share_any(names: [Name], others: [Name]) -> Bool { names.any(name => others.has(name)) }
