@@ -56,19 +56,18 @@ pub fn ride_of_own_child(state: State, caller: Caller, child: Name, date: Date) 
   ride
 }
 
-pub fn ride_of_pool(state: State, caller: Caller, ride: RideId) -> RideId {
+// Fails unless the ride is open, and the caller may see it.
+pub fn check_ride(state: State, caller: Caller, ride: RideId) {
   claim if pool_refusal(state, caller, ride) is some(reason) {
     fails e and e == reason
   } else {
-    succeeds and result == ride
+    succeeds
   }
 
   calendar.check_open(ride.date, caller.first_open)
   if not (state.roster.has_pool(ride.pool) and is_involved(state, caller, ride)) {
     fail Rejection.pool
   }
-
-  ride
 }
 
 // Seeing a ride isn't enough, since a note reaches nobody outside its audience. Anyone else may
@@ -87,7 +86,8 @@ pub fn notes_of_ride(state: State, caller: Caller, ride: RideId) -> List<(Int, N
     }
   }
 
-  notes = state.notes.on_ride(ride_of_pool(state, caller, ride))
+  check_ride(state, caller, ride)
+  notes = state.notes.on_ride(ride)
   may_read = state.ride(ride).audience.has(caller.name) or notes.all(((number, note)) => {
     note.sender == caller.name or state.inboxes.has_copy(caller.name, ride, number)
   })

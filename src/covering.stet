@@ -19,7 +19,7 @@ pub fn set_asking(edit state: State, caller: Caller, ride: RideId, is_asking: Bo
       == if is_asking { some((old state).asker(ride) else caller.name) } else { none }
   }
 
-  _ = access.ride_of_pool(state, caller, ride)
+  access.check_ride(state, caller, ride)
   if not state.ride(ride).duty.may_be_given_by(caller.name, state.roster.organizer) {
     fail Rejection.turn
   }
@@ -56,7 +56,7 @@ pub fn volunteer(edit state: State, caller: Caller, id: RideId) -> Int? {
     state.duty(id) == :driving(caller.name)
   }
 
-  _ = access.ride_of_pool(state, caller, id)
+  access.check_ride(state, caller, id)
   if state.roster.is_away(caller.name, id.date) { fail Rejection.away }
 
   ride = state.ride(id)

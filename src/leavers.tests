@@ -98,7 +98,7 @@ test "a name's reservation is removed once its last noted ride is over" {
   for (today, is_kept) in [("2027-03-04", true), ("2027-03-05", false)] {
     broker.first_open = helpers.date(today)
     broker.sweep()
-    expect broker.state.roster.has_marks_before(helpers.date("2028-01-01")) == is_kept
+    expect broker.state.roster.has_any_before(helpers.date("2028-01-01")) == is_kept
   }
 }
 

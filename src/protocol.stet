@@ -82,6 +82,9 @@ pub fn parse(line: [u8]) -> Request {
   }
 }
 
+// `parse` can't go by its own patterns for this. An unknown command closes the connection, while a
+// known one that isn't UTF-8, or has the wrong arguments, matches no pattern either and leaves it
+// open. So a new command goes both here and there.
 fn is_command(word: Str) -> Bool {
   word is "LISTEN" | "RIDE" | "CAR" | "POST" | "ABSENT" | "PRESENT" | "SWAP" | "ACCEPT" | "DECLINE"
     | "HOUSEHOLD" | "TURN" | "CHILD" | "LEAVE" | "HOLIDAY" | "SCHOOLDAY" | "AWAY" | "BACK" | "ASK"

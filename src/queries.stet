@@ -37,7 +37,10 @@ pub fn run(state: State, caller: Caller, query: Query) -> Text {
 
   ride = match query {
     :ride(child, date) => access.ride_of_child(state, caller, child, date)
-    :car(ride) => access.ride_of_pool(state, caller, ride)
+    :car(ride) => {
+      access.check_ride(state, caller, ride)
+      ride
+    }
     :notes(ride) => return wording.note_list(access.notes_of_ride(state, caller, ride))
     :list(kind, span) => {
       rides = listing.rides(state, caller, kind, span)

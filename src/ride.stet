@@ -1,5 +1,6 @@
-// One ride that someone has written about: who has had which of its notes, and so who has to be
-// told what. Other modules can't write its fields.
+// One ride's driver, audience and call, who has had which of its notes, and so who has to be told
+// what. It's saved once it has had a note, an offer, a call, a volunteer or its driver away, and
+// until then is made from the roster when it's needed. Other modules can't write its fields.
 import server/store
 import ./names { Name }
 import ./news { Standing }

@@ -2,7 +2,7 @@
 part of roster
 
 // Returns the open rides that a change of turns or holidays may have given to someone who is away.
-pub fn Roster.uncovered_since(self, before: Roster, first_open: Date) -> List<RideId> {
+pub fn Roster.away_rides_since(self, before: Roster, first_open: Date) -> List<RideId> {
   var with_new_turns = Set<Name>()
   _ = @turns.all_changes(before.turns, (key, _, _) => {
     with_new_turns.add(key.0)
@@ -11,16 +11,16 @@ pub fn Roster.uncovered_since(self, before: Roster, first_open: Date) -> List<Ri
 
   @dates_with_anyone_away(first_open).flat_map(date => {
     is_reopened = before.holidays.has(date) and not @holidays.has(date)
-    @uncovered_on(date, if is_reopened { @pool_names() } else { with_new_turns.keys() })
+    @away_rides_on(date, if is_reopened { @pool_names() } else { with_new_turns.keys() })
   })
 }
 
 // Returns every open ride whose turn belongs to someone who is away.
-pub fn Roster.uncovered_from(self, first_open: Date) -> List<RideId> {
-  @dates_with_anyone_away(first_open).flat_map(date => @uncovered_on(date, @pool_names()))
+pub fn Roster.away_rides_from(self, first_open: Date) -> List<RideId> {
+  @dates_with_anyone_away(first_open).flat_map(date => @away_rides_on(date, @pool_names()))
 }
 
-fn Roster.uncovered_on(self, date: Date, pools: [Name]) -> List<RideId> {
+fn Roster.away_rides_on(self, date: Date, pools: [Name]) -> List<RideId> {
   pools
     .map(pool => RideId { date, pool })
     .filter(ride => @plan(ride, none).duty.holder() is some(holder) and @is_away(holder, date))

@@ -130,13 +130,14 @@ pub fn Roster.remove_child(edit self, name: Name, last_noted: Date?) {
   }
 }
 
-// Returns the children who are no longer in the pool that they were in.
-pub fn Roster.leavers_since(self, before: Roster) -> List<Name> {
+// Returns the children who are no longer in the pool that they were in, whether they've moved to
+// another or left the roster.
+pub fn Roster.out_of_pool_since(self, before: Roster) -> List<Name> {
   before.children.all().keys().filter(child => @pool_of(child) != before.pool_of(child))
 }
 
 // Returns each child who is in a pool that they weren't in, and that pool.
-pub fn Roster.joiners_since(self, before: Roster) -> List<(Name, Name)> {
+pub fn Roster.new_to_pool_since(self, before: Roster) -> List<(Name, Name)> {
   var joiners = List<(Name, Name)>()
   _ = @children.all_changes(before.children, (name, was, now) => {
     if now is some(child) and was?.pool != child.pool { joiners.push((name, child.pool)) }

@@ -1,16 +1,16 @@
-// Removes the holidays, absences and reserved names of days that are over.
+// Removes the holidays, days away, absences and reserved names of days that are over.
 part of roster
 
 const removals_per_change = 3_000
 
-pub fn Roster.has_marks_before(self, date: Date) -> Bool {
+pub fn Roster.has_any_before(self, date: Date) -> Bool {
   @holidays.all().before(date).count() > 0
     or @away.all().before(date).count() > 0
     or @absences.all().before(date).count() > 0
     or @leavers.all_by(it => it.last_noted).before(date).count() > 0
 }
 
-pub fn Roster.remove_some_marks_before(edit self, date: Date) {
+pub fn Roster.remove_some_before(edit self, date: Date) {
   claim every ride: RideId, substitute: Name? {
     ride.date < date or @has_same_plan(old self, ride, substitute)
   }

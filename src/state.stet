@@ -140,7 +140,7 @@ pub fn State.edit_roster<E>(
 ) {
   before = copy @roster
   make_edit(edit @roster, @notes)
-  @add_uncovered_rides(before, first_open)
+  @add_away_rides(before, first_open)
   @settle_all(before)
   @correct_absence_notes(before, editor, first_open)
 }
@@ -163,12 +163,12 @@ pub fn State.set_people(edit self, people: [Name], organizer: Name) {
 }
 
 // A ride that has fallen to someone who is away needs a row, so that its households are told.
-fn State.add_uncovered_rides(edit self, before: Roster, first_open: Date) {
+fn State.add_away_rides(edit self, before: Roster, first_open: Date) {
   claim every id: RideId { @substitute(id) == (old self).substitute(id) }
   claim @has_no_new_calls(old self)
   claim identical(self, State { ..old self, rides: @rides })
 
-  for id in @roster.uncovered_since(before, first_open) {
+  for id in @roster.away_rides_since(before, first_open) {
     if not @rides.has(id) { @rides.insert(id, Ride(before.plan(id, none))) }
   }
 }
@@ -181,7 +181,7 @@ fn State.settle_all(edit self, before: Roster) {
 
   claim identical(self, State { ..old self, rides: @rides, swaps: @swaps, inboxes: @inboxes })
 
-  leavers = @roster.leavers_since(before)
+  out_of_pool = @roster.out_of_pool_since(before)
   ids = @rides.all().keys()
   for done, id in ids {
     invariant every other: RideId { @substitute(other) == (old self).substitute(other) }
@@ -189,7 +189,7 @@ fn State.settle_all(edit self, before: Roster) {
 
     @settle(id, @ride(id))
     @call_newcomers(before, id)
-    @return_notes_about(leavers.filter(child => before.pool_of(child) == id.pool), id)
+    @return_notes_about(out_of_pool.filter(child => before.pool_of(child) == id.pool), id)
   }
 }
 
@@ -200,7 +200,7 @@ fn State.correct_absence_notes(edit self, before: Roster, sender: Name, first_op
   claim every id: RideId { @has_same_ride(old self, id) }
   claim identical(self, State { ..old self, rides: @rides, notes: @notes, inboxes: @inboxes })
 
-  for (child, pool) in @roster.joiners_since(before) {
+  for (child, pool) in @roster.new_to_pool_since(before) {
     for id in @rides.all().keys().filter(ride => ride.pool == pool and ride.date >= first_open) {
       is_absent = @roster.is_absent(child, id.date)
       if @notes.says_absent(id, child) is some(said) and said != is_absent {
@@ -223,7 +223,7 @@ fn State.return_notes_about(edit self, children: [Name], id: RideId) {
   @inboxes.deliver(id, notices)
 }
 
-// The households are told even if nobody has written about the ride yet.
+// The households are told even if the ride isn't saved yet.
 pub fn State.set_away(edit self, person: Name, date: Date, is_away: Bool) {
   claim @has_kept_all_notes(old self) and @has_no_new_calls(old self)
   claim @roster.has_same_setup(old @roster)
@@ -339,7 +339,7 @@ fn State.settle(edit self, id: RideId, take ride: Ride) {
 // ## Rides that are over
 
 pub fn State.has_any_before(self, date: Date) -> Bool {
-  @ended is not none or @earliest_ride_before(date) is not none or @roster.has_marks_before(date)
+  @ended is not none or @earliest_ride_before(date) is not none or @roster.has_any_before(date)
 }
 
 // A ride's notes and swaps go after the mail that refers to them. The earliest ride goes first,
@@ -355,7 +355,7 @@ pub fn State.remove_some_before(edit self, date: Date) {
   claim if @ended is some(id) { id.date < date or id == old @ended }
   claim if (old self).is_settled() { @is_settled() }
 
-  id = @ended else @earliest_ride_before(date) else return @roster.remove_some_marks_before(date)
+  id = @ended else @earliest_ride_before(date) else return @roster.remove_some_before(date)
   @rides.remove(id)
   @ended = id
   if @inboxes.remove_some(id) {

@@ -1,10 +1,12 @@
-// The CHANGED mail that older builds didn't send. What's missing is worked out from the inboxes, so
-// it's sent once, however often the broker starts.
+// The CHANGED mail that a start finds missing. An older build may have left it out, or its ride may
+// have been over when it fell to someone who is away, and be open again under other settings.
+// What's missing is worked out from the inboxes, so it's sent once, however often the broker
+// starts.
 part of state
 
 // Returns the open rides for which `send_missing_news` has anything to do.
 pub fn State.rides_missing_news(self, first_open: Date) -> List<RideId> {
-  unsaved = @roster.uncovered_from(first_open).filter(id => not @rides.has(id))
+  unsaved = @roster.away_rides_from(first_open).filter(id => not @rides.has(id))
   unsaved + @rides.all().keys().filter(id => {
     id.date >= first_open and @rides.read(id, ride => @uninformed(id, ride).is_empty()) == false
   })

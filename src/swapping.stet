@@ -20,7 +20,7 @@ pub fn offer(edit state: State, caller: Caller, ride: RideId, to: Name, in_retur
       and in_return is none
   }
 
-  _ = access.ride_of_pool(state, caller, ride)
+  access.check_ride(state, caller, ride)
   state.roster.check_people([to])
   offered = Swap.offer(caller.name, to, ride, in_return.map(date => RideId { ..ride, date }))
   propose(edit state, caller, offered)

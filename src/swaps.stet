@@ -1,4 +1,5 @@
-// The swaps whose rides aren't over, by their numbers.
+// The swaps by their numbers, whether they're on offer or closed. One whose ride is over stays
+// until the sweep removes that ride.
 import server/store
 import ./names { Name }
 import ./plan { RideId }
