@@ -13,11 +13,6 @@ fn two_pools() -> Broker {
   broker
 }
 
-fn Broker.expect_ok(edit self, person: Name, line: Str) {
-  reply = @send(person, line)
-  expect (line, reply, reply.starts_with("OK")) == (line, reply, true)
-}
-
 test "a child who comes back to a pool has their untrue notes put right by the organizer, once" {
   var broker = two_pools()
   for date in ["2027-03-04", "2027-03-11"] { broker.expect_ok("ann", "ABSENT mia {date}") }
@@ -107,7 +102,7 @@ test "a POST about an absent child says so, since their household may not get it
   expect broker.send("gran", "POST leo 2027-03-04 Booster") == "OK 3 driver=gran"
   expect broker.send("gran", "POST mia 2027-03-11 Coat") == "OK 1 driver=ann"
   expect broker.send("ann", "PRESENT mia 2027-03-04") == "OK driver=gran"
-  broker.positions.clear()
+  broker.listen_from_start()
   expect broker.news("ann").filter_map(line => line.strip_prefix("oak 2027-03-04 NOTE ")) == [
     "1 mia ann {absent}",
     "2 mia gran Mia left her inhaler in my car",

@@ -16,7 +16,7 @@ const oak: Cast = Cast {
 const elm: Cast = Cast { pools: ["elm"], children: ["zoe", "kit"], households: ["ray", "fox"] }
 
 // `known` follows the world that has Oak, so that most requests make sense there.
-type Worlds { with_oak: Broker = Broker {}, without: Broker = Broker {}, known: Model = Model() }
+type Worlds { with_oak: Broker = Broker(), without: Broker = Broker(), known: Model = Model() }
 
 fn Worlds.send_to_both(edit self, person: Name, request: Request) {
   line = traffic.line(request)

@@ -22,8 +22,7 @@ fn all_news(edit broker: Broker) -> List<Text> {
 }
 
 fn compare_everything(edit broker: Broker, edit plain: Model) {
-  // Everyone reads their mail again from the start.
-  broker.positions.clear()
+  broker.listen_from_start()
   var inboxes = Map<Name, List<Text>>()
   for person in model.people {
     inboxes[person] = broker.news(person).sorted()
@@ -66,7 +65,7 @@ fn expect_driver_lists_their_mail(edit broker: Broker, reply: Str, inboxes: Map<
 
 test "every reply and every piece of mail agrees with a plain model" {
   simulate(() => {
-    var broker = Broker {}, plain = Model(), car = traffic.everyone.any_car()
+    var broker = Broker(), plain = Model(), car = traffic.everyone.any_car()
     for change in traffic.oak + traffic.elm {
       send_to_both(edit broker, edit plain, "olga", :organize(change))
     }

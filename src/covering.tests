@@ -1,17 +1,12 @@
 import ./helpers { Broker, oak_broker }
 import ./names { Name }
 
-// The person's new COVER mail, all of which has to be about Oak's ride on 2027-03-04.
-fn Broker.cover(edit self, person: Name) -> List<Text> {
-  @news(person)
-    .filter(line => line.contains(" COVER "))
-    .map(line => "{line.strip_prefix("oak 2027-03-04 COVER ") else panic("another ride")}")
-}
-
 // Everyone has read their mail about the call.
 fn Broker.ask(edit self, asker: Name) {
   expect @send(asker, "ASK oak 2027-03-04") == "OK"
-  for person in ["ann", "bob", "gran", "olga"] { expect @cover(person) == ["wanted by={asker}"] }
+  for person in ["ann", "bob", "gran", "olga"] {
+    expect @events(person, "COVER") == ["COVER wanted by={asker}"]
+  }
 }
 
 test "a further ASK does nothing, and nor does UNASK with no call open" {
@@ -25,10 +20,10 @@ test "a further ASK does nothing, and nor does UNASK with no call open" {
     expect broker.send("gran", "{line} 2027-03-04") == "OK"
   }
 
-  expect broker.cover("bob").is_empty()
-  for expected in [["withdrawn"], List<Text>()] {
+  expect broker.events("bob", "COVER").is_empty()
+  for expected in [["COVER withdrawn"], List<Text>()] {
     expect broker.send("gran", "UNASK oak 2027-03-04") == "OK"
-    expect broker.cover("bob") == expected
+    expect broker.events("bob", "COVER") == expected
   }
 }
 
@@ -61,12 +56,14 @@ test "whoever comes to see a ride is told of its call, and one who no longer can
   broker.organize(["HOUSEHOLD ray cat"])
   for _ in 0..2 {
     broker.organize([join, leave])
-    expect broker.cover("cat") == ["wanted by=gran"] and broker.cover("bob").is_empty()
+    expect broker.events("cat", "COVER") == ["COVER wanted by=gran"]
+      and broker.events("bob", "COVER").is_empty()
   }
 
   expect broker.send("gran", "UNASK oak 2027-03-04") == "OK"
-  broker.positions.clear()
-  expect broker.cover("cat") == ["wanted by=gran"] and broker.cover("bob") == ["withdrawn"]
+  broker.listen_from_start()
+  expect broker.events("cat", "COVER") == ["COVER wanted by=gran"]
+    and broker.events("bob", "COVER") == ["COVER withdrawn"]
 }
 
 test "someone who was out of the pool when a call closed comes back to its old mail, and no call" {
@@ -92,7 +89,9 @@ test "a call lapses when its ride goes to someone else, and its asker is told ev
     expect broker.send("pat", "ACCEPT 1") == "OK"
   }
 
-  for person in ["ann", "bob", "gran", "olga", "pat"] { expect broker.cover(person) == ["lapsed"] }
+  for person in ["ann", "bob", "gran", "olga", "pat"] {
+    expect broker.events(person, "COVER") == ["COVER lapsed"]
+  }
 }
 
 test "a driver's own call stands while they're gone and after, and the organizer may withdraw it" {
@@ -101,11 +100,11 @@ test "a driver's own call stands while they're gone and after, and the organizer
   for missing in [["gran"], List<Name>(), ["gran"]] {
     broker.restart_without(missing)
     if not missing.is_empty() { expect broker.send("olga", "ASK oak 2027-03-04") == "OK" }
-    expect broker.cover("bob").is_empty()
+    expect broker.events("bob", "COVER").is_empty()
   }
 
   expect broker.send("olga", "UNASK oak 2027-03-04") == "OK"
-  expect broker.cover("gran") == ["withdrawn"]
+  expect broker.events("gran", "COVER") == ["COVER withdrawn"]
 }
 
 test "the organizer's call lapses when the driver is back, or when there's another organizer" {
@@ -116,19 +115,19 @@ test "the organizer's call lapses when the driver is back, or when there's anoth
     broker.restart_without([])
   } else {
     broker.restart_without(["gran"], organizer: "sam")
-    expect broker.cover("sam") == ["lapsed"]
+    expect broker.events("sam", "COVER") == ["COVER lapsed"]
   }
 
-  for person in ["bob", "olga"] { expect broker.cover(person) == ["lapsed"] }
+  for person in ["bob", "olga"] { expect broker.events(person, "COVER") == ["COVER lapsed"] }
 }
 
 test "a new organizer is told of an open call, and the former one isn't told how it ends" {
   var broker = oak_broker()
   broker.ask("gran")
   broker.restart_without([], organizer: "sam")
-  expect broker.cover("sam") == ["wanted by=gran"]
+  expect broker.events("sam", "COVER") == ["COVER wanted by=gran"]
   expect broker.send("gran", "UNASK oak 2027-03-04") == "OK"
-  expect broker.cover("olga").is_empty()
+  expect broker.events("olga", "COVER").is_empty()
 }
 
 test "a call ends silently when its ride is over" {
@@ -137,7 +136,7 @@ test "a call ends silently when its ride is over" {
   broker.first_open = helpers.date("2027-03-05")
   if each(true, false) { broker.sweep() }
   broker.organize(["HOUSEHOLD kim bob,cat", "TURN oak 2027-03-04 pat"])
-  broker.positions.clear()
+  broker.listen_from_start()
   for person in ["bob", "cat", "gran"] { expect broker.news(person).is_empty() }
 }
 
@@ -176,7 +175,7 @@ test "an asker who could see the ride only as its driver is told who took it, an
   broker.ask("pat")
   expect broker.send("bob", "VOLUNTEER oak 2027-03-04") == "OK driver=bob"
   expect broker.send("bob", "ASK oak 2027-03-04") == "OK"
-  expect broker.cover("pat") == ["taken by=bob"]
+  expect broker.events("pat", "COVER") == ["COVER taken by=bob"]
 
   // Taking it used no swap number.
   expect broker.send("bob", "SWAP oak 2027-03-04 pat") == "OK 2"
@@ -188,7 +187,8 @@ test "the organizer takes a ride whose driver is gone, with COVER mail only if i
   was_asked = each(true, false)
   if was_asked { broker.ask("olga") }
   expect broker.send("olga", "VOLUNTEER oak 2027-03-04") == "OK driver=olga"
-  expect broker.cover("bob") == if was_asked { ["taken by=olga"] } else { List<Text>() }
+  expect broker.events("bob", "COVER")
+    == if was_asked { ["COVER taken by=olga"] } else { List<Text>() }
   broker.restart_without([])
   expect broker.send("bob", "CAR oak 2027-03-04").contains(" driver=olga ")
 }

@@ -1,9 +1,8 @@
 // A second family that has the same name as one on the roster, or whose child has.
-import ./helpers { oak_broker }
+import ./helpers { broker_with_note, oak_broker }
 
 test "a seated child or a household goes to another family only in two steps" {
-  var broker = oak_broker()
-  expect broker.send("ann", "POST mia 2027-03-04 Cello") == "OK 1 driver=gran"
+  var broker = broker_with_note()
   broker.organize(["HOUSEHOLD fox cat", "TURN elm 2027-03-04 pat"])
   for (line, word) in [
     ("CHILD mia elm fox", "taken"),

@@ -4,6 +4,7 @@ import server/saved_state
 import ./caller { Caller }
 import ./commands
 import ./names { Name }
+import ./plan { RideId }
 import ./protocol
 import ./queries
 import ./state { State }
@@ -19,12 +20,16 @@ fn first_state() -> State {
 }
 
 // It begins on Monday 2027-03-01, with an empty roster that olga keeps.
-pub data Broker {
-  state: State = first_state(),
-  first_open: Date = date("2027-03-01"),
-  tokens: List<Name> = people,        // Who was given a token at the last start.
-  positions: Map<Name, Int> = Map(),  // How far each person has read.
+pub type Broker {
+  pub state: State = first_state(),
+  pub first_open: Date = date("2027-03-01"),
+  pub readonly tokens: List<Name> = people,  // Who was given a token at the last start.
+  positions: Map<Name, Int> = Map(),         // How far each person has read.
 }
+
+pub fn Broker.new() -> Broker { Broker {} }
+
+// ## Requests
 
 // Handles a request as talk.stet does. Returns the reply, without the message if it's an ERR.
 pub fn Broker.send(edit self, name: Name, line: Str) -> Text {
@@ -48,6 +53,17 @@ fn Broker.commit(edit self, take draft: State) {
   expect tx.broken_rule is none
   @state = draft
 }
+
+pub fn Broker.expect_ok(edit self, person: Name, line: Str) {
+  reply = @send(person, line)
+  expect (line, reply, reply.starts_with("OK")) == (line, reply, true)
+}
+
+pub fn Broker.organize(edit self, lines: [Str]) {
+  for line in lines { expect @send("olga", line) == "OK" }
+}
+
+// ## Mail
 
 // Returns the person's mail since the last call, as a listener gets it.
 pub fn Broker.mail(edit self, name: Name) -> List<Text> {
@@ -74,6 +90,28 @@ pub fn Broker.news(edit self, name: Name) -> List<Text> {
   @mail(name).map(line => "{line.trim_prefix("MAIL ").cut(' ').1 else panic("no number")}")
 }
 
+// The same, without the ride too, which has to be `thursday`. With a `kind`, it leaves out the
+// rest.
+pub fn Broker.events(edit self, name: Name, kind: Str? = none) -> List<Text> {
+  of_kind(@news(name), kind)
+    .map(line => "{line.strip_prefix("oak 2027-03-04 ") else panic("another ride")}")
+}
+
+// Keeps the news of one kind, such as COVER, or all of it if there's no `kind`.
+pub fn of_kind(news: [Text], kind: Str?) -> List<Text> {
+  news.filter(line => kind is none or line.words().get(2) == kind)
+}
+
+// Everyone reads the mail that's waiting, so that a test sees only what comes later.
+pub fn Broker.read_all_mail(edit self) {
+  for person in people { _ = @mail(person) }
+}
+
+// Everyone sends LISTEN 0, so that their mail comes again from the start.
+pub fn Broker.listen_from_start(edit self) { @positions.clear() }
+
+// ## Starts and time
+
 // Starts again with tokens for just these people.
 pub fn Broker.restart(edit self, names: [Name], organizer: Name = "olga") {
   @tokens = names
@@ -96,9 +134,7 @@ pub fn Broker.sweep(edit self) {
   }
 }
 
-pub fn Broker.organize(edit self, lines: [Str]) {
-  for line in lines { expect @send("olga", line) == "OK" }
-}
+// ## The pool that most tests begin with
 
 // Ann's Mia and Bob's Leo ride on Thursdays. Gran and Ann take turns, and Gran has 2027-03-04.
 pub const oak: [Str] = [
@@ -109,8 +145,18 @@ pub const oak: [Str] = [
   "CHILD leo oak kim",
 ]
 
+// Gran's first ride.
+pub const thursday: RideId = RideId { date: date("2027-03-04"), pool: "oak" }
+
 pub fn oak_broker() -> Broker {
   var broker = Broker {}
   broker.organize(oak)
+  broker
+}
+
+// Ann has left a note on Gran's ride, and nobody has read it yet.
+pub fn broker_with_note() -> Broker {
+  var broker = oak_broker()
+  expect broker.send("ann", "POST mia 2027-03-04 Cello") == "OK 1 driver=gran"
   broker
 }

@@ -1,5 +1,5 @@
 // Children who leave, and what becomes of their names.
-import ./helpers { Broker, oak_broker }
+import ./helpers { Broker, broker_with_note, oak_broker }
 
 type Week = first | second
 
@@ -92,8 +92,7 @@ test "a child who comes back to one of their last households is the same child" 
 }
 
 test "a name's reservation is removed once its last noted ride is over" {
-  var broker = oak_broker()
-  expect broker.send("ann", "POST mia 2027-03-04 Cello") == "OK 1 driver=gran"
+  var broker = broker_with_note()
   broker.organize(["LEAVE mia"])
   for (today, is_kept) in [("2027-03-04", true), ("2027-03-05", false)] {
     broker.first_open = helpers.date(today)
@@ -103,8 +102,7 @@ test "a name's reservation is removed once its last noted ride is over" {
 }
 
 test "CHILD moves a child at once, whatever its date, and their notes stay behind" {
-  var broker = oak_broker()
-  expect broker.send("ann", "POST mia 2027-03-04 Cello") == "OK 1 driver=gran"
+  var broker = broker_with_note()
   broker.organize(["TURN elm 2027-03-04 pat", "CHILD mia elm lee 2027-05-13"])
   expect broker.send("ann", "RIDE mia 2027-03-04")
     == "OK elm 2027-03-04 driver=pat riders=mia audience=ann,pat"

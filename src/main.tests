@@ -299,11 +299,11 @@ fn restart_without(missing: [Str]) {
   for person in others { reconnect(person) }
 }
 
-// All of the person's mail, without "MAIL" and the numbers.
-fn inbox(person: Str) -> List<Text> {
+// All of the person's mail, without "MAIL" and the numbers. With a `kind`, it leaves out the rest.
+fn inbox(person: Str, kind: Str? = none) -> List<Text> {
   lines = send(person, "LISTEN 0").lines().map(line => line.words().list())
   reconnect(person)
-  lines[1..].map(words => words[2..].join(" "))
+  helpers.of_kind(lines[1..].map(words => words[2..].join(" ")), kind)
 }
 
 // Zed took Gran's ride, which has a note on it, and the server has restarted without his token.
@@ -365,7 +365,7 @@ test "a driver whose token comes back has their ride again, and the organizer's 
     expect send("olga", "SWAP oak 2027-03-04 pat") == "OK 2"
     restart_without([])
     expect send("bob", "CAR oak 2027-03-04").contains(" driver=zed ")
-    expect inbox("zed").filter(line => line.contains("NOTE"))
+    expect inbox("zed", "NOTE")
       == ["oak 2027-03-04 NOTE 1 mia ann Cello", "oak 2027-03-04 NOTE 2 mia ann Inhaler"]
     for person in ["olga", "pat"] {
       expect inbox(person) == ["oak 2027-03-04 SWAP 2 lapsed from=olga to=pat date=2027-03-04"]
@@ -564,7 +564,7 @@ test "a start on the first build's data tells the households that their driver i
 
     for person in people { sign_in(person) }
     expect inbox("bob") == expected
-    expect mail_of_kind("ann", "CHANGED") == expected.last_items(1)
+    expect inbox("ann", "CHANGED") == expected.last_items(1)
 
     mail = people.map(person => send(person, "LISTEN 0"))
     restart_without([])
@@ -586,19 +586,12 @@ test "a start that opens a ride again warns of a driver who is away, once, whate
 
 // ## Finding cover
 
-const thursday = "oak 2027-03-04"
-
 // Pat has a household too, but no child in Oak.
 fn with_fox(scenario: fn()) {
   with_oak(() => {
     expect send("olga", "HOUSEHOLD fox pat") == "OK"
     scenario()
   })
-}
-
-// The person's mail of one kind, such as COVER.
-fn mail_of_kind(person: Str, kind: Str) -> List<Text> {
-  inbox(person).filter(line => line.words().get(2) == kind)
 }
 
 fn expect_refused(person: Str, line: Str, word: Str) {
@@ -613,83 +606,85 @@ fn duty_on(date: Str) -> Text {
 test "a call reaches everyone who may see the ride, outlasts a restart and goes to a volunteer" {
   with_fox(() => {
     expect send("ann", "POST mia 2027-03-04 Cello") == "OK 1 driver=gran"
-    expect send("gran", "ASK {thursday}") == "OK"
+    expect send("gran", "ASK oak 2027-03-04") == "OK"
     for person in ["ann", "bob", "gran"] {
-      expect inbox(person) == ["{thursday} NOTE 1 mia ann Cello", "{thursday} COVER wanted by=gran"]
+      expect inbox(person)
+        == ["oak 2027-03-04 NOTE 1 mia ann Cello", "oak 2027-03-04 COVER wanted by=gran"]
     }
 
-    expect inbox("olga") == ["{thursday} COVER wanted by=gran"]
+    expect inbox("olga") == ["oak 2027-03-04 COVER wanted by=gran"]
     expect inbox("pat").is_empty() and inbox("zed").is_empty()
     expect duty_on("2027-03-04") == "driver=gran"
-    for word in ["ASK", "UNASK"] { expect_refused("bob", "{word} {thursday}", "turn") }
-    expect_refused("pat", "VOLUNTEER {thursday}", "pool")
+    for word in ["ASK", "UNASK"] { expect_refused("bob", "{word} oak 2027-03-04", "turn") }
+    expect_refused("pat", "VOLUNTEER oak 2027-03-04", "pool")
 
     restart_without([])
     expect send("olga", "CHILD ivy oak fox") == "OK"
-    expect mail_of_kind("pat", "COVER") == ["{thursday} COVER wanted by=gran"]
-    expect send("olga", "VOLUNTEER {thursday}") == "OK driver=olga"
-    expect mail_of_kind("olga", "NOTE") == ["{thursday} NOTE 1 mia ann Cello"]
-    expect inbox("gran").has("{thursday} RELEASED")
+    expect inbox("pat", "COVER") == ["oak 2027-03-04 COVER wanted by=gran"]
+    expect send("olga", "VOLUNTEER oak 2027-03-04") == "OK driver=olga"
+    expect inbox("olga", "NOTE") == ["oak 2027-03-04 NOTE 1 mia ann Cello"]
+    expect inbox("gran").has("oak 2027-03-04 RELEASED")
     for person in ["ann", "bob", "gran", "olga", "pat"] {
-      expect mail_of_kind(person, "COVER") == ["{thursday} COVER taken by=olga"]
+      expect inbox(person, "COVER") == ["oak 2027-03-04 COVER taken by=olga"]
     }
 
     mail = people.map(person => send(person, "LISTEN 0"))
-    expect send("olga", "VOLUNTEER {thursday}") == "OK driver=olga"
+    expect send("olga", "VOLUNTEER oak 2027-03-04") == "OK driver=olga"
     expect people.map(person => send(person, "LISTEN 0")) == mail
   })
 }
 
 test "when three people answer a call at once, one gets the ride, and keeps it through a new turn" {
   with_fox(() => {
-    expect send("gran", "SWAP {thursday} zed") == "OK 1"
-    expect send("gran", "ASK {thursday}") == "OK"
+    expect send("gran", "SWAP oak 2027-03-04 zed") == "OK 1"
+    expect send("gran", "ASK oak 2027-03-04") == "OK"
     names = ["ann", "bob", "olga"]
-    replies = simulate(only: [], () => tasks.map(names, name => send(name, "VOLUNTEER {thursday}")))
+    replies =
+      simulate(only: [], () => tasks.map(names, name => send(name, "VOLUNTEER oak 2027-03-04")))
     index = replies.find_where(reply => reply.starts_with("OK")) else panic("nobody got the ride")
     expect replies[index] == "OK driver={names[index]}"
     expect replies.count(reply => reply.starts_with("ERR unneeded ")) == 2
 
-    expect inbox("zed") == ["{thursday} SWAP 1 lapsed from=gran to=zed date=2027-03-04"]
-    expect_refused("gran", "UNASK {thursday}", "turn")
-    expect send("olga", "TURN {thursday} pat") == "OK"
+    expect inbox("zed") == ["oak 2027-03-04 SWAP 1 lapsed from=gran to=zed date=2027-03-04"]
+    expect_refused("gran", "UNASK oak 2027-03-04", "turn")
+    expect send("olga", "TURN oak 2027-03-04 pat") == "OK"
     expect duty_on("2027-03-04") == "driver={names[index]}"
   })
 }
 
 test "a call that's withdrawn, or lapses on a holiday, can't be answered" {
   with_fox(() => {
-    for word in ["ASK", "UNASK"] { expect send("gran", "{word} {thursday}") == "OK" }
-    expect inbox("bob") == ["{thursday} COVER withdrawn"]
-    expect_refused("bob", "VOLUNTEER {thursday}", "unneeded")
+    for word in ["ASK", "UNASK"] { expect send("gran", "{word} oak 2027-03-04") == "OK" }
+    expect inbox("bob") == ["oak 2027-03-04 COVER withdrawn"]
+    expect_refused("bob", "VOLUNTEER oak 2027-03-04", "unneeded")
 
-    expect send("gran", "ASK {thursday}") == "OK"
+    expect send("gran", "ASK oak 2027-03-04") == "OK"
     expect send("bob", "AWAY 2027-03-04") == "OK"
-    expect_refused("bob", "VOLUNTEER {thursday}", "away")
+    expect_refused("bob", "VOLUNTEER oak 2027-03-04", "away")
 
     expect send("olga", "HOLIDAY 2027-03-04") == "OK"
-    expect mail_of_kind("ann", "COVER") == ["{thursday} COVER lapsed"]
+    expect inbox("ann", "COVER") == ["oak 2027-03-04 COVER lapsed"]
     expect send("olga", "SCHOOLDAY 2027-03-04") == "OK"
     expect duty_on("2027-03-04") == "driver=gran"
-    expect_refused("ann", "VOLUNTEER {thursday}", "unneeded")
+    expect_refused("ann", "VOLUNTEER oak 2027-03-04", "unneeded")
   })
 }
 
 test "whatever fails, a call is answered whole or not at all, and a retry sends no note twice" {
   with_fox(() => {
     expect send("ann", "POST mia 2027-03-04 Cello") == "OK 1 driver=gran"
-    expect send("gran", "ASK {thursday}") == "OK"
-    reply = simulate(() => send("olga", "VOLUNTEER {thursday}"))
+    expect send("gran", "ASK oak 2027-03-04") == "OK"
+    reply = simulate(() => send("olga", "VOLUNTEER oak 2027-03-04"))
 
     reconnect("olga")
     was_saved = duty_on("2027-03-04") == "driver=olga"
     expect was_saved or reply != "OK driver=olga"
-    expect inbox("olga").has("{thursday} COVER wanted by=gran") != was_saved
-    expect send("olga", "VOLUNTEER {thursday}") == "OK driver=olga"
+    expect inbox("olga").has("oak 2027-03-04 COVER wanted by=gran") != was_saved
+    expect send("olga", "VOLUNTEER oak 2027-03-04") == "OK driver=olga"
     expect inbox("olga") == [
-      "{thursday} COVER taken by=olga",
-      "{thursday} CHANGED driver=olga",
-      "{thursday} NOTE 1 mia ann Cello",
+      "oak 2027-03-04 COVER taken by=olga",
+      "oak 2027-03-04 CHANGED driver=olga",
+      "oak 2027-03-04 NOTE 1 mia ann Cello",
     ]
   })
 }
@@ -698,11 +693,11 @@ test "volunteers offer to take the ride of a driver who is away, and that driver
   with_fox(() => {
     expect send("gran", "AWAY 2027-03-04") == "OK"
     for (person, number) in [("bob", 1), ("bob", 1), ("ann", 2)] {
-      expect send(person, "VOLUNTEER {thursday}") == "OK swap={number}"
+      expect send(person, "VOLUNTEER oak 2027-03-04") == "OK swap={number}"
     }
 
     for person in ["gran", "bob"] {
-      expect inbox(person).has("{thursday} SWAP 1 volunteered from=gran to=bob date=2027-03-04")
+      expect inbox(person).has("oak 2027-03-04 SWAP 1 volunteered from=gran to=bob date=2027-03-04")
     }
 
     expect duty_on("2027-03-04") == "no-driver=away:gran"
@@ -711,33 +706,30 @@ test "volunteers offer to take the ride of a driver who is away, and that driver
 
     expect send("gran", "ACCEPT 1") == "OK"
     expect duty_on("2027-03-04") == "driver=bob"
-    expect mail_of_kind("bob", "SWAP")
-      == ["{thursday} SWAP 1 agreed from=gran to=bob date=2027-03-04"]
-    expect mail_of_kind("ann", "SWAP")
-      == ["{thursday} SWAP 2 lapsed from=gran to=ann date=2027-03-04"]
+    expect inbox("bob", "SWAP") == ["oak 2027-03-04 SWAP 1 agreed from=gran to=bob date=2027-03-04"]
+    expect inbox("ann", "SWAP") == ["oak 2027-03-04 SWAP 2 lapsed from=gran to=ann date=2027-03-04"]
   })
 }
 
 test "ASK doesn't accept a volunteer's offer, and BACK ends the offer but not the call" {
   with_fox(() => {
     expect send("gran", "AWAY 2027-03-04") == "OK"
-    expect send("bob", "VOLUNTEER {thursday}") == "OK swap=1"
-    expect send("gran", "ASK {thursday}") == "OK"
+    expect send("bob", "VOLUNTEER oak 2027-03-04") == "OK swap=1"
+    expect send("gran", "ASK oak 2027-03-04") == "OK"
     expect duty_on("2027-03-04") == "no-driver=away:gran"
 
     expect send("gran", "BACK 2027-03-04") == "OK"
-    expect mail_of_kind("bob", "SWAP")
-      == ["{thursday} SWAP 1 lapsed from=gran to=bob date=2027-03-04"]
+    expect inbox("bob", "SWAP") == ["oak 2027-03-04 SWAP 1 lapsed from=gran to=bob date=2027-03-04"]
     expect_refused("gran", "ACCEPT 1", "closed")
-    expect send("ann", "VOLUNTEER {thursday}") == "OK driver=ann"
+    expect send("ann", "VOLUNTEER oak 2027-03-04") == "OK driver=ann"
   })
 }
 
 test "when a driver accepts one volunteer as another answers her call, just one gets the ride" {
   with_fox(() => {
     expect send("gran", "AWAY 2027-03-04") == "OK"
-    expect send("bob", "VOLUNTEER {thursday}") == "OK swap=1"
-    expect send("gran", "ASK {thursday}") == "OK"
+    expect send("bob", "VOLUNTEER oak 2027-03-04") == "OK swap=1"
+    expect send("gran", "ASK oak 2027-03-04") == "OK"
     requests = [("gran", "ACCEPT 1"), ("ann", "VOLUNTEER oak 2027-03-04")]
     replies = simulate(only: [], () => tasks.map(requests, ((name, line)) => send(name, line)))
 
@@ -750,7 +742,7 @@ test "when a driver accepts one volunteer as another answers her call, just one 
     }
 
     expect duty_on("2027-03-04") == "driver={driver}"
-    expect inbox("olga") == ["{thursday} COVER {ending}"]
+    expect inbox("olga") == ["oak 2027-03-04 COVER {ending}"]
   })
 }
 
@@ -767,9 +759,9 @@ test "the organizer finds the rides of a driver who is gone, and covers them" {
       "RIDE oak 2027-03-18 no-driver=gone:gran riders=leo,mia asked=-",
     ]
 
-    expect send("bob", "VOLUNTEER {thursday}") == "OK swap=1"
+    expect send("bob", "VOLUNTEER oak 2027-03-04") == "OK swap=1"
     for person in ["bob", "olga"] {
-      expect inbox(person) == ["{thursday} SWAP 1 volunteered from=olga to=bob date=2027-03-04"]
+      expect inbox(person) == ["oak 2027-03-04 SWAP 1 volunteered from=olga to=bob date=2027-03-04"]
     }
 
     expect send("olga", "ACCEPT 1") == "OK"
@@ -779,7 +771,7 @@ test "the organizer finds the rides of a driver who is gone, and covers them" {
 
     expect send("olga", "ASK oak 2027-04-01") == "OK"
     restart_without([])
-    expect mail_of_kind("ann", "COVER") == ["oak 2027-04-01 COVER lapsed"]
+    expect inbox("ann", "COVER") == ["oak 2027-04-01 COVER lapsed"]
     expect ["2027-04-01", "2027-03-04", "2027-03-18"].map(date => duty_on(date))
       == ["driver=gran", "driver=bob", "driver=olga"]
   })
@@ -836,7 +828,7 @@ test "a list covers up to 31 days, and a refusal leaves the connection open" {
 
 test "a listener's list shows a trade whole or not at all, with no mail among its lines" {
   with_fox(() => {
-    expect send("gran", "SWAP {thursday} ann 2027-03-11") == "OK 1"
+    expect send("gran", "SWAP oak 2027-03-04 ann 2027-03-11") == "OK 1"
     expect send("bob", "LISTEN 0") == "OK"
     requests = [("ann", "ACCEPT 1"), ("bob", "RIDES 2027-03-04 2027-03-11")]
     replies = simulate(only: [], () => tasks.map(requests, ((name, line)) => send(name, line)))
@@ -893,7 +885,7 @@ test "reading the notes of a ride that has none doesn't save it" {
 test "a driver who took a swap lists its notes, with those that ABSENT and PRESENT leave" {
   with_oak(() => {
     expect_ok("ann", "POST mia 2027-03-04 Cello")
-    expect_ok("gran", "SWAP {thursday} zed")
+    expect_ok("gran", "SWAP oak 2027-03-04 zed")
     expect_ok("zed", "ACCEPT 1")
     expect lines_of("zed", notes_request) == ["OK 1", "NOTE 1 mia ann Cello"]
 
@@ -905,7 +897,7 @@ test "a driver who took a swap lists its notes, with those that ABSENT and PRESE
     ]
 
     expect send("zed", notes_request) == "OK 3\n{notes.join("\n")}"
-    expect mail_of_kind("zed", "NOTE") == notes.map(note => "{thursday} {note}")
+    expect inbox("zed", "NOTE") == notes.map(note => "oak 2027-03-04 {note}")
   })
 }
 
@@ -983,6 +975,6 @@ test "a listener's lists are whole while notes are posted, with no mail among th
     }
 
     expect list_count == 50
-    expect mail == List.filled_by(100, i => "MAIL {i + 1} {thursday} {long_note(i + 1)}")
+    expect mail == List.filled_by(100, i => "MAIL {i + 1} oak 2027-03-04 {long_note(i + 1)}")
   })
 }

@@ -1,16 +1,9 @@
 // What NOTES tells a member of the pool who isn't in the ride's audience.
-import ./helpers { Broker, oak_broker }
+import ./helpers { broker_with_note, oak_broker }
 import ./names { Name }
 
 const request = "NOTES oak 2027-03-04"
 const cello = "OK 1\nNOTE 1 mia ann Cello"
-
-// Ann has left a note on Gran's ride.
-fn broker_with_note() -> Broker {
-  var broker = oak_broker()
-  expect broker.send("ann", "POST mia 2027-03-04 Cello") == "OK 1 driver=gran"
-  broker
-}
 
 test "the organizer, and another week's driver or household, can't read a ride's notes" {
   var broker = oak_broker()

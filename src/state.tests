@@ -1,22 +1,10 @@
 import sim
-import ./helpers { Broker, oak_broker, people }
+import ./helpers { Broker, broker_with_note, oak_broker, people, thursday }
 import ./ride { Event }
-
-// Ann has left a note on Gran's ride, and everyone has read their mail.
-fn broker_with_note() -> Broker {
-  var broker = oak_broker()
-  expect broker.send("ann", "POST mia 2027-03-04 Cello") == "OK 1 driver=gran"
-  for person in ["ann", "bob", "gran"] { _ = broker.news(person) }
-  broker
-}
-
-// The person's new mail, all of which has to be about that ride.
-fn Broker.events(edit self, person: Name) -> List<Text> {
-  @news(person).map(line => "{line.strip_prefix("oak 2027-03-04 ") else panic("another ride")}")
-}
 
 test "when the turns change, the new driver gets the notes and the former one is released" {
   var broker = broker_with_note()
+  broker.read_all_mail()
   broker.organize(["TURN oak 2027-03-04 pat"])
   expect broker.events("pat") == ["CHANGED driver=pat", "NOTE 1 mia ann Cello"]
   expect broker.events("gran") == ["CHANGED driver=pat", "RELEASED"]
@@ -25,6 +13,7 @@ test "when the turns change, the new driver gets the notes and the former one is
 
 test "a parent who joins a household gets the standing notes, and one who leaves gets no more" {
   var broker = broker_with_note()
+  broker.read_all_mail()
   broker.organize(["HOUSEHOLD kim bob,cat", "HOUSEHOLD kim cat"])
   expect broker.send("cat", "POST leo 2027-03-04 Gate") == "OK 2 driver=gran"
   expect broker.events("cat") == ["NOTE 1 mia ann Cello", "NOTE 2 leo cat Gate"]
@@ -33,6 +22,7 @@ test "a parent who joins a household gets the standing notes, and one who leaves
 
 test "a note is reported back when its ride loses its driver, and isn't copied again later" {
   var broker = broker_with_note()
+  broker.read_all_mail()
   expect broker.send("gran", "AWAY 2027-03-04") == "OK"
   expect broker.events("ann") == ["CHANGED no-driver=away:gran", "RETURNED 1 no-driver=away:gran"]
   expect broker.events("gran") == ["CHANGED no-driver=away:gran", "RELEASED"]
@@ -44,6 +34,7 @@ test "a note is reported back when its ride loses its driver, and isn't copied a
 
 test "a holiday, or the end of the turns, takes a ride's driver too" {
   var broker = broker_with_note()
+  broker.read_all_mail()
   (line, reason) = each(("HOLIDAY 2027-03-04", "holiday"), ("TURN oak 2027-03-04 -", "no-turn"))
   broker.organize([line])
   expect broker.events("ann") == ["CHANGED no-driver={reason}", "RETURNED 1 no-driver={reason}"]
@@ -85,6 +76,7 @@ test "BACK from someone who wasn't away doesn't make later turns send mail" {
 
 test "an absent child's household drops out, and catches up if the child rides after all" {
   var broker = broker_with_note()
+  broker.read_all_mail()
   for _ in 0..2 {
     expect broker.send("bob", "ABSENT leo 2027-03-04") == "OK driver=gran"
   }
@@ -153,6 +145,7 @@ test "only a child's households and the organizer can say that the child is abse
 
 test "the notes about a child who leaves the pool are reported back to their senders" {
   var broker = broker_with_note()
+  broker.read_all_mail()
   broker.organize([
     "TURN elm 2027-03-04 pat",
     "CHILD mia oak lee",
@@ -168,6 +161,7 @@ test "the notes about a child who leaves the pool are reported back to their sen
 
 test "only the latest news of a driver is kept" {
   var broker = broker_with_note()
+  broker.read_all_mail()
   for _ in 0..5 {
     for word in ["AWAY", "BACK"] { expect broker.send("gran", "{word} 2027-03-04") == "OK" }
   }
@@ -273,7 +267,7 @@ fn State.change_as_first_build(edit self) {
 
 // Starts again, and expects just the CHANGED mail that's missing, going by CAR and LISTEN 0.
 fn Broker.expect_start_sends_missing_news(edit self) {
-  @positions.clear()
+  @listen_from_start()
   var missing = List<(Name, Text)>()
   for person in people {
     inbox = @news(person)
@@ -321,8 +315,6 @@ test "households that never heard that their driver was away hear if his token h
 }
 
 // These tests break each rule in `State.rules` on purpose, which the commands never do.
-
-const thursday: RideId = RideId { date: helpers.date("2027-03-04"), pool: "oak" }
 
 fn broken_rule(before: State, after: State) -> Text? {
   var tx = saved_state.fake_tx("", Moment.epoch())

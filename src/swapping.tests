@@ -1,15 +1,10 @@
-import ./helpers { Broker, oak_broker }
-
-fn Broker.ride_news(edit self, person: Name) -> List<Text> {
-  @news(person).filter(line => not line.contains(" SWAP "))
-}
+import ./helpers { Broker, broker_with_note, oak_broker }
 
 // Gran has offered her ride, which has a note on it, to Pat. Everyone has read their mail.
 fn broker_with_offer() -> Broker {
-  var broker = oak_broker()
-  expect broker.send("ann", "POST mia 2027-03-04 Cello") == "OK 1 driver=gran"
+  var broker = broker_with_note()
   expect broker.send("gran", "SWAP oak 2027-03-04 pat") == "OK 1"
-  for person in ["ann", "bob", "gran", "pat"] { _ = broker.news(person) }
+  broker.read_all_mail()
   broker
 }
 
@@ -39,8 +34,8 @@ test "once it's accepted, the new driver gets the standing notes and the former 
     "oak 2027-03-04 NOTE 1 mia ann Cello",
     "oak 2027-03-04 NOTE 2 leo pat Blue van",
   ]
-  expect broker.ride_news("gran")
-    == ["oak 2027-03-04 CHANGED driver=pat", "oak 2027-03-04 RELEASED"]
+  expect broker.events("gran")
+    == ["SWAP 1 agreed from=gran to=pat date=2027-03-04", "CHANGED driver=pat", "RELEASED"]
   expect broker.send("gran", "DECLINE 1") == "ERR closed"
   expect broker.send("bob", "RIDE leo 2027-03-18").contains(" driver=gran ")
 }
@@ -51,8 +46,7 @@ test "a driver who gets a ride back is sent only the notes that they missed" {
   expect broker.send("bob", "POST leo 2027-03-04 Gate") == "OK 2 driver=pat"
   expect broker.send("pat", "SWAP oak 2027-03-04 gran") == "OK 2"
   expect broker.send("gran", "ACCEPT 2") == "OK"
-  expect broker.news("gran").filter(line => line.contains("NOTE"))
-    == ["oak 2027-03-04 NOTE 2 leo bob Gate"]
+  expect broker.events("gran", "NOTE") == ["NOTE 2 leo bob Gate"]
 
   // A late repeat of the first acceptance doesn't take the ride again.
   expect broker.send("pat", "ACCEPT 1") == "OK"
@@ -69,7 +63,8 @@ test "in a trade both rides change hands, and a parent who had the notes doesn't
   _ = broker.news("ann")
 
   expect broker.send("gran", "ACCEPT 1") == "OK"
-  expect broker.ride_news("ann") == [
+  expect broker.news("ann") == [
+    "oak 2027-03-04 SWAP 1 agreed from=ann to=gran date=2027-03-11 return=2027-03-04",
     "oak 2027-03-11 CHANGED driver=gran",
     "oak 2027-03-11 RELEASED",
     "oak 2027-03-04 CHANGED driver=ann",

@@ -1,5 +1,5 @@
 // Starts that have other tokens than the last one.
-import ./helpers { Broker, oak_broker }
+import ./helpers { Broker, broker_with_note, oak_broker }
 import ./model { Car, Model, Request }
 import ./names { Name }
 import ./traffic
@@ -7,7 +7,7 @@ import ./traffic
 // This goes by the broker's own replies and mail, and uses the model only to draw requests that
 // make sense.
 type School {
-  broker: Broker = Broker {},
+  broker: Broker = Broker(),
   known: Model = Model(),
   copies: Set<(Name, Text)> = Set(),  // Each note that each person has been sent.
 }
@@ -71,7 +71,7 @@ test "whichever tokens a start has, nobody drives without one, and nothing is lo
     }
 
     // Everyone still has each note that they were sent.
-    school.broker.positions.clear()
+    school.broker.listen_from_start()
     kept = model.people.flat_map(person => school.broker.news(person).map(line => (person, line)))
     expect Set.of(kept).has_all(school.copies)
   })
@@ -89,8 +89,7 @@ test "gone outranks away, and a holiday or the end of the turns outranks gone" {
 }
 
 test "a driver whose token comes back was released, and gets only the notes that they missed" {
-  var broker = oak_broker()
-  expect broker.send("ann", "POST mia 2027-03-04 Cello") == "OK 1 driver=gran"
+  var broker = broker_with_note()
   broker.restart_without(["gran"])
   expect broker.send("ann", "POST mia 2027-03-04 Inhaler") == "OK 2 no-driver=gone:gran"
   broker.restart_without([])
@@ -113,8 +112,7 @@ test "the households hear that a driver whose token comes back is away, even aft
 }
 
 test "a household that joins a saved ride hears that its driver is gone" {
-  var broker = oak_broker()
-  expect broker.send("ann", "POST mia 2027-03-04 Cello") == "OK 1 driver=gran"
+  var broker = broker_with_note()
   broker.restart_without(["gran"])
   broker.organize(["HOUSEHOLD kim bob,cat", "HOUSEHOLD kim cat"])
   expect broker.news("cat").first() == "oak 2027-03-04 CHANGED no-driver=gone:gran"
