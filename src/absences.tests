@@ -1,6 +1,6 @@
-// The notes that say whether a child is riding, and that they stay true.
+// ABSENT and PRESENT, the notes that they leave, and that those stay true.
 import sim
-import ./helpers { Broker, oak_broker }
+import ./helpers { Broker, broker_with_note, oak_broker }
 import ./names { Name }
 
 const absent = "(won't be riding)"
@@ -11,6 +11,75 @@ fn two_pools() -> Broker {
   var broker = oak_broker()
   broker.organize(["TURN elm 2027-03-04 pat"])
   broker
+}
+
+test "only a child's households and the organizer can say that the child is absent" {
+  var broker = oak_broker()
+  expect broker.send(each("ann", "gran"), "ABSENT leo 2027-03-04") == "ERR parent"
+  expect broker.send("pat", "ABSENT leo 2027-03-04") == "ERR child"
+  expect broker.send("olga", "ABSENT leo 2027-03-04") == "OK driver=gran"
+}
+
+test "an absent child's household drops out, and catches up if the child rides after all" {
+  var broker = broker_with_note()
+  broker.read_all_mail()
+  for _ in 0..2 {
+    expect broker.send("bob", "ABSENT leo 2027-03-04") == "OK driver=gran"
+  }
+
+  expect broker.send("bob", "RIDE leo 2027-03-04").ends_with(" riders=mia audience=ann,gran")
+  expect broker.send("ann", "POST mia 2027-03-04 Gate") == "OK 3 driver=gran"
+  expect broker.events("gran") == ["NOTE 2 leo bob (won't be riding)", "NOTE 3 mia ann Gate"]
+  expect broker.events("bob") == ["NOTE 2 leo bob (won't be riding)"]
+
+  expect broker.send("bob", "PRESENT leo 2027-03-04") == "OK driver=gran"
+  expect broker.events("bob") == ["NOTE 3 mia ann Gate", "NOTE 4 leo bob (is riding after all)"]
+}
+
+test "an ABSENT that was returned when its child moved can be sent again to the new driver" {
+  var broker = oak_broker()
+  expect broker.send("ann", "ABSENT mia 2027-03-04") == "OK driver=gran"
+  broker.organize(["TURN elm 2027-03-04 pat", "CHILD mia elm lee"])
+  expect broker.events("ann").last() == "RETURNED 1 no-driver=left-pool"
+
+  for _ in 0..2 {
+    expect broker.send("ann", "ABSENT mia 2027-03-04") == "OK driver=pat"
+  }
+
+  expect broker.news("pat") == ["elm 2027-03-04 NOTE 1 mia ann (won't be riding)"]
+}
+
+type Errand = absent | present | move | sibling_absent | post
+
+test "after ABSENT or PRESENT, the last that the driver has heard of the child is what was said" (
+  errands: List<Errand>,
+) {
+  var broker = oak_broker(), pool = "oak", driver: Name = "gran"
+  var heard_absent = Set<Name>()  // The drivers who think that Mia won't be riding.
+  broker.organize(["TURN elm 2027-03-04 pat"])
+  for errand in errands.first_items(30) {
+    if errand is :move {
+      (pool, driver) = if pool == "oak" { ("elm", "pat") } else { ("oak", "gran") }
+    }
+
+    (person, line) = match errand {
+      :absent => ("ann", "ABSENT mia 2027-03-04")
+      :present => ("ann", "PRESENT mia 2027-03-04")
+      :move => ("olga", "CHILD mia {pool} lee")
+      :sibling_absent => ("bob", "ABSENT leo 2027-03-04")
+      :post => ("ann", "POST mia 2027-03-04 Cello")
+    }
+
+    expect broker.send(person, line).starts_with("OK")
+
+    for news in broker.news(driver) {
+      if not news.contains(" mia ") { continue }
+      if news.ends_with(" (won't be riding)") { heard_absent.add(driver) }
+      if news.ends_with(" (is riding after all)") { heard_absent.swap_remove(driver) }
+    }
+
+    if errand is :absent | :present { expect heard_absent.has(driver) == (errand is :absent) }
+  }
 }
 
 test "a child who comes back to a pool has their untrue notes put right by the organizer, once" {

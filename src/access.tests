@@ -1,5 +1,6 @@
-// Runs random requests in two worlds, one with the pool Oak and one without it. Sam, who belongs to
-// Elm alone, has to get the same replies and the same mail in both.
+// Who may see and change what. The first test runs random requests in two worlds, one with the pool
+// Oak and one without it. Sam, who belongs to Elm alone, has to get the same replies and mail in
+// both.
 import sim
 import ./helpers { Broker, oak_broker }
 import ./model { Car, Model, Request }
@@ -115,4 +116,23 @@ test "a ride's viewers are the people whose CAR is answered, whoever the organiz
   ride = RideId { pool: "oak", date: helpers.date(each("2027-03-04", "2027-03-05", "2027-03-11")) }
   answered = helpers.people.filter(name => broker.send(name, "CAR oak {ride.date}") != "ERR pool")
   expect broker.state.roster.viewers(ride, broker.state.ride(ride).substitute) == Set.of(answered)
+}
+
+test "only the organizer changes the roster" {
+  var broker = oak_broker()
+  line = each(
+    "HOUSEHOLD kim ann",
+    "TURN oak 2027-03-04 ann",
+    "CHILD leo oak lee",
+    "LEAVE leo",
+    "HOLIDAY 2027-03-04",
+    "SCHOOLDAY 2027-03-04",
+  )
+  expect broker.send("ann", line) == "ERR organizer"
+}
+
+test "a stranger can't tell a pool or a child from one that doesn't exist" {
+  var broker = oak_broker()
+  expect broker.send("pat", "RIDE {each("mia", "zoe")} 2027-03-04") == "ERR child"
+  expect broker.send("pat", "CAR {each("oak", "elm")} 2027-03-04") == "ERR pool"
 }

@@ -1,4 +1,4 @@
-// Children who leave, and what becomes of their names.
+// Children who move or leave, and what becomes of their notes and their names.
 import ./helpers { Broker, broker_with_note, oak_broker }
 
 type Week = first | second
@@ -99,6 +99,22 @@ test "a name's reservation is removed once its last noted ride is over" {
     broker.sweep()
     expect broker.state.roster.has_any_before(helpers.date("2028-01-01")) == is_kept
   }
+}
+
+test "the notes about a child who leaves the pool are reported back to their senders" {
+  var broker = broker_with_note()
+  broker.read_all_mail()
+  broker.organize([
+    "TURN elm 2027-03-04 pat",
+    "CHILD mia oak lee",
+    "CHILD zoe oak kim",
+    "LEAVE zoe",
+  ])
+  expect broker.events("ann").is_empty()
+
+  broker.organize([each("LEAVE mia", "CHILD mia elm lee")])
+  expect broker.send("bob", "POST leo 2027-03-04 Gate") == "OK 2 driver=gran"
+  expect broker.events("ann") == ["RETURNED 1 no-driver=left-pool"]
 }
 
 test "CHILD moves a child at once, whatever its date, and their notes stay behind" {

@@ -1,5 +1,50 @@
-// What a ride's audience last heard about who is driving.
-import ./helpers { oak_broker }
+// Who is sent CHANGED, and so what a ride's audience last heard about who is driving.
+import ./helpers { broker_with_note, oak_broker }
+
+test "the households hear that their driver is away, even if the ride has no notes" {
+  var broker = oak_broker()
+  expect broker.send("gran", "AWAY 2027-03-01 2027-03-14") == "OK"
+  expect broker.events("bob") == ["CHANGED no-driver=away:gran"]
+}
+
+test "the households hear that their driver is away, even if that was said before the ride was theirs" {
+  var broker = oak_broker()
+  (before, after) = each(
+    ("TURN oak 2027-03-04 pat", "TURN oak 2027-03-04 gran"),
+    ("HOLIDAY 2027-03-04", "SCHOOLDAY 2027-03-04"),
+    ("LEAVE leo", "CHILD leo oak kim"),
+  )
+  broker.organize([before])
+  expect broker.send("gran", "AWAY 2027-03-04") == "OK"
+  broker.organize([after])
+  expect broker.events("bob") == ["CHANGED no-driver=away:gran"]
+}
+
+test "a new turn warns of a driver who is away on the first open day or the last" {
+  var broker = oak_broker()
+  date = each("2027-03-01", "2028-03-01")
+  expect broker.send("pat", "AWAY {date}") == "OK"
+  broker.organize(["TURN oak {date} pat"])
+  expect broker.news("bob") == ["oak {date} CHANGED no-driver=away:pat"]
+}
+
+test "BACK from someone who wasn't away doesn't make later turns send mail" {
+  var broker = oak_broker()
+  expect broker.send("gran", "BACK 2027-03-01 2028-03-01") == "OK"
+  broker.organize(["TURN oak 2027-03-04 pat"])
+  expect broker.news("bob").size == 0
+}
+
+test "only the latest news of a driver is kept" {
+  var broker = broker_with_note()
+  broker.read_all_mail()
+  for _ in 0..5 {
+    for word in ["AWAY", "BACK"] { expect broker.send("gran", "{word} 2027-03-04") == "OK" }
+  }
+
+  expect broker.events("bob") == ["CHANGED driver=gran"]
+  expect broker.events("gran") == ["RELEASED", "CHANGED driver=gran"]
+}
 
 test "a household that rejoins a ride hears who drives now, if it last heard of someone else" {
   var broker = oak_broker()

@@ -1,4 +1,5 @@
-import ./helpers { oak_broker }
+// Posting notes, and who gets them as a ride's driver and audience change.
+import ./helpers { broker_with_note, oak_broker }
 
 test "a note goes to the driver and the households in the car, and to nobody else" {
   var broker = oak_broker()
@@ -77,4 +78,42 @@ test "a sender may have 50 notes on a ride and 500 in all, whatever others have 
 
   expect broker.send("ann", "POST mia 2027-03-20 more") == "ERR quota"
   expect broker.send("bob", "POST leo 2027-03-11 more") == "OK 51 driver=ann"
+}
+
+test "when the turns change, the new driver gets the notes and the former one is released" {
+  var broker = broker_with_note()
+  broker.read_all_mail()
+  broker.organize(["TURN oak 2027-03-04 pat"])
+  expect broker.events("pat") == ["CHANGED driver=pat", "NOTE 1 mia ann Cello"]
+  expect broker.events("gran") == ["CHANGED driver=pat", "RELEASED"]
+  expect broker.events("bob") == ["CHANGED driver=pat"]
+}
+
+test "a parent who joins a household gets the standing notes, and one who leaves gets no more" {
+  var broker = broker_with_note()
+  broker.read_all_mail()
+  broker.organize(["HOUSEHOLD kim bob,cat", "HOUSEHOLD kim cat"])
+  expect broker.send("cat", "POST leo 2027-03-04 Gate") == "OK 2 driver=gran"
+  expect broker.events("cat") == ["NOTE 1 mia ann Cello", "NOTE 2 leo cat Gate"]
+  expect broker.events("bob").is_empty()
+}
+
+test "a note is reported back when its ride loses its driver, and isn't copied again later" {
+  var broker = broker_with_note()
+  broker.read_all_mail()
+  expect broker.send("gran", "AWAY 2027-03-04") == "OK"
+  expect broker.events("ann") == ["CHANGED no-driver=away:gran", "RETURNED 1 no-driver=away:gran"]
+  expect broker.events("gran") == ["CHANGED no-driver=away:gran", "RELEASED"]
+
+  expect broker.send("bob", "POST leo 2027-03-04 Gate") == "OK 2 no-driver=away:gran"
+  expect broker.send("gran", "BACK 2027-03-04") == "OK"
+  expect broker.events("gran") == ["CHANGED driver=gran", "NOTE 2 leo bob Gate"]
+}
+
+test "a holiday, or the end of the turns, takes a ride's driver too" {
+  var broker = broker_with_note()
+  broker.read_all_mail()
+  (line, reason) = each(("HOLIDAY 2027-03-04", "holiday"), ("TURN oak 2027-03-04 -", "no-turn"))
+  broker.organize([line])
+  expect broker.events("ann") == ["CHANGED no-driver={reason}", "RETURNED 1 no-driver={reason}"]
 }

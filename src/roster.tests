@@ -60,25 +60,6 @@ test "a ride has no driver while the person whose turn it is is away" {
     == ["driver=gran", "driver=ann", "no-driver=away:gran"]
 }
 
-test "only the organizer changes the roster" {
-  var broker = oak_broker()
-  line = each(
-    "HOUSEHOLD kim ann",
-    "TURN oak 2027-03-04 ann",
-    "CHILD leo oak lee",
-    "LEAVE leo",
-    "HOLIDAY 2027-03-04",
-    "SCHOOLDAY 2027-03-04",
-  )
-  expect broker.send("ann", line) == "ERR organizer"
-}
-
-test "a stranger can't tell a pool or a child from one that doesn't exist" {
-  var broker = oak_broker()
-  expect broker.send("pat", "RIDE {each("mia", "zoe")} 2027-03-04") == "ERR child"
-  expect broker.send("pat", "CAR {each("oak", "elm")} 2027-03-04") == "ERR pool"
-}
-
 test "a rejected request is told why" {
   var broker = oak_broker()
   for (line, rejection) in [
