@@ -1,9 +1,13 @@
 #!/usr/bin/env python3
 """Runs the built broker over real sockets, with the fullest car, the longest notes and lists, and a kill.
 
+Each check has a broker and a folder of data to itself, and sets up all that it relies on. Most begin
+with a copy of FULL_CAR or LARGEST_SCHOOL, which are slow to make, and so are made once.
+
 The test runner sets PROGRAM and PORT. With an argument, each of the 48 parents fills that many
 rides with notes, and 10 is the most that their quotas allow.
 """
+import contextlib
 import datetime
 import os
 import shutil
@@ -20,30 +24,68 @@ PARENTS = [f"parent-{n}" for n in range(48)]
 NEWCOMERS = [f"newcomer-{n}" for n in range(6)]
 NOTES_PER_RIDE = len(PARENTS) * NOTES_EACH
 PEOPLE = ["olga", "gran", "pat", "zed"] + PARENTS + NEWCOMERS
-
+POOLS = ["oak"] + [f"{n:p>32}" for n in range(199)]
 
 # Today's ride has at least twelve hours to go in the first of these, and is over in the second.
 EARLY = ["--zone", "Etc/GMT+12"]
 LATE = ["--zone", "UTC", "--over-at", "00:00"]
 TODAY = datetime.datetime.now(datetime.timezone.utc).date()
 DATES = [TODAY + datetime.timedelta(weeks=week) for week in range(RIDES)]
-YEAR = f"{TODAY} {TODAY + datetime.timedelta(days=365)}"
+DAYS = [TODAY + datetime.timedelta(days=n) for n in range(366)]
+YEAR = f"{DAYS[0]} {DAYS[-1]}"
+
+# The folders that `make_full_car` and `make_largest_school` leave.
+FULL_CAR = "full-car"
+LARGEST_SCHOOL = "largest-school"
 
 
-def command(calendar, organizer="olga", port=PORT):
-    options = ["--listen", f"127.0.0.1:{port}", "--organizer", organizer]
+# The broker and its clients
+
+
+def command(calendar=EARLY, organizer="olga", port=PORT, data="data"):
+    options = ["--listen", f"127.0.0.1:{port}", "--organizer", organizer, "--data", data]
     return [os.environ["PROGRAM"], *options, *calendar]
 
 
-def environment(missing=()):
-    tokens = [f"{name}:{name}-0123456789abcdef" for name in PEOPLE if name not in missing]
-    return os.environ | {"TOKENS": ",".join(tokens)}
+def environment(people=PEOPLE):
+    return os.environ | {"TOKENS": ",".join(f"{name}:{name}-0123456789abcdef" for name in people)}
 
 
-def start(calendar=EARLY, missing=()):
-    global server
-    server = subprocess.Popen(command(calendar), env=environment(missing), stdout=subprocess.PIPE)
-    assert server.stdout.readline().startswith(b"listening on ")
+class Broker:
+    def start(self, calendar=EARLY, missing=()):
+        people = [name for name in PEOPLE if name not in missing]
+        self.process = subprocess.Popen(command(calendar), env=environment(people), stdout=subprocess.PIPE)
+        assert self.process.stdout.readline().startswith(b"listening on ")
+
+    def stop(self):
+        waiting = listener("zed")  # No check sends him mail.
+        self.process.terminate()
+        assert waiting.lines.readline() == "BYE stopping\n"
+        assert self.process.wait(timeout=60) == 0
+
+    def kill(self):
+        self.process.kill()
+        self.process.wait()
+
+
+@contextlib.contextmanager
+def running(copy_of=None, keep_as=None):
+    """Runs a broker on a copy of a folder, or else on no data. It has to stop cleanly at the end."""
+    if copy_of:
+        shutil.copytree(copy_of, "data")
+
+    broker = Broker()
+    try:
+        broker.start()
+        yield broker
+        broker.stop()
+    finally:
+        broker.kill()
+
+    if keep_as:
+        os.rename("data", keep_as)
+    else:
+        shutil.rmtree("data")
 
 
 class Client:
@@ -52,9 +94,12 @@ class Client:
         self.lines = self.socket.makefile(encoding="utf-8")
         self.ok(f"LOGIN {name}-0123456789abcdef")
 
+    def send(self, request, encoding="utf-8"):
+        self.socket.sendall(f"{request}\n".encode(encoding))
+        return self.lines.readline()
+
     def ok(self, request):
-        self.socket.sendall(f"{request}\n".encode())
-        reply = self.lines.readline().split()
+        reply = self.send(request).split()
         assert reply[:1] == ["OK"], (request[:60], reply)
         return reply[1:]
 
@@ -78,199 +123,227 @@ class Client:
             counts[sender] += 1
 
 
-def timed(label, work):
-    began = time.monotonic()
-    work()
-    print(f"{label}: {time.monotonic() - began:.2f} s")
-
-
 def listener(name):
     client = Client(name)
     client.ok("LISTEN 0")
     return client
 
 
-def post_notes(parent):
-    client = Client(parent)
-    for date in DATES:
-        for n in range(NOTES_EACH):
-            client.ok(f"POST child-0 {date} {n:x>1000}")
+def timed(label, work):
+    began = time.monotonic()
+    work()
+    print(f"{label}: {time.monotonic() - began:.2f} s")
 
 
-def post_while_driver_listens():
-    gran = listener("gran")
-    with ThreadPoolExecutor(len(PARENTS)) as pool:
-        posting = pool.map(post_notes, PARENTS)
-        gran.expect_every_note(DATES)
-        list(posting)
+def duty_today(asker="olga"):
+    return Client(asker).ok(f"CAR oak {TODAY}")[2]
 
 
-def list_notes_all_at_once():
-    with ThreadPoolExecutor(len(PARENTS)) as pool:
-        list(pool.map(lambda parent: Client(parent).expect_list(DATES[0]), PARENTS))
+def hand_today_to_pat():
+    [swap] = Client("gran").ok(f"SWAP oak {TODAY} pat")
+    Client("pat").ok(f"ACCEPT {swap}")
 
 
-def stop():
-    waiting = listener("zed")  # He has no mail.
-    server.terminate()
-    assert waiting.lines.readline() == "BYE stopping\n"
-    assert server.wait(timeout=60) == 0
+def save_a_year_of_rides():
+    for word in ["AWAY", "BACK"]:
+        Client("gran").ok(f"{word} {YEAR}")
 
 
-def end_today_and_reopen_it():
-    start(LATE)
-    client = Client("olga")
-    client.socket.sendall(f"CAR oak {TODAY}\n".encode())
-    assert client.lines.readline().startswith("ERR over ")
-    time.sleep(1)  # The sweeper has its turn.
-    stop()
+# The data that checks begin with
 
-    start()
-    assert Client("olga").ok(f"CAR oak {TODAY}")[2] == "driver=pat"
-    listener("pat").expect_every_note(DATES[:1])
-    stop()
+
+def make_full_car():
+    """Gran drives Oak's 8 children each week, and their 48 parents fill DATES with the longest notes."""
+
+    def post_notes(parent):
+        client = Client(parent)
+        for date in DATES:
+            for n in range(NOTES_EACH):
+                client.ok(f"POST child-0 {date} {n:x>1000}")
+
+    def post_while_driver_listens():
+        gran = listener("gran")
+        with ThreadPoolExecutor(len(PARENTS)) as pool:
+            posting = pool.map(post_notes, PARENTS)
+            gran.expect_every_note(DATES)
+            list(posting)
+
+    with running(keep_as=FULL_CAR) as broker:
+        olga = Client("olga")
+        olga.ok(f"TURN oak {TODAY} gran")
+        for n in range(8):
+            olga.ok(f"HOUSEHOLD home-{n} {','.join(PARENTS[6 * n:6 * n + 6])}")
+            olga.ok(f"CHILD child-{n} oak home-{n}")
+
+        # This client never reads, which mustn't hold anyone else up.
+        stalled = listener(PARENTS[0])
+        timed("posting", post_while_driver_listens)
+        stalled.socket.close()
+
+        # So each note that a check finds has outlasted a kill.
+        broker.kill()
+        broker.start()
+
+
+def make_largest_school():
+    """FULL_CAR and 199 more full pools, with the longest names. Gran drives them all every day, but
+    for today's Oak, which is Pat's."""
+    with running(FULL_CAR, keep_as=LARGEST_SCHOOL):
+        olga = Client("olga")
+        homes = ",".join(f"home-{n % 8}" for n in range(12))
+        for pool in POOLS:
+            for date in DAYS[:7]:
+                olga.ok(f"TURN {pool} {date} gran")
+        for n in range(8 * 199):
+            olga.ok(f"CHILD {n:c>32} {POOLS[1 + n // 8]} {homes} {TODAY}")
+        hand_today_to_pat()
+
+
+# The checks
+
+
+def refuse_bad_starts():
+    """None of them starts, and the broker that's running carries on."""
+    with running():
+        olga = Client("olga")
+        for line in [f"HOUSEHOLD lee {PARENTS[0]}", f"TURN oak {TODAY} gran", "CHILD mia oak lee"]:
+            olga.ok(line)
+
+        apart = {"port": PORT + 1, "data": "other"}
+        for line, people, code in [
+            (command(port=PORT + 1), PEOPLE, 3),
+            (command(data="other"), PEOPLE, 1),
+            (command(**apart), PEOPLE + ["Sam"], 2),
+            (command(organizer="nobody", **apart), PEOPLE, 2),
+            (command(["--zone", "Mars/Olympus"], **apart), PEOPLE, 2),
+        ]:
+            assert subprocess.run(line, env=environment(people), timeout=60).returncode == code, line
+
+        assert Client(PARENTS[0]).ok(f"POST mia {TODAY} Cello") == ["1", "driver=gran"]
+
+
+def list_a_full_rides_notes():
+    def list_all_at_once():
+        with ThreadPoolExecutor(len(PARENTS)) as pool:
+            list(pool.map(lambda parent: Client(parent).expect_list(TODAY), PARENTS))
+
+    with running(FULL_CAR):
+        # A note in the wrong encoding isn't added to the list, and leaves the connection open.
+        olga = Client("olga")
+        assert olga.send(f"POST child-0 {TODAY} café", encoding="latin-1").startswith("ERR encoding ")
+
+        timed("a ride's notes", lambda: Client("gran").expect_list(TODAY))
+        timed("every parent's list at once", list_all_at_once)
+        assert olga.send(f"NOTES oak {TODAY}").startswith("ERR audience ")
+
+
+def keep_the_largest_changes_through_a_kill():
+    with running(FULL_CAR) as broker:
+        olga, gran = Client("olga"), Client("gran")
+        timed("a year away", lambda: gran.ok(f"AWAY {YEAR}"))
+        timed("a swap", hand_today_to_pat)
+        timed("the former driver's notes", lambda: gran.expect_list(TODAY))
+
+        # A household has to keep one of its parents at each step.
+        timed("five newcomers", lambda: olga.ok(f"HOUSEHOLD home-0 {','.join(PARENTS[:1] + NEWCOMERS[:5])}"))
+        olga.ok(f"HOUSEHOLD home-0 {','.join(NEWCOMERS)}")
+        timed("a year's holiday", lambda: olga.ok(f"HOLIDAY {YEAR}"))
+        timed("calling it off", lambda: olga.ok(f"SCHOOLDAY {YEAR}"))
+
+        broker.kill()
+        timed("a restart", broker.start)
+        assert duty_today("pat") == "driver=pat"
+        listener("pat").expect_every_note([TODAY])
+        timed("catching up", lambda: listener(NEWCOMERS[0]).expect_every_note(DATES))
 
 
 def lose_tokens_and_restore_them():
-    timed("a start without the drivers", lambda: start(missing=["gran", "pat"]))
-    assert Client("olga").ok(f"CAR oak {TODAY}")[2] == "no-driver=gone:pat"
-    stop()
+    with running(FULL_CAR) as broker:
+        save_a_year_of_rides()
+        hand_today_to_pat()
+        broker.stop()
+        timed("a start without the drivers", lambda: broker.start(missing=["gran", "pat"]))
+        assert duty_today() == "no-driver=gone:pat"
 
-    timed("a start with them again", start)
-    assert Client("olga").ok(f"CAR oak {TODAY}")[2] == "driver=pat"
-    stop()
+        broker.stop()
+        timed("a start with them again", broker.start)
+        assert duty_today() == "driver=pat"
+        listener("pat").expect_every_note([TODAY])
+
+
+def end_today_and_reopen_it():
+    with running(FULL_CAR) as broker:
+        hand_today_to_pat()
+        broker.stop()
+        broker.start(LATE)
+        assert Client("olga").send(f"CAR oak {TODAY}").startswith("ERR over ")
+        time.sleep(1)  # The sweeper has its turn.
+
+        broker.stop()
+        broker.start()
+        assert duty_today() == "driver=pat"
+        listener("pat").expect_every_note([TODAY])
 
 
 def find_cover_for_the_fullest_car():
-    start()
-    assert Client("pat").ok(f"ASK oak {TODAY}") == []
-    stop()
-
-    start()
-    olga = Client("olga")
-    timed("a volunteer", lambda: olga.ok(f"VOLUNTEER oak {TODAY}"))
-    assert olga.ok(f"CAR oak {TODAY}")[2] == "driver=olga"
-    listener("olga").expect_every_note(DATES[:1])
+    with running(FULL_CAR) as broker:
+        hand_today_to_pat()
+        assert Client("pat").ok(f"ASK oak {TODAY}") == []
+        broker.stop()
+        broker.start()
+        timed("a volunteer", lambda: Client("olga").ok(f"VOLUNTEER oak {TODAY}"))
+        assert duty_today() == "driver=olga"
+        listener("olga").expect_every_note([TODAY])
 
 
 def list_every_ride_of_the_largest_school():
-    """Oak and 199 more full pools, with the longest names, ride on each of 31 days."""
-    olga = Client("olga")
-    month = [TODAY + datetime.timedelta(days=n) for n in range(31)]
-    pools = ["oak"] + [f"{n:p>32}" for n in range(199)]
-    homes = ",".join(f"home-{n % 8}" for n in range(12))
-    for pool in pools:
-        for date in month[:7]:
-            olga.ok(f"TURN {pool} {date} gran")
-    for n in range(8 * 199):
-        olga.ok(f"CHILD {n:c>32} {pools[1 + n // 8]} {homes} {TODAY}")
+    month = DAYS[:31]
+    rides = [["RIDE", pool, str(date)] for date in month for pool in sorted(POOLS)]
+    rides.remove(["RIDE", "oak", str(TODAY)])  # It's the only one that isn't Gran's.
 
-    def expect_every_ride(name, word, skipped=0):
+    def expect_grans_rides(name, word):
         client = Client(name)
-        rides = [["RIDE", pool, str(date)] for date in month for pool in sorted(pools)][skipped:]
         assert client.ok(f"{word} {month[0]} {month[-1]}") == [str(len(rides))]
         assert [client.lines.readline().split()[:3] for _ in rides] == rides
 
-    # Olga drives the first of them, which is today's Oak.
-    timed("every ride", lambda: expect_every_ride("gran", "RIDES", skipped=1))
-    stop()
-    start(missing=["gran"])
-    timed("every uncovered ride", lambda: expect_every_ride(NEWCOMERS[0], "UNCOVERED", skipped=1))
-    stop()
+    with running(LARGEST_SCHOOL) as broker:
+        timed("every ride", lambda: expect_grans_rides("gran", "RIDES"))
+        broker.stop()
+        broker.start(missing=["gran"])
+        timed("every uncovered ride", lambda: expect_grans_rides(PARENTS[0], "UNCOVERED"))
 
 
 def correct_a_year_of_notes():
     """A child comes back to the fullest car, whose every ride says that they won't be riding."""
-    start()
-    olga, dates = Client("olga"), [TODAY + datetime.timedelta(days=n) for n in range(366)]
-    olga.ok(f"LEAVE {0:c>32}")
-    for parent, pool, word in [(NEWCOMERS[0], "oak", "ABSENT"), (NEWCOMERS[1], f"{0:p>32}", "PRESENT")]:
-        olga.ok(f"CHILD child-0 {pool} home-0")
-        client = Client(parent)
-        for date in dates:
-            client.ok(f"{word} child-0 {date}")
+    with running(LARGEST_SCHOOL):
+        olga = Client("olga")
+        olga.ok(f"LEAVE {0:c>32}")  # That frees a seat in the second pool.
 
-    timed("a year of corrections", lambda: olga.ok("CHILD child-0 oak home-0"))
-    parent = Client(PARENTS[-1])
-    for date in dates:
-        [count] = parent.ok(f"NOTES oak {date}")
-        notes = [parent.lines.readline() for _ in range(int(count))]
-        assert notes[-1] == f"NOTE {count} child-0 olga (is riding after all)\n", notes[-1][:60]
-    stop()
+        # The child's own parents have used up their quotas, so two more join them.
+        olga.ok(f"HOUSEHOLD home-0 {','.join(PARENTS[:4] + NEWCOMERS[:2])}")
+        for parent, pool, word in [(NEWCOMERS[0], "oak", "ABSENT"), (NEWCOMERS[1], POOLS[1], "PRESENT")]:
+            olga.ok(f"CHILD child-0 {pool} home-0")
+            client = Client(parent)
+            for date in DAYS:
+                client.ok(f"{word} child-0 {date}")
 
-
-def refuse_second_brokers():
-    """None of them starts, and the first carries on."""
-    start()
-    olga = Client("olga")
-    for line in [f"HOUSEHOLD lee {PARENTS[0]}", f"TURN oak {TODAY} gran", "CHILD child-0 oak lee"]:
-        olga.ok(line)
-
-    capital = environment() | {"TOKENS": environment()["TOKENS"] + ",Sam:sam-0123456789abcdef"}
-    for line, env, code in [
-        (command(EARLY, port=PORT + 1), environment(), 3),
-        (command(EARLY) + ["--data", "other"], environment(), 1),
-        (command(EARLY, port=PORT + 1) + ["--data", "other"], capital, 2),
-    ]:
-        assert subprocess.run(line, env=env, timeout=60).returncode == code, line
-    assert Client(PARENTS[0]).ok(f"POST child-0 {TODAY} Cello") == ["1", "driver=gran"]
-    stop()
-    shutil.rmtree("data")
+        timed("a year of corrections", lambda: olga.ok("CHILD child-0 oak home-0"))
+        parent = Client(PARENTS[-1])
+        for date in DAYS:
+            [count] = parent.ok(f"NOTES oak {date}")
+            notes = [parent.lines.readline() for _ in range(int(count))]
+            assert notes[-1] == f"NOTE {count} child-0 olga (is riding after all)\n", notes[-1][:60]
 
 
-def check():
-    olga = Client("olga")
-    olga.ok(f"TURN oak {DATES[0]} gran")
-    for n in range(8):
-        olga.ok(f"HOUSEHOLD home-{n} {','.join(PARENTS[6 * n:6 * n + 6])}")
-        olga.ok(f"CHILD child-{n} oak home-{n}")
+make_full_car()
+make_largest_school()
 
-    olga.socket.sendall(f"POST child-0 {DATES[0]} café\n".encode("latin-1"))
-    assert olga.lines.readline().startswith("ERR encoding ")
-
-    # This client never reads, which mustn't hold anyone else up.
-    stalled = listener(PARENTS[0])
-    timed("posting", post_while_driver_listens)
-    stalled.socket.close()
-
-    gran = Client("gran")
-    timed("a ride's notes", lambda: gran.expect_list(DATES[0]))
-    timed("every parent's list at once", list_notes_all_at_once)
-    olga.socket.sendall(f"NOTES oak {DATES[0]}\n".encode())
-    assert olga.lines.readline().startswith("ERR audience ")
-
-    timed("a year away", lambda: gran.ok(f"AWAY {YEAR}"))
-    [swap] = gran.ok(f"SWAP oak {DATES[0]} pat")
-    timed("a swap", lambda: Client("pat").ok(f"ACCEPT {swap}"))
-    timed("the former driver's notes", lambda: gran.expect_list(DATES[0]))
-    # A household has to keep one of its parents at each step.
-    timed("five newcomers", lambda: olga.ok(f"HOUSEHOLD home-0 {','.join(PARENTS[:1] + NEWCOMERS[:5])}"))
-    olga.ok(f"HOUSEHOLD home-0 {','.join(NEWCOMERS)}")
-    timed("a year's holiday", lambda: olga.ok(f"HOLIDAY {YEAR}"))
-    timed("calling it off", lambda: olga.ok(f"SCHOOLDAY {YEAR}"))
-
-    server.kill()
-    server.wait()
-    timed("a restart", start)
-    assert Client("pat").ok(f"CAR oak {DATES[0]}")[2] == "driver=pat"
-    listener("pat").expect_every_note(DATES[:1])
-    timed("catching up", lambda: listener(NEWCOMERS[0]).expect_every_note(DATES))
-
-    Client("gran").ok(f"BACK {YEAR}")
-    stop()
-    lose_tokens_and_restore_them()
-    end_today_and_reopen_it()
-    find_cover_for_the_fullest_car()
-    list_every_ride_of_the_largest_school()
-    correct_a_year_of_notes()
-
-
-for bad in [command(EARLY, organizer="nobody"), command(["--zone", "Mars/Olympus"])]:
-    assert subprocess.run(bad, env=environment(), timeout=20).returncode == 2
-
-try:
-    refuse_second_brokers()
-    start()
-    check()
-finally:
-    server.kill()
+# These can run in any order.
+refuse_bad_starts()
+list_a_full_rides_notes()
+keep_the_largest_changes_through_a_kill()
+lose_tokens_and_restore_them()
+end_today_and_reopen_it()
+find_cover_for_the_fullest_car()
+list_every_ride_of_the_largest_school()
+correct_a_year_of_notes()
