@@ -178,6 +178,11 @@ pub fn Ride.follow(edit self, plan: Plan, last_heard: fn(Name) -> Duty?) -> List
     }
   }
 
+  // Every CHANGED names the new duty.
+  claim every notice in result {
+    notice.event is not :changed(_) or notice.event == :changed(@duty)
+  }
+
   // No household is left thinking that a driver who is away or gone will come.
   claim if @duty is :away(_) | :gone(_) {
     every person: Name {
