@@ -28,8 +28,7 @@
 
 ### The roster
 - Weeks run from Monday to Sunday, and go on alternating through holidays.
-- The first TURN creates its pool, and a TURN replaces any later ones for its pool and weekday. The date
-  in a TURN or a CHILD may be any, past or future.
+- The first TURN creates its pool. The date in a TURN or a CHILD may be any, past or future.
 - `gone` outranks `away`, and `holiday` and `no-turn` outrank `gone`.
 - Nobody rides on a holiday or a day with no turn, so such a ride has no audience. If its driver is
   away or gone, the households still hear.
@@ -56,8 +55,6 @@
 - `ERR reserved` goes by the line alone, so a stranger gets it too, whether or not there's such a child.
 - NOTES gives the whole list or none of it. So one new note closes it to someone outside the audience,
   and their `ERR audience` does tell them that there is one.
-- A change to the roster, or to who has a token, sends mail only about saved rides. Otherwise one TURN
-  would send everyone a line for each week of the year.
 - While a ride's driver is away, everyone in its audience has been sent `CHANGED` to say so, even if
   they joined it later, or the ride only fell to that driver later. If its driver is gone, a ride's first
   note, offer or call sends none, since nothing changed.
@@ -73,9 +70,9 @@
 - A driver's offer to someone and that person's offer to take the ride are two swaps. Neither accepts the
   other.
 - Nobody can take a ride on a day when they're away. A driver who is away can still offer theirs.
-- An agreed swap outlasts a change of turns, even one that gave the ride back, and only another swap
-  undoes it. It doesn't make a ride on a holiday or a day with no turn. Taking a ride at once, as a
-  volunteer, counts as an agreed swap.
+- An agreed swap outlasts a change of turns, and only another swap undoes it. So a ride that was swapped
+  and then swapped back ignores a new TURN too. A swap doesn't make a ride on a holiday or a day with no
+  turn. Taking a ride at once, as a volunteer, counts as an agreed swap.
 - An offer or a call lapses when one of its rides goes to someone else or is called off, and silently when
   one is over. Any ACCEPT does that to a call, so `COVER taken` only follows a VOLUNTEER that takes the
   ride at once. The rest depends on whose it is:
@@ -108,8 +105,7 @@
   none, nor a swap number.
 - There may be 200 pools of 8 children and 1,000 TURNs each, and 5,000 households of 6 parents. Up to
   12 drivers or households may take turns.
-- A HOLIDAY, SCHOOLDAY, AWAY or BACK is saved whole or not at all. Other writes wait for it, and one
-  that's too large to save has to be sent as shorter spans.
+- A HOLIDAY, SCHOOLDAY, AWAY or BACK is saved whole or not at all.
 - A connection that isn't listening is closed after five idle minutes.
 
 ### Data that an older build saved
